@@ -1,0 +1,16 @@
+# Notes
+
+## Open questions about the spec
+- **Does "in every build in that segment" still bind after a later merge?** We apply it when a branch is folded. A branch that was folded in January can be heavy in June, and merging the two can't bring January's detail back. Queries count those samples as hidden.
+- **Is the threshold a number of samples or a share?** We take it as a share of each build's own total, so that a short profile counts as much as a long one.
+- **What makes two ranges of different lengths comparable?** We compare samples per build, and not shares, so a compiler that got slower everywhere shows as slower. That assumes a steady workload and sampling rate.
+- **Can a night have two builds?** We assume not. A build is named by its date, and a second one for that date is refused.
+- **When is a segment sealed?** At once: each new build is a sealed segment of its own until it's merged.
+
+## Rules that must always hold
+1. A build's total sample count never changes, whatever is merged or folded.
+2. Merging changes no answer: every stack keeps its function names and its counts.
+3. A branch is folded only if it's below the threshold in every build in its segment, and its samples go to its parent.
+4. A query never passes a folded count off as exact: the true count is at least what's shown, and at most that plus what's said to be hidden.
+5. A command changes the store completely or not at all, even if the power fails or another command runs beside it, and a build that was accepted is never lost.
+6. A damaged file is reported, and never read as different counts.

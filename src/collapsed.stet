@@ -1,0 +1,84 @@
+// The "collapsed stacks" text that flame graph tools use. Each line has a stack's function names,
+// outermost first and separated by semicolons, and then a space and a sample count.
+import time { Date }
+import ./build { Build, Count, Samples, Total, samples_in }
+import ./segment { Segment }
+import ./tree { Builder, NodeId, Tree, root }
+
+// The last frame of a printed line that stands for folded samples.
+const folded_frame = "[folded]"
+
+pub table Problem  | message: Str {
+  not_utf8         | "the line isn't UTF-8"
+  bad_count        | "expected a stack, a space and a sample count, as in `main;parse 12`"
+  empty_name       | "a function's name is empty"
+  reserved_name    | "[folded] stands for folded samples, and can't be a function's name"
+  too_many_samples | "the samples add up to more than 2^63 - 1"
+}
+
+pub data BadLine { number: Int, problem: Problem }
+pub data NoSamples {}
+
+// Collects one build's profile, a line at a time.
+pub type Parser { builder: Builder, counts: List<Count>, total: Samples, line_number: Int }
+  claim @total == samples_in(@counts)
+
+pub fn Parser.new() -> Parser {
+  Parser { builder: Builder(), counts: [], total: 0, line_number: 0 }
+}
+
+pub fn Parser.add_line(edit self, line: [u8]) {
+  @line_number += 1
+  if line.trim().is_empty() { return }
+
+  (frames, samples) = parse_line(line) catch problem {
+    fail BadLine { number: @line_number, problem }
+  }
+
+  if samples == 0 { return }
+  total = @total.checked_add(samples)
+    else fail BadLine { number: @line_number, problem: :too_many_samples }
+
+  var node: NodeId = root
+  for frame in frames { node = @builder.child(node, frame) }
+  @counts.push(Count { node, own: samples })
+  @total = total
+}
+
+// Seals the profile as a segment with one build.
+pub fn Parser.finish(self, date: Date) -> Segment {
+  total = Total.of(@total) else fail NoSamples {}
+  (tree, final_ids) = @builder.finish()
+  Segment { tree, builds: [Build(date, total, @counts).renumbered(final_ids)] }
+}
+
+fn parse_line(line: [u8]) -> (List<Str>, Samples) {
+  text = line.utf8() else fail Problem.not_utf8
+
+  // A name may have spaces in it, as a C++ signature does.
+  (stack, some(digits)) = text.trim().cut_last(' ') else fail Problem.bad_count
+  if not digits.bytes.all(byte => byte.is_digit()) { fail Problem.bad_count }
+  samples = digits.to_int() else fail Problem.too_many_samples
+
+  var frames = List<Str>()
+  for frame in stack.split(';') {
+    name = frame.trim()
+    if name.is_empty() { fail Problem.empty_name }
+    if name == folded_frame { fail Problem.reserved_name }
+    frames.push(name)
+  }
+
+  (frames, samples)
+}
+
+// Passes each of a build's lines to `add`, in the order of their stacks.
+pub fn write<E>(tree: Tree, build: Build, add: fn([u8]) fails E) {
+  for count in build.counts {
+    var frames = tree.frames(count.node)
+    if count.own > 0 { add("{frames.join(";")} {count.own}\n") }
+    if count.folded > 0 {
+      frames.push(folded_frame)
+      add("{frames.join(";")} {count.folded}\n")
+    }
+  }
+}

@@ -20,3 +20,27 @@ pub fn shown(segment: Segment) -> List<Text> {
     text
   })
 }
+
+// Generated profiles use few names and short stacks, so that builds often share stacks and
+// functions often recurse.
+pub type Function = a | b | c
+pub type Stack = List<Function> where 1 <= it.size <= 4
+pub data Line { stack: Stack, samples: u8 where it >= 1 }
+pub type Lines = List<Line> where 1 <= it.size <= 12
+pub type Nights = List<Lines> where 1 <= it.size <= 6
+
+pub fn Line.frames(self) -> List<Text> { @stack.map(function => Text(function.name)) }
+
+pub fn profile_text(lines: [Line]) -> Text {
+  lines.map(line => "{line.frames().join(";")} {line.samples}\n").join("")
+}
+
+// Returns a segment for each night, starting on the first of January 2020.
+pub fn sealed_nights(nights: Nights) -> List<Segment> {
+  var segments = List<Segment>()
+  for index, lines in nights {
+    segments.push(sealed("2020-01-{(index + 1).zero_pad(2)}", profile_text(lines)))
+  }
+
+  segments
+}

@@ -1,6 +1,45 @@
 // A segment: some builds, and the tree that their counts refer to.
+import time { Date }
 import ./build { Build }
-import ./tree { Tree }
+import ./tree { NodeId, Tree, union }
 
 // The builds are in order of their dates.
 pub data Segment { tree: Tree, builds: List<Build> }
+
+// The total of the build with this date, or 0 if there's none.
+spec fn total_on(date: Date, builds: [Build]) -> Int {
+  builds.sum(build => if build.date == date { build.total } else { 0 })
+}
+
+// Returns one segment with all of these builds. Names and stacks that the segments have in common
+// are stored once, and everything is renumbered.
+pub fn merge(segments: [Segment]) -> Segment {
+  // No build is lost or invented, and each keeps its total.
+  claim result.builds.size == segments.sum(segment => segment.builds.size)
+  claim every date: Date {
+    total_on(date, result.builds) == segments.sum(segment => total_on(date, segment.builds))
+  }
+
+  var trees = List<read Tree>()
+  for segment in segments { trees.push(segment.tree) }
+  (tree, new_ids) = union(trees)
+
+  var builds = List<Build>()
+  for index, segment in segments {
+    invariant every date: Date {
+      total_on(date, builds) == segments[..index].sum(done => total_on(date, done.builds))
+    }
+
+    builds.append(renumbered(segment.builds, new_ids[index]))
+  }
+
+  builds.sort_by(build => build.date)
+  Segment { tree, builds }
+}
+
+fn renumbered(builds: [Build], new_ids: [NodeId]) -> List<Build> {
+  claim result.size == builds.size
+  claim every date: Date { total_on(date, result) == total_on(date, builds) }
+
+  builds.map(build => build.renumbered(new_ids))
+}

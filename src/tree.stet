@@ -56,6 +56,13 @@ pub fn Builder.child(edit self, parent: NodeId, name: Str) -> NodeId {
   id
 }
 
+// Adds all of another tree's stacks, and returns the provisional id for each of its nodes.
+fn Builder.add_tree(edit self, tree: Tree) -> List<NodeId> {
+  var ids: List<NodeId> = [root]
+  for id in 1..tree.size() { ids.push(@child(ids[tree.parent(id)], tree.name(id))) }
+  ids
+}
+
 // Returns the finished tree, and the final id for each provisional one.
 pub fn Builder.finish(self) -> (Tree, List<NodeId>) {
   names = @name_ids.keys().sorted()
@@ -70,6 +77,14 @@ pub fn Builder.finish(self) -> (Tree, List<NodeId>) {
   }
 
   (Tree { names, nodes }, final_ids)
+}
+
+// Returns a tree with the stacks of all these trees, and for each of them, its nodes' new ids.
+pub fn union(trees: [read Tree]) -> (Tree, List<List<NodeId>>) {
+  var builder = Builder(), provisional_ids = List<List<NodeId>>()
+  for tree in trees { provisional_ids.push(builder.add_tree(tree)) }
+  (united, final_ids) = builder.finish()
+  (united, provisional_ids.map(ids => ids.map(id => final_ids[id])))
 }
 
 // Returns each node's position in a depth-first walk that takes siblings in order of their names.

@@ -2,6 +2,7 @@
 import time { Date }
 import ./collapsed
 import ./segment { Segment }
+import ./threshold { Threshold }
 
 pub fn date_of(text: Str) -> Date { Date.parse(text) else panic("a test's date is valid") }
 
@@ -43,4 +44,8 @@ pub fn sealed_nights(nights: Nights) -> List<Segment> {
   }
 
   segments
+}
+
+pub fn threshold_of(text: Str) -> Threshold {
+  Threshold.read(text) else panic("a test's threshold is valid")
 }

@@ -1,0 +1,94 @@
+// Decides which branches of a segment's tree are heavy enough to keep.
+import ./build { Count, Samples }
+import ./segment { Segment }
+import ./threshold { Threshold, is_below }
+import ./tree { Tree }
+
+part proofs/significance
+
+// Whether `node` is `branch` itself or one of its descendants.
+spec fn is_within(tree: Tree, node: Int, branch: Int) -> Bool {
+  decreases node
+
+  if node == branch { return true }
+  0 < node < tree.nodes.size and is_within(tree, tree.nodes[node].parent, branch)
+}
+
+// A branch's weight is all the samples in it, including those that were folded earlier.
+spec fn weight(tree: Tree, counts: [Count], branch: Int) -> Int {
+  counts.sum(count => if is_within(tree, count.node, branch) {
+    count.own + count.folded
+  } else {
+    0
+  })
+}
+
+pub spec fn is_below_in_every_build(segment: Segment, threshold: Threshold, branch: Int) -> Bool {
+  every build in segment.builds {
+    is_below(weight(segment.tree, build.counts, branch), threshold, build.total)
+  }
+}
+
+// Says for each node whether its branch is below the threshold in every build.
+pub fn insignificant_branches(segment: Segment, threshold: Threshold) -> List<Bool> {
+  claim result.size == segment.tree.nodes.size
+  claim every id in 0..result.size {
+    result[id] == is_below_in_every_build(segment, threshold, id)
+  }
+
+  var is_small = List.filled(segment.tree.size(), true)
+  for index, build in segment.builds {
+    invariant is_small.size == segment.tree.nodes.size
+    invariant every id in 0..is_small.size {
+      is_small[id] == every done in segment.builds[..index] {
+        is_below(weight(segment.tree, done.counts, id), threshold, done.total)
+      }
+    }
+
+    limit = threshold.most_below(build.total)
+    weights = branch_weights(segment.tree, build.counts)
+    is_small = List.filled_by(weights.size, id => is_small[id] and weights[id] <= limit)
+  }
+
+  is_small
+}
+
+// Returns every branch's weight. Children come after their parents, so one backward pass is enough.
+fn branch_weights(tree: Tree, counts: [Count]) -> List<Samples> {
+  claim result.size == tree.nodes.size
+  claim every id in 0..result.size { result[id] == weight(tree, counts, id) }
+
+  var weights = List<Samples>.filled(tree.size(), 0)
+  for index, count in counts {
+    invariant weights.size == tree.nodes.size
+    invariant every id in 0..weights.size {
+      weights[id] == gathered(tree, counts[..index], weights.size, id)
+    }
+
+    weights[count.node] += count.own + count.folded
+  }
+
+  for child in reverse 1..tree.size() {
+    invariant weights.size == tree.nodes.size
+    invariant every id in 0..child { weights[id] == gathered(tree, counts, child, id) }
+    invariant every id in child..weights.size { weights[id] == weight(tree, counts, id) }
+
+    proof has_gathered_its_branch(tree, counts, child)
+    prove every id in 0..child {
+      gathered(tree, counts, child, id)
+        == gathered(tree, counts, child + 1, id)
+          + if id == tree.nodes[child].parent {
+            gathered(tree, counts, child + 1, child)
+          } else {
+            0
+          }
+    } by {
+      passes_to_parent(tree, counts, child, id)
+    }
+
+    weights[tree.parent(child)] += weights[child]
+  }
+
+  proof has_gathered_its_branch(tree, counts, 0)
+  weights
+}

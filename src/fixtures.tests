@@ -49,3 +49,13 @@ pub fn sealed_nights(nights: Nights) -> List<Segment> {
 pub fn threshold_of(text: Str) -> Threshold {
   Threshold.read(text) else panic("a test's threshold is valid")
 }
+
+// These are high, so that small profiles have something to fold.
+pub table Level | text: Str {
+  low           | "5%"
+  middle        | "25%"
+  high          | "50%"
+  everything    | "100%"
+}
+
+pub fn Level.threshold(self) -> Threshold { threshold_of(@text) }

@@ -87,6 +87,19 @@ pub fn union(trees: [read Tree]) -> (Tree, List<List<NodeId>>) {
   (united, provisional_ids.map(ids => ids.map(id => final_ids[id])))
 }
 
+// Returns the tree without the marked branches or the names that only they used, and each node's
+// new id. A node that's removed gets the id of its nearest remaining ancestor.
+pub fn Tree.pruned(self, is_removed: [Bool]) -> (Tree, List<NodeId>) {
+  var builder = Builder(), ids: List<NodeId> = [root]
+  for id in 1..@size() {
+    parent = ids[@parent(id)]
+    ids.push(if is_removed[id] { parent } else { builder.child(parent, @name(id)) })
+  }
+
+  (pruned, final_ids) = builder.finish()
+  (pruned, ids.map(id => final_ids[id]))
+}
+
 // Returns each node's position in a depth-first walk that takes siblings in order of their names.
 // It doesn't recurse, since a compiler's stacks can be very deep.
 fn depth_first_ids(nodes: [Node]) -> List<NodeId> {

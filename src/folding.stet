@@ -1,0 +1,38 @@
+// Folds a segment's insignificant branches into their parents.
+import ./build { Build, own_samples_in }
+import ./segment { Segment }
+import ./significance { insignificant_branches, is_below_in_every_build }
+import ./threshold { Threshold }
+
+// Whether a build can take part in a fold at this threshold. After a fold at a higher one, a branch
+// that seems to be absent from the build may really be above this one, so nothing can be judged.
+pub fn can_judge(folded_below: Threshold?, threshold: Threshold) -> Bool {
+  if folded_below is some(earlier) { earlier <= threshold } else { true }
+}
+
+pub fn fold(segment: Segment, threshold: Threshold) -> Segment {
+  require segment.builds.all(build => can_judge(build.folded_below, threshold))
+
+  // Every build stays, with its total.
+  claim result.builds.size == segment.builds.size
+  claim every index, build in segment.builds {
+    result.builds[index].date == build.date and result.builds[index].total == build.total
+  }
+
+  // The samples that get folded are just those in branches below the threshold in every build.
+  claim every index, build in segment.builds {
+    own_samples_in(result.builds[index].counts) == significant_samples(segment, threshold, build)
+  }
+
+  is_folded = insignificant_branches(segment, threshold)
+  (tree, new_ids) = segment.tree.pruned(is_folded)
+  Segment { tree, builds: segment.builds.map(build => build.folded(threshold, is_folded, new_ids)) }
+}
+
+// A build's unfolded samples, less those in branches that are below the threshold in every build.
+spec fn significant_samples(segment: Segment, threshold: Threshold, build: Build) -> Int {
+  build.counts.sum(count => {
+    is_node = count.node < segment.tree.nodes.size
+    if is_node and is_below_in_every_build(segment, threshold, count.node) { 0 } else { count.own }
+  })
+}

@@ -1,4 +1,5 @@
 // One build's sample counts.
+import bytes { Bytes }
 import time { Date }
 import ./threshold { Threshold }
 import ./tree { NodeId }
@@ -26,6 +27,10 @@ pub type Build {
 }
   // The counts always add up to the total.
   claim @total == samples_in(@counts)
+
+pub Build is Bytes { is_saved = true }
+
+pub fn Build.folded_samples(self) -> Samples { @counts.sum(count => count.folded) }
 
 // The counts may be in any order, and may repeat a node.
 pub fn Build.new(date: Date, total: Total, take counts: List<Count>) -> Build {

@@ -71,14 +71,17 @@ fn parse_line(line: [u8]) -> (List<Str>, Samples) {
   (frames, samples)
 }
 
-// Passes each of a build's lines to `add`, in the order of their stacks.
-pub fn write<E>(tree: Tree, build: Build, add: fn([u8]) fails E) {
+// Returns a build's lines, in the order of their stacks.
+pub fn format(tree: Tree, build: Build) -> Text {
+  var text = ""
   for count in build.counts {
     var frames = tree.frames(count.node)
-    if count.own > 0 { add("{frames.join(";")} {count.own}\n") }
+    if count.own > 0 { text.add("{frames.join(";")} {count.own}\n") }
     if count.folded > 0 {
       frames.push(folded_frame)
-      add("{frames.join(";")} {count.folded}\n")
+      text.add("{frames.join(";")} {count.folded}\n")
     }
   }
+
+  text
 }

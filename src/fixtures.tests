@@ -15,11 +15,7 @@ pub fn sealed(date: Str, profile: Str) -> Segment {
 
 // Returns the collapsed stacks of each build.
 pub fn shown(segment: Segment) -> List<Text> {
-  segment.builds.map(build => {
-    var text = ""
-    collapsed.write(segment.tree, build, line => text.add(line.utf8_lossy()))
-    text
-  })
+  segment.builds.map(build => collapsed.format(segment.tree, build))
 }
 
 // Generated profiles use few names and short stacks, so that builds often share stacks and

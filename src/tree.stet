@@ -1,4 +1,5 @@
 // A tree of call stacks, in which stacks that begin with the same frames share those nodes.
+import bytes { Bytes }
 
 // A node's position in its tree. It stands for the stack that leads from the root to it.
 pub type NodeId = Size
@@ -15,6 +16,8 @@ pub type Tree { pub readonly names: List<Text>, pub readonly nodes: List<Node> }
   where nodes.size > 0
     and every id in 1..nodes.size { nodes[id].parent < id }
     and every node in nodes { node.name < names.size }
+
+pub Tree is Bytes { is_saved = true }
 
 pub fn Tree.size(self) -> Size { @nodes.size }
 

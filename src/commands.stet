@@ -1,0 +1,32 @@
+// What each command does. Those that have something to say return it as text.
+import io
+import time { Date }
+import ./collapsed
+import ./dates { Range }
+import ./store { Store }
+
+// A request that doesn't suit what's in the store.
+pub type Refusal = duplicate(Date) | no_builds(Range)
+
+pub fn add(folder: Path, date: Date, input: Path?) -> Text {
+  // The input may come slowly from a pipe, so it's read before the store is locked.
+  var parser = collapsed.Parser()
+  io.reader_or_stdin(input).each_line(line => parser.add_line(line))
+  segment = parser.finish(date)
+
+  store.change(folder, (edit open) => {
+    if not open.manifest.builds_in(dates.day(date)).is_empty() { fail Refusal.duplicate(date) }
+    _ = open.put(segment)
+  })
+
+  "added {date}: {segment.builds[0].total.with_noun("sample", "samples")}\n"
+}
+
+pub fn show(open: Store, date: Date) -> Text {
+  night = dates.day(date)
+  [segment] = open.manifest.segments_in(night) else fail Refusal.no_builds(night)
+  tree = open.read_tree(segment)
+  var text = ""
+  open.each_build(segment, night, build => text = collapsed.format(tree, build))
+  text
+}

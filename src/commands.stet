@@ -2,7 +2,7 @@
 import io
 import time { Date }
 import ./collapsed
-import ./dates { Range }
+import ./dates { Range, all_time }
 import ./store { Store }
 
 // A request that doesn't suit what's in the store.
@@ -29,4 +29,16 @@ pub fn show(open: Store, date: Date) -> Text {
   var text = ""
   open.each_build(segment, night, build => text = collapsed.format(tree, build))
   text
+}
+
+// Reading a build checks its checksum, and that its counts add up to the manifest's total.
+pub fn verify(open: Store) -> Text {
+  var build_count = 0
+  for segment in open.manifest.segments {
+    _ = open.read_tree(segment)
+    open.each_build(segment, all_time, _ => build_count += 1)
+  }
+
+  segments = open.manifest.segments.size.with_noun("segment", "segments")
+  "no damage: {build_count.with_noun("build", "builds")} in {segments}\n"
 }

@@ -5,15 +5,21 @@ import system
 import time { Date }
 import ./collapsed
 import ./commands
+import ./dates { Range, all_time }
+import ./reports
 import ./store
 
 // Keeps years of nightly profiles in the folder STORE. A DATE looks like 2026-03-14.
+// A RANGE is a day, a month or a year, or two of them, as in 2025-11..2026 or 2026-03-14..
 data Options { store: cli.File, command: Command }
 
 type Command =
   | init                                    // make an empty store
   | add(date: Date, file: cli.FileOrDash?)  // add a build's collapsed stacks, from FILE or stdin
   | show(date: Date)                        // print a build's collapsed stacks
+  | builds(range: Range?)                   // list builds, with their totals
+  | segments                                // list segments, with their sizes
+  | verify                                  // read the whole store, and report damage
 
 Options is cli.Cli { store as "STORE", command as "COMMAND" }
 
@@ -29,6 +35,9 @@ fn run(folder: Path, command: Command) -> Text {
     }
     :add(date, file) => commands.add(folder, date, file?.path())
     :show(date) => commands.show(store.open(folder), date)
+    :builds(range) => reports.builds(store.open(folder).manifest.builds_in(range else all_time))
+    :segments => reports.segments(store.open(folder).manifest.segments)
+    :verify => commands.verify(store.open(folder))
   }
 }
 

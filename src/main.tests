@@ -1,5 +1,7 @@
 // These tests run the real main on a simulated machine, whose store is the folder db.
-import server/scenarios { CommandResult, read_file, run_command, start_command, write_file }
+import server/scenarios {
+  CommandResult, read_file, read_file_bytes, run_command, start_command, write_file,
+}
 
 const monday = "main;check 300\nmain;lint;style 4\nmain;parse 696\n"
 const tuesday = "main;check 500\nmain;lint;style 5\nmain;parse 495\n"
@@ -72,5 +74,51 @@ test "a reader that goes away ends the tool with 141" with scenarios {
     process = start_command("db show 2015-03-02")
     process.close_output()
     expect process.wait_for_exit(1m) == 141
+  })
+}
+
+test "builds and segments are listed in order of their dates" with scenarios {
+  with_two_builds(() => {
+    _ = output("add 2014-12-31", input: "main 7")
+    expect output("builds 2014..2015-03-02") == """
+      build       samples  folded  threshold
+      2014-12-31        7       0          -
+      2015-03-02    1,000       0          -
+
+      """
+    expect output("segments") == """
+      segment     builds  functions  nodes  bytes
+      2014-12-31       1          1      1     47
+      2015-03-02       1          5      5     90
+      2015-03-03       1          5      5     90
+
+      """
+    expect read_file_bytes("db/segment-000003")?.size == 47
+  })
+}
+
+test "any damaged byte is reported" (is_manifest: Bool, position: u16, new_byte: u8?)
+    with scenarios {
+  with_two_builds(() => {
+    expect output("verify") == "no damage: 2 builds in 2 segments\n"
+
+    file = if is_manifest { "db/manifest" } else { "db/segment-000002" }
+    var contents = read_file_bytes(file) else panic("the store has this file")
+    at = Int(position) % contents.size
+    if new_byte == contents[at] { return }
+    if new_byte is some(byte) { contents[at] = byte } else { contents.truncate(at) }
+    write_file(file, contents)
+
+    expect run_command("db verify") == failure(3, "{file} is damaged or missing")
+    expect run_command("db show 2015-03-03") == failure(3, "{file} is damaged or missing")
+    if not is_manifest { expect output("show 2015-03-02") == monday }
+  })
+}
+
+test "a sound segment under another's name is damage too" with scenarios {
+  with_two_builds(() => {
+    write_file("db/segment-000002", read_file_bytes("db/segment-000001") else panic("it's there"))
+    expect run_command("db show 2015-03-03")
+      == failure(3, "db/segment-000002 is damaged or missing")
   })
 }

@@ -22,7 +22,7 @@ pub data BuildEntry {
 pub data SegmentEntry {
   id: Int,
   function_count: Size,
-  stack_count: Size,
+  node_count: Size,
   tree: Block,
   builds: List<BuildEntry>,
 } where builds.size > 0
@@ -37,6 +37,8 @@ pub fn checksum(contents: [u8]) -> u32 { crc.crc32c(0, contents) }
 pub fn SegmentEntry.dates(self) -> Range {
   Range { first: @builds[0].date, last: @builds[@builds.size - 1].date }
 }
+
+pub fn SegmentEntry.file_size(self) -> Int { @tree.size + @builds.sum(build => build.block.size) }
 
 // Returns the builds in the range, oldest first.
 pub fn Manifest.builds_in(self, range: Range) -> List<BuildEntry> {

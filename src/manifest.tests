@@ -7,7 +7,7 @@ fn manifest_of(segments: [List<(Str, Total)>]) -> Manifest {
     segments: segments.map(builds => SegmentEntry {
       id: 1,
       function_count: 0,
-      stack_count: 0,
+      node_count: 0,
       tree: block,
       builds: builds.map(((date, total)) => {
         BuildEntry { date: date_of(date), total, folded: 0, folded_below: none, block }

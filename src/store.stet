@@ -76,7 +76,7 @@ pub fn Store.put(edit self, segment: Segment, replaced: [SegmentEntry] = []) -> 
 
   // The root and its empty name aren't counted.
   function_count = segment.tree.names.size - 1
-  entry = SegmentEntry { id, function_count, stack_count: segment.tree.size() - 1, tree, builds }
+  entry = SegmentEntry { id, function_count, node_count: segment.tree.size() - 1, tree, builds }
   @manifest.next_id += 1
   @manifest.segments.retain(live => not replaced.any(gone => gone.id == live.id))
   @manifest.segments.push(entry)

@@ -6,7 +6,7 @@ import ./dates { Range, all_time }
 import ./store { Store }
 
 // A request that doesn't suit what's in the store.
-pub type Refusal = duplicate(Date) | no_builds(Range)
+pub type Refusal = duplicate(Date) | no_builds(Range) | splits_segment(Range)
 
 pub fn add(folder: Path, date: Date, input: Path?) -> Text {
   // The input may come slowly from a pipe, so it's read before the store is locked.

@@ -6,22 +6,31 @@ import time { Date }
 import ./collapsed
 import ./commands
 import ./dates { Range, all_time }
+import ./maintenance
 import ./reports
 import ./store
+import ./threshold { Threshold }
 
 // Keeps years of nightly profiles in the folder STORE. A DATE looks like 2026-03-14.
 // A RANGE is a day, a month or a year, or two of them, as in 2025-11..2026 or 2026-03-14..
 data Options { store: cli.File, command: Command }
 
 type Command =
-  | init                                    // make an empty store
+  | init  // make an empty store
   | add(date: Date, file: cli.FileOrDash?)  // add a build's collapsed stacks, from FILE or stdin
-  | show(date: Date)                        // print a build's collapsed stacks
-  | builds(range: Range?)                   // list builds, with their totals
-  | segments                                // list segments, with their sizes
-  | verify                                  // read the whole store, and report damage
+  | show(date: Date)  // print a build's collapsed stacks
+  | builds(range: Range?)  // list builds, with their totals
+  | segments  // list segments, with their sizes
+  | merge(range: Range)  // merge the segments in a range into one
+  | fold(range: Range, Fold)  // fold the small branches of each segment in a range, for good
+  | verify  // read the whole store, and report damage
+
+data Fold {
+  below: Threshold,  // a share of a build's samples, such as 0.1%
+}
 
 Options is cli.Cli { store as "STORE", command as "COMMAND" }
+Fold is cli.Cli { below as "--below PERCENT" }
 
 const exit_refused = 1
 const exit_io_failed = 2  // std/cli uses this for a bad command line too.
@@ -37,6 +46,8 @@ fn run(folder: Path, command: Command) -> Text {
     :show(date) => commands.show(store.open(folder), date)
     :builds(range) => reports.builds(store.open(folder).manifest.builds_in(range else all_time))
     :segments => reports.segments(store.open(folder).manifest.segments)
+    :merge(range) => maintenance.merge(folder, range)
+    :fold(range, options) => maintenance.fold(folder, range, options.below)
     :verify => commands.verify(store.open(folder))
   }
 }
@@ -45,6 +56,7 @@ fn explain(refusal: commands.Refusal) -> Text {
   match refusal {
     :duplicate(date) => "there's already a build for {date}"
     :no_builds(range) => "there's no build in {range}"
+    :splits_segment(dates) => "the range takes only part of the segment {dates}"
   }
 }
 

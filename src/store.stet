@@ -7,7 +7,7 @@ import bytes
 import file_trees
 import io
 import ./build { Build }
-import ./dates { Range }
+import ./dates { Range, all_time }
 import ./manifest { Block, BuildEntry, Manifest, SegmentEntry, checksum }
 import ./segment { Segment }
 import ./tree { Tree }
@@ -89,13 +89,24 @@ pub fn Store.read_tree(self, segment: SegmentEntry) -> Tree {
 }
 
 // Passes on the segment's builds that are in the range, holding only one in memory at a time.
-pub fn Store.each_build<E>(self, segment: SegmentEntry, range: Range, visit: fn(Build) fails E) {
+pub fn Store.each_build<E>(
+  self,
+  segment: SegmentEntry,
+  range: Range,
+  visit: fn(take Build) fails E,
+) {
   for entry in segment.builds {
     if not range.has(entry.date) { continue }
     build = bytes.try_decode<Build>(@read_block(segment, entry.block)) else fail damaged(segment)
     if build.date != entry.date or build.total != entry.total { fail damaged(segment) }
     visit(build)
   }
+}
+
+pub fn Store.read_segment(self, segment: SegmentEntry) -> Segment {
+  var builds = List<Build>()
+  @each_build(segment, all_time, (take build) => builds.push(build))
+  Segment { tree: @read_tree(segment), builds }
 }
 
 fn Store.read_block(self, segment: SegmentEntry, block: Block) -> List<u8> {

@@ -1,6 +1,8 @@
 // Helpers that the tests of several modules share.
 import time { Date }
+import ./build { Total }
 import ./collapsed
+import ./manifest { Block, BuildEntry, Manifest, SegmentEntry }
 import ./segment { Segment }
 import ./threshold { Threshold }
 
@@ -55,3 +57,19 @@ pub table Level | text: Str {
 }
 
 pub fn Level.threshold(self) -> Threshold { threshold_of(@text) }
+
+// Each segment is a list of dates and totals.
+pub fn manifest_of(segments: [List<(Str, Total)>]) -> Manifest {
+  block = Block { at: 0, size: 0, checksum: 0 }
+  Manifest {
+    segments: segments.map(builds => SegmentEntry {
+      id: 1,
+      function_count: 0,
+      node_count: 0,
+      tree: block,
+      builds: builds.map(((date, total)) => {
+        BuildEntry { date: date_of(date), total, folded: 0, folded_below: none, block }
+      }),
+    }),
+  }
+}

@@ -21,6 +21,7 @@ type Command =
   | show(date: Date)  // print a build's collapsed stacks
   | builds(range: Range?)  // list builds, with their totals
   | segments  // list segments, with their sizes
+  | compact  // merge and fold whatever is old enough
   | merge(range: Range)  // merge the segments in a range into one
   | fold(range: Range, Fold)  // fold the small branches of each segment in a range, for good
   | verify  // read the whole store, and report damage
@@ -46,6 +47,7 @@ fn run(folder: Path, command: Command) -> Text {
     :show(date) => commands.show(store.open(folder), date)
     :builds(range) => reports.builds(store.open(folder).manifest.builds_in(range else all_time))
     :segments => reports.segments(store.open(folder).manifest.segments)
+    :compact => maintenance.compact(folder, time.date(Clock.now()))
     :merge(range) => maintenance.merge(folder, range)
     :fold(range, options) => maintenance.fold(folder, range, options.below)
     :verify => commands.verify(store.open(folder))

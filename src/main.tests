@@ -192,3 +192,38 @@ test "damage stops a merge, and the sound segments stay" with scenarios {
     expect output("show 2015-03-02") == monday
   })
 }
+
+// Each build has one branch with 0.005% of its samples, and one with 0.05%.
+fn add_nights(dates: [Str]) {
+  for date in dates { _ = output("add {date}", input: "a 99945\nb 50\nc 5") }
+}
+
+test "compact merges and folds more as the data gets older" with scenarios {
+  with_empty_store(() => {
+    expect output("compact") == "nothing to do\n"
+    add_nights(["2014-11-01", "2014-12-01", "2014-12-31"])
+    expect output("compact") == "nothing to do\n"
+
+    add_nights(["2015-01-01"])
+    expect output("compact") == "merged 2 segments into 2014-12-01..2014-12-31\n"
+
+    add_nights(["2015-03-30"])
+    expect output("compact") == "folded 2014-11-01 below 0.01%, keeping 2 of 3 nodes\n"
+    expect output("show 2014-11-01") == "[folded] 5\na 99945\nb 50\n"
+
+    add_nights(["2015-12-31"])
+    expect output("compact").ends_with("""
+      merged 2 segments into 2014-11-01..2014-12-31
+      folded 2014-11-01..2014-12-31 below 0.1%, keeping 1 of 2 nodes
+
+      """)
+    expect output("show 2014-12-31") == "[folded] 55\na 99945\n"
+    expect output("compact") == "nothing to do\n"
+
+    // A build that comes late joins its year.
+    add_nights(["2014-12-15"])
+    _ = output("compact")
+    expect output("show 2014-12-15") == "[folded] 55\na 99945\n"
+    expect output("verify") == "no damage: 7 builds in 4 segments\n"
+  })
+}

@@ -1,4 +1,6 @@
 // The commands that rewrite segments. Each returns a line for each thing that it did.
+import time { Date }
+import ./aging { Stage }
 import ./commands { Refusal }
 import ./dates { Range }
 import ./folding { can_judge }
@@ -21,6 +23,20 @@ pub fn fold(folder: Path, range: Range, threshold: Threshold) -> Text {
       } else {
         log.add("skipped {entry.dates()}: it has a build that was folded at a higher threshold\n")
       }
+    }
+
+    log
+  })
+}
+
+// Merges and folds whatever has grown old enough.
+pub fn compact(folder: Path, today: Date) -> Text {
+  apply(folder, (edit open) => {
+    now = aging.present(open.manifest, today) else return ""
+    var log = ""
+    for stage in Stage.all {
+      groups = stage.groups(open.manifest, now)
+      for group in groups { log.add(rewrite(edit open, group, stage.below)) }
     }
 
     log

@@ -1,20 +1,4 @@
-import ./fixtures { date_of }
-
-// Each segment is a list of dates and totals.
-fn manifest_of(segments: [List<(Str, Total)>]) -> Manifest {
-  block = Block { at: 0, size: 0, checksum: 0 }
-  Manifest {
-    segments: segments.map(builds => SegmentEntry {
-      id: 1,
-      function_count: 0,
-      node_count: 0,
-      tree: block,
-      builds: builds.map(((date, total)) => {
-        BuildEntry { date: date_of(date), total, folded: 0, folded_below: none, block }
-      }),
-    }),
-  }
-}
+import ./fixtures { date_of, manifest_of }
 
 test "a manifest reads back as it was written" (manifest: Manifest) {
   expect decode(manifest.encode()) == manifest

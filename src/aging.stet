@@ -1,0 +1,44 @@
+// Decides which segments are old enough to be merged and folded.
+import time { Date }
+import ./dates { Range, all_time }
+import ./manifest { Manifest, SegmentEntry }
+import ./threshold { Threshold }
+
+type Period = month | year
+
+// A period's segments become one, `days` after its last day. Data goes through the stages in order.
+pub table Stage | period: Period | days: Int | below: Threshold? {
+  past_month    | :month         | 1         | none
+  old_month     | :month         | 90        | Threshold { per_million: 100 }
+  old_year      | :year          | 365       | Threshold { per_million: 1000 }
+}
+
+fn Stage.period_of(self, date: Date) -> Range {
+  match @period {
+    :month => dates.month_of(date)
+    :year => dates.year_of(date)
+  }
+}
+
+// Returns the date from which ages are counted, or none for an empty store. Folding is for good, so
+// neither a wrong clock nor a mistyped build date can age the store by itself.
+pub fn present(manifest: Manifest, today: Date) -> Date? {
+  newest = (try manifest.builds_in(all_time).last()).date
+  if newest < today { newest } else { today }
+}
+
+// Whether the period with this build in it ended long enough ago.
+fn Stage.is_due(self, build: Date, now: Date) -> Bool {
+  // No build is touched before it has reached the stage's age itself.
+  claim if result { time.days_between(build, now) >= @days }
+
+  time.days_between(@period_of(build).last, now) >= @days
+}
+
+// Groups the segments that are due by their period. A segment is as young as its newest build.
+pub fn Stage.groups(self, manifest: Manifest, now: Date) -> List<List<SegmentEntry>> {
+  manifest.segments
+    .filter(segment => @is_due(segment.dates().last, now))
+    .group_by(segment => @period_of(segment.dates().last).first)
+    .values()
+}

@@ -1,6 +1,7 @@
 // These tests run the real main on a simulated machine, whose store is the folder db.
 import server/scenarios {
-  CommandResult, read_file, read_file_bytes, run_command, start_command, write_file,
+  CommandResult, check_all_or_nothing, check_concurrent, read_file, read_file_bytes, run_command,
+  start_command, write_file,
 }
 
 const monday = "main;check 300\nmain;lint;style 4\nmain;parse 696\n"
@@ -225,5 +226,53 @@ test "compact merges and folds more as the data gets older" with scenarios {
     _ = output("compact")
     expect output("show 2014-12-15") == "[folded] 55\na 99945\n"
     expect output("verify") == "no damage: 7 builds in 4 segments\n"
+  })
+}
+
+table Change | arguments: Str {
+  add        | "db add 2015-03-04 tuesday"
+  add_other  | "db add 2015-03-04 monday"
+  merge      | "db merge 2015"
+  fold       | "db fold 2015 --below 1%"
+  compact    | "db compact"
+}
+
+const state: List<Text> = ["db segments", "db builds", "db show 2015-03-02", "db verify"]
+
+// The build of 2017 makes the others old enough for every stage of `compact`.
+fn with_old_builds(scene: fn()) {
+  with_two_builds(() => {
+    _ = output("add 2017-01-01 monday")
+    scene()
+  })
+}
+
+test "whatever fails, a change is made completely or not at all" with scenarios {
+  set_time_limit(120s)
+  change = each(Change.add, Change.merge, Change.fold, Change.compact)
+  with_old_builds(() => check_all_or_nothing(change.arguments, reads: state))
+}
+
+test "whatever fails, init can be run again" with scenarios {
+  with_empty_store(() => check_all_or_nothing("new init", reads: ["new verify"]))
+}
+
+test "two changes at once act as if one ran after the other" (first: Change, second: Change)
+    with scenarios {
+  set_time_limit(120s)
+  with_old_builds(() => check_concurrent(first.arguments, second.arguments, reads: state))
+}
+
+test "a reader isn't disturbed by a change that removes its files" with scenarios {
+  reader = each("db show 2015-03-02", "db verify")
+  with_old_builds(() => check_concurrent(reader, "db compact", reads: state))
+}
+
+test "a change removes what a killed run left, and nothing else" with scenarios {
+  with_two_builds(() => {
+    write_file("db/segment-000007", "never listed")
+    write_file("db/segment-7", "someone else's")
+    _ = output("merge ..")
+    expect store_files() == ["segment-000003"] and read_file("db/segment-7") == "someone else's"
   })
 }

@@ -3,6 +3,7 @@ import io
 import time { Date }
 import ./collapsed
 import ./dates { Range, all_time }
+import ./profile { Collector, Profile }
 import ./store { Store }
 
 // A request that doesn't suit what's in the store.
@@ -41,4 +42,17 @@ pub fn verify(open: Store) -> Text {
 
   segments = open.manifest.segments.size.with_noun("segment", "segments")
   "no damage: {build_count.with_noun("build", "builds")} in {segments}\n"
+}
+
+pub fn read_profile(open: Store, range: Range) -> Profile {
+  segments = open.manifest.segments_in(range)
+  if segments.is_empty() { fail Refusal.no_builds(range) }
+
+  var collector = Collector()
+  for segment in segments {
+    collector.begin_segment(open.read_tree(segment))
+    open.each_build(segment, range, build => collector.add(build))
+  }
+
+  collector.finish()
 }

@@ -19,12 +19,19 @@ type Command =
   | init  // make an empty store
   | add(date: Date, file: cli.FileOrDash?)  // add a build's collapsed stacks, from FILE or stdin
   | show(date: Date)  // print a build's collapsed stacks
+  | callers(function: Text, range: Range?, Callers)  // list a function's heaviest callers
   | builds(range: Range?)  // list builds, with their totals
   | segments  // list segments, with their sizes
   | compact  // merge and fold whatever is old enough
   | merge(range: Range)  // merge the segments in a range into one
   | fold(range: Range, Fold)  // fold the small branches of each segment in a range, for good
   | verify  // read the whole store, and report damage
+
+type RowCount = Int where it >= 1
+
+data Callers {
+  top: RowCount = 20,  // how many callers to list
+}
 
 data Fold {
   below: Threshold,  // a share of a build's samples, such as 0.1%
@@ -45,6 +52,10 @@ fn run(folder: Path, command: Command) -> Text {
     }
     :add(date, file) => commands.add(folder, date, file?.path())
     :show(date) => commands.show(store.open(folder), date)
+    :callers(function, range, options) => {
+      profile = commands.read_profile(store.open(folder), range else all_time)
+      reports.callers(profile, function, options.top)
+    }
     :builds(range) => reports.builds(store.open(folder).manifest.builds_in(range else all_time))
     :segments => reports.segments(store.open(folder).manifest.segments)
     :compact => maintenance.compact(folder, time.date(Clock.now()))

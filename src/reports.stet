@@ -1,6 +1,7 @@
 // Lays out the tables that the commands print.
 import unicode { Align }
 import ./manifest { BuildEntry, SegmentEntry }
+import ./profile { Profile }
 
 pub fn builds(entries: [BuildEntry]) -> Text {
   rows = entries.map(build => {
@@ -27,6 +28,49 @@ pub fn segments(entries: [SegmentEntry]) -> Text {
     ],
     rows,
   )
+}
+
+// Lists the heaviest callers of a function, each with its share of that function's samples.
+pub fn callers(profile: Profile, callee: Str, top: Int) -> Text {
+  samples = (profile.functions().get(callee) else profile.unseen()).seen
+  var text = "seen in {whole(samples)} of {counted(profile.total, "sample")}, over {counted(profile.build_count, "build")}\n"
+
+  heaviest = profile.callers(callee)
+    .map((name, estimate) => (Text(name), estimate.seen))
+    .sorted_by(((name, seen)) => (-seen, name[..]))
+  rows = heaviest.first_items(top).map(((name, seen)) => {
+    share = tenths(seen * 100, samples, :half_even)
+    row([whole(seen), "{share}%", if name.is_empty() { "[no caller]" } else { name }])
+  })
+
+  if not rows.is_empty() {
+    text.add(layout([("samples", :right), ("share", :right), ("caller", :left)], rows))
+  }
+
+  text.add(left_out(heaviest.size - rows.size))
+  if profile.folded > 0 {
+    text.add("{counted(profile.folded, "folded sample")} could hide more calls\n")
+  }
+
+  text
+}
+
+fn left_out(row_count: Int) -> Text {
+  if row_count > 0 { "and {row_count.with_commas()} more\n" } else { "" }
+}
+
+fn whole(number: i128) -> Text { number.text().with_commas() }
+
+fn counted(number: i128, noun: Str) -> Text {
+  "{whole(number)} {noun}{if number == 1 { "" } else { "s" }}"
+}
+
+// Writes a fraction with one decimal place.
+fn tenths(numerator: i128, denominator: i128, rounding: Round) -> Text {
+  require numerator >= 0 and denominator > 0
+
+  rounded = (numerator * 10).div_round(denominator, rounding) else panic("the divisor isn't 0")
+  "{whole(rounded / 10)}.{rounded % 10}"
 }
 
 fn row(take cells: List<Text>) -> List<Text> { cells }

@@ -37,6 +37,9 @@ pub fn Tree.frames(self, id: NodeId) -> List<Str> {
   frames
 }
 
+// Returns the number of nodes in each node's branch, counting itself.
+pub fn Tree.branch_sizes(self) -> List<Int> { branch_sizes_of(@nodes) }
+
 // A tree that's still growing. Its ids are provisional until `finish` renumbers them.
 pub type Builder { name_ids: Map<Text, Size>, node_ids: Map<Node, NodeId>, nodes: List<Node> }
 
@@ -47,6 +50,8 @@ pub fn Builder.new() -> Builder {
     nodes: [Node { parent: root, name: 0 }],
   }
 }
+
+pub fn Builder.size(self) -> Size { @nodes.size }
 
 // Returns the node for a call of `name` from the stack `parent`, and adds it if it's new.
 pub fn Builder.child(edit self, parent: NodeId, name: Str) -> NodeId {
@@ -60,7 +65,7 @@ pub fn Builder.child(edit self, parent: NodeId, name: Str) -> NodeId {
 }
 
 // Adds all of another tree's stacks, and returns the provisional id for each of its nodes.
-fn Builder.add_tree(edit self, tree: Tree) -> List<NodeId> {
+pub fn Builder.add_tree(edit self, tree: Tree) -> List<NodeId> {
   var ids: List<NodeId> = [root]
   for id in 1..tree.size() { ids.push(@child(ids[tree.parent(id)], tree.name(id))) }
   ids
@@ -106,9 +111,7 @@ pub fn Tree.pruned(self, is_removed: [Bool]) -> (Tree, List<NodeId>) {
 // Returns each node's position in a depth-first walk that takes siblings in order of their names.
 // It doesn't recurse, since a compiler's stacks can be very deep.
 fn depth_first_ids(nodes: [Node]) -> List<NodeId> {
-  var branch_sizes = List.filled(nodes.size, 1)
-  for id in reverse 1..nodes.size { branch_sizes[nodes[id].parent] += branch_sizes[id] }
-
+  branch_sizes = branch_sizes_of(nodes)
   var by_name = List.filled_by(nodes.size - 1, index => index + 1)
   by_name.sort_by_int(id => nodes[id].name)
 
@@ -121,4 +124,10 @@ fn depth_first_ids(nodes: [Node]) -> List<NodeId> {
 
   for id in 1..nodes.size { ids[id] += ids[nodes[id].parent] }
   ids
+}
+
+fn branch_sizes_of(nodes: [Node]) -> List<Int> {
+  var sizes = List.filled(nodes.size, 1)
+  for id in reverse 1..nodes.size { sizes[nodes[id].parent] += sizes[id] }
+  sizes
 }

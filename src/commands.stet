@@ -2,8 +2,10 @@
 import io
 import time { Date }
 import ./collapsed
+import ./comparison
 import ./dates { Range, all_time }
 import ./profile { Collector, Profile }
+import ./reports
 import ./store { Store }
 
 // A request that doesn't suit what's in the store.
@@ -44,7 +46,17 @@ pub fn verify(open: Store) -> Text {
   "no damage: {build_count.with_noun("build", "builds")} in {segments}\n"
 }
 
-pub fn read_profile(open: Store, range: Range) -> Profile {
+pub fn callers(open: Store, function: Str, range: Range, top: Int) -> Text {
+  reports.callers(read_profile(open, range), function, top)
+}
+
+pub fn compare(open: Store, earlier: Range, later: Range, top: Int) -> Text {
+  before = read_profile(open, earlier)
+  after = read_profile(open, later)
+  reports.comparison(before, after, comparison.by_function(before, after, top), "function")
+}
+
+fn read_profile(open: Store, range: Range) -> Profile {
   segments = open.manifest.segments_in(range)
   if segments.is_empty() { fail Refusal.no_builds(range) }
 

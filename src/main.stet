@@ -20,6 +20,7 @@ type Command =
   | add(date: Date, file: cli.FileOrDash?)  // add a build's collapsed stacks, from FILE or stdin
   | show(date: Date)  // print a build's collapsed stacks
   | callers(function: Text, range: Range?, Callers)  // list a function's heaviest callers
+  | compare(before: Range, after: Range, Compare)  // list what changed between two ranges
   | builds(range: Range?)  // list builds, with their totals
   | segments  // list segments, with their sizes
   | compact  // merge and fold whatever is old enough
@@ -31,6 +32,10 @@ type RowCount = Int where it >= 1
 
 data Callers {
   top: RowCount = 20,  // how many callers to list
+}
+
+data Compare {
+  top: RowCount = 20,  // how many changes to list
 }
 
 data Fold {
@@ -53,8 +58,10 @@ fn run(folder: Path, command: Command) -> Text {
     :add(date, file) => commands.add(folder, date, file?.path())
     :show(date) => commands.show(store.open(folder), date)
     :callers(function, range, options) => {
-      profile = commands.read_profile(store.open(folder), range else all_time)
-      reports.callers(profile, function, options.top)
+      commands.callers(store.open(folder), function, range else all_time, options.top)
+    }
+    :compare(before, after, options) => {
+      commands.compare(store.open(folder), before, after, options.top)
     }
     :builds(range) => reports.builds(store.open(folder).manifest.builds_in(range else all_time))
     :segments => reports.segments(store.open(folder).manifest.segments)

@@ -306,3 +306,64 @@ test "callers are listed by weight, and a recursive stack counts once" with scen
     expect run_command("db callers walk 2016-01-01") == failure(1, "there's no build in 2016-01-01")
   })
 }
+
+test "ranges of different lengths are compared by samples per build" with scenarios {
+  with_two_builds(() => {
+    _ = output("add 2015-04-01", input: "main;check 400\nmain;emit 50\nmain;parse 600")
+    expect output("compare 2015-03 2015-04 --top 4") == """
+      before: 2 builds, 2,000 samples, 0 folded
+      after:  1 build, 1,050 samples, 0 folded
+      no folded samples could hide a difference
+
+      samples per build:
+       before  hidden    after  hidden  change  sure  function
+          0.0     0.0     50.0     0.0   +50.0  yes   emit
+      1,000.0     0.0  1,050.0     0.0   +50.0  yes   main
+          4.5     0.0      0.0     0.0    -4.5  yes   lint
+        595.5     0.0    600.0     0.0    +4.5  yes   parse
+      and 1 more
+
+      """
+    expect output("compare 2015-03 2015-03").ends_with("\nno change is seen\n")
+    expect run_command("db compare 2015 2016-01-01") == failure(1, "there's no build in 2016-01-01")
+  })
+}
+
+test "a comparison says which changes folded samples could account for" with scenarios {
+  with_two_builds(() => {
+    _ = output("fold 2015-03-02 --below 1%")
+    expect output("compare 2015-03-02 2015-03-03 --top 3") == """
+      before: 1 build, 1,000 samples, 4 folded
+      after:  1 build, 1,000 samples, 0 folded
+      4 folded samples could hide a difference
+
+      samples per build:
+      before  hidden  after  hidden  change  sure  function
+       696.0     4.0  495.0     0.0  -201.0  yes   parse
+       300.0     4.0  500.0     0.0  +200.0  yes   check
+         0.0     4.0    5.0     0.0    +5.0  yes   lint
+      and 1 more
+
+      """
+
+    // Nothing has changed here, though lint seems to have gone.
+    _ = output("add 2015-03-04 monday")
+    expect output("compare 2015-03-04 2015-03-02")
+      .contains("   4.0     0.0    0.0     4.0    -4.0  no    lint\n")
+  })
+}
+
+test "sums over many builds can exceed 63 bits" with scenarios {
+  with_empty_store(() => {
+    for day in 1..=3 {
+      _ = output("add 2015-03-0{day}", input: "a;b 9223372036854775807")
+    }
+
+    _ = output("add 2015-03-04", input: "a 1")
+    _ = output("merge ..")
+    _ = output("fold .. --below 100%")
+    expect output("callers b").contains("27,670,116,110,564,327,421  100.0%  a\n")
+    expect output("compare ..2015-03-03 2015-03-04")
+      .contains("-9,223,372,036,854,775,807.0  yes   b")
+  })
+}

@@ -6,6 +6,8 @@ import ./tree { Builder, NodeId, Tree }
 // The true count is at least `seen`, and at most `seen + hidden`.
 pub data Estimate { seen: i128 = 0, hidden: i128 = 0 }
 
+pub spec fn Estimate.allows(self, count: Int) -> Bool { @seen <= count <= @seen + @hidden }
+
 // One node's counts, over all the builds.
 data Tally { own: i128 = 0, folded: i128 = 0 }
 

@@ -1,5 +1,6 @@
 // Lays out the tables that the commands print.
 import unicode { Align }
+import ./comparison { BuildCounts, Comparison, Difference }
 import ./manifest { BuildEntry, SegmentEntry }
 import ./profile { Profile }
 
@@ -53,6 +54,59 @@ pub fn callers(profile: Profile, callee: Str, top: Int) -> Text {
   }
 
   text
+}
+
+// Lists the largest changes. `subject` is the heading for their names.
+pub fn comparison(before: Profile, after: Profile, compared: Comparison, subject: Str) -> Text {
+  var text = "before: {summary(before)}\nafter:  {summary(after)}\n"
+  folded = before.folded + after.folded
+  text.add(
+    if folded == 0 {
+      "no folded samples could hide a difference\n\n"
+    } else {
+      "{counted(folded, "folded sample")} could hide a difference\n\n"
+    }
+  )
+
+  if compared.largest.is_empty() { return text + "no change is seen\n" }
+
+  text.add("samples per build:\n")
+  text.add(
+    layout(
+      [
+        ("before", :right),
+        ("hidden", :right),
+        ("after", :right),
+        ("hidden", :right),
+        ("change", :right),
+        ("sure", :left),
+        (subject, :left),
+      ],
+      compared.largest.map(difference => difference_row(compared.builds, difference)),
+    )
+  )
+
+  text + left_out(compared.left_out)
+}
+
+fn summary(profile: Profile) -> Text {
+  build_count = counted(profile.build_count, "build")
+  "{build_count}, {counted(profile.total, "sample")}, {whole(profile.folded)} folded"
+}
+
+// What's hidden is rounded up, so that it's 0.0 only for an exact count.
+fn difference_row(builds: BuildCounts, difference: Difference) -> List<Text> {
+  Difference { name, before, after } = difference
+  change = builds.change(before.seen, after.seen)
+  [
+    tenths(before.seen, builds.before, :half_even),
+    tenths(before.hidden, builds.before, :ceiling),
+    tenths(after.seen, builds.after, :half_even),
+    tenths(after.hidden, builds.after, :ceiling),
+    "{if change < 0 { "-" } else { "+" }}{tenths(change.abs(), builds.scale(), :half_even)}",
+    if builds.is_certain(before, after) { "yes" } else { "no" },
+    name,
+  ]
 }
 
 fn left_out(row_count: Int) -> Text {

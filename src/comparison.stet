@@ -1,0 +1,66 @@
+// Compares two ranges of builds by their samples per build.
+import ./profile { Estimate, Profile }
+
+// The estimates are sums over each range's builds.
+pub data Difference { name: Text, before: Estimate, after: Estimate }
+
+pub data BuildCounts { before: Int, after: Int }
+
+// `largest` has the differences with the largest changes, in that order.
+pub data Comparison { builds: BuildCounts, largest: List<Difference>, left_out: Int }
+
+// Multiplying a change in samples per build by this makes it a whole number.
+pub fn BuildCounts.scale(self) -> i128 { i128(@before) * @after }
+
+// Returns the change in samples per build, times `scale`.
+pub fn BuildCounts.change(self, before: i128, after: i128) -> i128 {
+  after * @before - before * @after
+}
+
+// Whether the counts differ in the direction that they seem to, whatever the folded samples were.
+pub fn BuildCounts.is_certain(self, before: Estimate, after: Estimate) -> Bool {
+  require @before >= 1 and @after >= 1
+
+  // Folding is never passed off as a change: no counts that the estimates allow show otherwise.
+  claim every earlier: Int, later: Int {
+    if result and before.allows(earlier) and after.allows(later) {
+      (later * @before - earlier * @after) * (after.seen * @before - before.seen * @after) > 0
+    }
+  }
+
+  @change(before.seen + before.hidden, after.seen) > 0
+    or @change(before.seen, after.seen + after.hidden) < 0
+}
+
+// Compares the samples that have each function anywhere in their stack.
+pub fn by_function(before: Profile, after: Profile, top: Int) -> Comparison {
+  earlier = before.functions()
+  later = after.functions()
+  names = Set.of(earlier.keys() + later.keys()).keys().sorted()
+  estimates =
+    names.map(name => (earlier.get(name) else before.unseen(), later.get(name) else after.unseen()))
+  rank(before, after, estimates, top, index => names[index])
+}
+
+// Leaves out what hasn't changed, and keeps ties in order. Only the rows that are kept get a name.
+fn rank(
+  before: Profile,
+  after: Profile,
+  estimates: [(Estimate, Estimate)],
+  top: Int,
+  name_at: fn(Size) -> Text,
+) -> Comparison {
+  builds = BuildCounts { before: before.build_count, after: after.build_count }
+  var changes = List<(Size, i128)>()
+  for index, (earlier, later) in estimates {
+    change = builds.change(earlier.seen, later.seen)
+    if change != 0 { changes.push((index, change.abs())) }
+  }
+
+  changes.sort_by(((_, size)) => -size)
+  largest = changes.first_items(top).map(((index, _)) => {
+    Difference { name: name_at(index), before: estimates[index].0, after: estimates[index].1 }
+  })
+
+  Comparison { builds, largest, left_out: changes.size - largest.size }
+}

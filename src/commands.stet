@@ -2,7 +2,7 @@
 import io
 import time { Date }
 import ./collapsed
-import ./comparison
+import ./comparison { Subject }
 import ./dates { Range, all_time }
 import ./profile { Collector, Profile }
 import ./reports
@@ -50,10 +50,10 @@ pub fn callers(open: Store, function: Str, range: Range, top: Int) -> Text {
   reports.callers(read_profile(open, range), function, top)
 }
 
-pub fn compare(open: Store, earlier: Range, later: Range, top: Int) -> Text {
+pub fn compare(open: Store, earlier: Range, later: Range, subject: Subject, top: Int) -> Text {
   before = read_profile(open, earlier)
   after = read_profile(open, later)
-  reports.comparison(before, after, comparison.by_function(before, after, top), "function")
+  reports.comparison(before, after, comparison.compare(before, after, subject, top), subject.name)
 }
 
 fn read_profile(open: Store, range: Range) -> Profile {

@@ -1,5 +1,8 @@
 // Compares two ranges of builds by their samples per build.
 import ./profile { Estimate, Profile }
+import ./tree { union }
+
+pub type Subject = function | stack
 
 // The estimates are sums over each range's builds.
 pub data Difference { name: Text, before: Estimate, after: Estimate }
@@ -32,14 +35,30 @@ pub fn BuildCounts.is_certain(self, before: Estimate, after: Estimate) -> Bool {
     or @change(before.seen, after.seen + after.hidden) < 0
 }
 
+pub fn compare(before: Profile, after: Profile, subject: Subject, top: Int) -> Comparison {
+  match subject {
+    :function => by_function(before, after, top)
+    :stack => by_stack(before, after, top)
+  }
+}
+
 // Compares the samples that have each function anywhere in their stack.
-pub fn by_function(before: Profile, after: Profile, top: Int) -> Comparison {
+fn by_function(before: Profile, after: Profile, top: Int) -> Comparison {
   earlier = before.functions()
   later = after.functions()
   names = Set.of(earlier.keys() + later.keys()).keys().sorted()
   estimates =
     names.map(name => (earlier.get(name) else before.unseen(), later.get(name) else after.unseen()))
   rank(before, after, estimates, top, index => names[index])
+}
+
+// Compares the samples of each whole stack.
+fn by_stack(before: Profile, after: Profile, top: Int) -> Comparison {
+  (tree, new_ids) = union([before.tree, after.tree])
+  earlier = before.stacks(tree, new_ids[0])
+  later = after.stacks(tree, new_ids[1])
+  estimates = List.filled_by(tree.size(), id => (earlier[id], later[id]))
+  rank(before, after, estimates, top, id => tree.frames(id).join(";"))
 }
 
 // Leaves out what hasn't changed, and keeps ties in order. Only the rows that are kept get a name.

@@ -5,6 +5,7 @@ import system
 import time { Date }
 import ./collapsed
 import ./commands
+import ./comparison { Subject }
 import ./dates { Range, all_time }
 import ./maintenance
 import ./reports
@@ -35,7 +36,8 @@ data Callers {
 }
 
 data Compare {
-  top: RowCount = 20,  // how many changes to list
+  subject: Subject = :function,  // functions with all that they call, or whole stacks
+  top: RowCount = 20,            // how many changes to list
 }
 
 data Fold {
@@ -43,6 +45,7 @@ data Fold {
 }
 
 Options is cli.Cli { store as "STORE", command as "COMMAND" }
+Compare is cli.Cli { subject as "--by" }
 Fold is cli.Cli { below as "--below PERCENT" }
 
 const exit_refused = 1
@@ -61,7 +64,7 @@ fn run(folder: Path, command: Command) -> Text {
       commands.callers(store.open(folder), function, range else all_time, options.top)
     }
     :compare(before, after, options) => {
-      commands.compare(store.open(folder), before, after, options.top)
+      commands.compare(store.open(folder), before, after, options.subject, options.top)
     }
     :builds(range) => reports.builds(store.open(folder).manifest.builds_in(range else all_time))
     :segments => reports.segments(store.open(folder).manifest.segments)

@@ -367,3 +367,19 @@ test "sums over many builds can exceed 63 bits" with scenarios {
       .contains("-9,223,372,036,854,775,807.0  yes   b")
   })
 }
+
+test "a stack that wasn't folded is exact, and one that was is below the threshold" with scenarios {
+  with_empty_store(() => {
+    _ = output("add 2015-03-02", input: "main;check 76\nmain;a 8\nmain;b 8\nmain;lint;style 8")
+    _ = output("fold 2015-03-02 --below 10%")
+    _ = output("add 2015-03-03", input: "main;check 77\nmain;a 8\nmain;lint;style 10\nexit 2")
+    expect output("compare 2015-03-02 2015-03-03 --by stack").ends_with("""
+      before  hidden  after  hidden  change  sure  stack
+         0.0     9.0   10.0     0.0   +10.0  yes   main;lint;style
+         0.0     9.0    8.0     0.0    +8.0  no    main;a
+         0.0     0.0    2.0     0.0    +2.0  yes   exit
+        76.0     0.0   77.0     0.0    +1.0  yes   main;check
+
+      """)
+  })
+}

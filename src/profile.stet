@@ -1,7 +1,7 @@
 // The samples of a range of builds, added up in one tree. The sums are i128s, since each build's
 // total may be as large as an Int.
-import ./build { Build }
-import ./tree { Builder, NodeId, Tree }
+import ./build { Build, Samples }
+import ./tree { Builder, NodeId, Tree, root }
 
 // The true count is at least `seen`, and at most `seen + hidden`.
 pub data Estimate { seen: i128 = 0, hidden: i128 = 0 }
@@ -9,7 +9,9 @@ pub data Estimate { seen: i128 = 0, hidden: i128 = 0 }
 pub spec fn Estimate.allows(self, count: Int) -> Bool { @seen <= count <= @seen + @hidden }
 
 // One node's counts, over all the builds.
-data Tally { own: i128 = 0, folded: i128 = 0 }
+// - `hideable`: the most that any one branch folded into this node can have had.
+// - `ruled_out`: the part of the parent's `hideable` from builds in which this node is still there.
+data Tally { own: i128 = 0, folded: i128 = 0, hideable: i128 = 0, ruled_out: i128 = 0 }
 
 pub type Profile {
   pub readonly tree: Tree,
@@ -40,6 +42,31 @@ pub fn Collector.add(edit self, build: Build) {
     tally.own += count.own
     tally.folded += count.folded
   }
+
+  if build.folded_below is some(threshold) {
+    @add_hideable(build, threshold.most_below(build.total))
+  }
+}
+
+// A fold takes whole branches, each of at most `limit` samples. So in one build, a node is either
+// there with its exact count, or is wholly inside its nearest ancestor's folded samples.
+fn Collector.add_hideable(edit self, build: Build, limit: Samples) {
+  var hideable = Map<NodeId, Samples>(), present = Set<NodeId>()
+
+  // The counts are in depth-first order, so a node's ancestors have been seen before it.
+  for count in build.counts {
+    var id = @ids[count.node]
+    if count.folded > 0 {
+      hideable[id] = min(count.folded, limit)
+      @tallies[id].hideable += hideable[id]
+    }
+
+    while id != root and present.add(id) {
+      parent = @builder.parent(id)
+      if hideable.get(parent) is some(samples) { @tallies[id].ruled_out += samples }
+      id = parent
+    }
+  }
 }
 
 pub fn Collector.finish(self) -> Profile {
@@ -66,6 +93,20 @@ pub fn Profile.functions(self) -> Map<Text, Estimate> { @samples_under(id => id)
 // whose stack begins with it.
 pub fn Profile.callers(self, callee: Str) -> Map<Text, Estimate> {
   @samples_under(id => if @tree.name(id) == callee { @tree.parent(id) } else { none })
+}
+
+// Returns the samples of exactly each stack in `larger`, a tree that has this profile's nodes at
+// `new_ids`.
+pub fn Profile.stacks(self, larger: Tree, new_ids: [NodeId]) -> List<Estimate> {
+  tallies = moved(@tallies, new_ids, larger.size())
+  var estimates: List<Estimate> = [Estimate {}]
+  for id in 1..larger.size() {
+    parent = larger.parent(id)
+    hidden = estimates[parent].hidden + tallies[parent].hideable - tallies[id].ruled_out
+    estimates.push(Estimate { seen: tallies[id].own, hidden })
+  }
+
+  estimates
 }
 
 // The estimate for a function or a call that isn't seen at all.

@@ -53,6 +53,8 @@ pub fn Builder.new() -> Builder {
 
 pub fn Builder.size(self) -> Size { @nodes.size }
 
+pub fn Builder.parent(self, id: NodeId) -> NodeId { @nodes[id].parent }
+
 // Returns the node for a call of `name` from the stack `parent`, and adds it if it's new.
 pub fn Builder.child(edit self, parent: NodeId, name: Str) -> NodeId {
   require parent < @nodes.size

@@ -1,0 +1,187 @@
+// Runs random histories on a real store, and checks it against the profiles as they were given.
+import system { FakeDisk }
+import ./comparison { BuildCounts }
+import ./fixtures { Level, Line, Lines, date_of, profile_text }
+import ./maintenance
+import ./profile { Estimate }
+
+with Fs, Disk, FileInfo, FileControl = FakeDisk.new()
+
+// These are far enough apart for each stage of `compact` to happen.
+const night_dates: [Str; 6] = [
+  "2014-01-01", "2014-01-31", "2014-02-01", "2015-06-01", "2015-06-02", "2016-01-01",
+]
+
+type Night = Int where 0 <= it < 6
+data Span { a: Night, b: Night }
+type Step = merge(Span) | fold(Span, Level) | compact
+type Steps = List<Step> where it.size <= 6
+
+// Every night has a build, and they come in any order, with steps between them.
+data Arrival { order: u8, lines: Lines, steps: Steps }
+type Given = Map<Date, Lines>
+
+fn Span.range(self) -> Range {
+  Range { first: date_of(night_dates[min(@a, @b)]), last: date_of(night_dates[max(@a, @b)]) }
+}
+
+fn perform(step: Step) {
+  _ = match step {
+    :merge(span) => maintenance.merge("db", span.range())
+    :fold(span, level) => maintenance.fold("db", span.range(), level.threshold())
+    :compact => maintenance.compact("db", date_of("2020-01-01"))
+  } catch Refusal(_) {
+    ""
+  }
+}
+
+// Calls `check` after each step, with the builds so far.
+fn play(arrivals: [Arrival; 6], check: fn(Given)) {
+  store.create("db")
+  var given = Given()
+  for night in List.filled_by(6, index => index).sorted_by(index => arrivals[index].order) {
+    date = date_of(night_dates[night])
+    io.save("input", profile_text(arrivals[night].lines))
+    _ = add("db", date, "input")
+    given[date] = arrivals[night].lines
+    for step in arrivals[night].steps {
+      perform(step)
+      check(given)
+    }
+  }
+}
+
+fn samples_where(lines: [Line], matches: fn([Text]) -> Bool) -> Int {
+  lines.sum(line => if matches(line.frames()) { Int(line.samples) } else { 0 })
+}
+
+fn starts_with(frames: [Text], branch: [Text]) -> Bool { frames.first_items(branch.size) == branch }
+
+// Returns the stacks that `show` prints, with their samples.
+fn shown_stacks(open: Store, date: Date) -> List<(List<Text>, Int)> {
+  text = show(open, date)
+  text.lines().map(line => {
+    (stack, digits) = line.cut_last(' ')
+    (stack.split(';').map(frame => Text(frame)), digits?.to_int() else panic("a line has a count"))
+  })
+}
+
+test "totals stay exact, and only what was small in every build is folded" (
+  arrivals: [Arrival; 6],
+) {
+  set_time_limit(120s)
+  var gone = Set<(Date, List<Text>)>()
+  play(arrivals, given => {
+    open = store.open("db")
+    for date, lines in given {
+      stacks = shown_stacks(open, date)
+      expect stacks.sum(((_, samples)) => samples) == samples_where(lines, _ => true)
+
+      for line in lines {
+        frames = line.frames()
+        for depth in 1..=frames.size {
+          branch = frames[..depth]
+          left =
+            stacks.sum(((stack, samples)) => if starts_with(stack, branch) { samples } else { 0 })
+          if left > 0 {
+            expect left == samples_where(lines, stack => starts_with(stack, branch))
+          } else if gone.add((date, copy branch)) {
+            expect_small_in_its_segment(open, given, date, branch)
+          }
+        }
+      }
+    }
+  })
+}
+
+// The branch has just been folded in this build.
+fn expect_small_in_its_segment(open: Store, given: Given, date: Date, branch: [Text]) {
+  threshold = open.manifest.builds_in(dates.day(date))[0].folded_below else panic("it was folded")
+  for build in open.manifest.segments_in(dates.day(date))[0].builds {
+    lines = given[build.date]
+    expect samples_where(lines, stack => starts_with(stack, branch)) * 1_000_000
+      < samples_where(lines, _ => true) * threshold.per_million
+  }
+}
+
+fn lines_in(given: Given, range: Range) -> List<Line> {
+  var all = List<Line>()
+  for date, lines in given {
+    if range.has(date) { all.extend(lines) }
+  }
+
+  all
+}
+
+fn expect_covers(estimate: Estimate, profile: Profile, truth: Int) {
+  expect estimate.seen <= truth <= estimate.seen + estimate.hidden
+  expect 0 <= estimate.hidden <= profile.folded
+}
+
+fn calls(frames: [Text], caller: Str, callee: Str) -> Bool {
+  for depth, frame in frames {
+    if frame == callee and caller == if depth == 0 { "" } else { frames[depth - 1][..] } {
+      return true
+    }
+  }
+
+  false
+}
+
+test "the truth is within every estimate" (arrivals: [Arrival; 6], first: Span, second: Span) {
+  set_time_limit(120s)
+  play(arrivals, given => {
+    earlier = lines_in(given, first.range())
+    later = lines_in(given, second.range())
+    if earlier.is_empty() or later.is_empty() { return }
+
+    open = store.open("db")
+    before = read_profile(open, first.range())
+    after = read_profile(open, second.range())
+    expect before.total == samples_where(earlier, _ => true)
+
+    for callee in ["a", "b", "c"] {
+      for caller in ["", "a", "b", "c"] {
+        estimate = before.callers(callee).get(caller) else before.unseen()
+        expect_covers(
+          estimate,
+          before,
+          samples_where(earlier, stack => calls(stack, caller, callee)),
+        )
+      }
+    }
+
+    builds = BuildCounts {
+      before: given.count((date, _) => first.range().has(date)),
+      after: given.count((date, _) => second.range().has(date)),
+    }
+
+    for subject in Subject.all {
+      compared = comparison.compare(before, after, subject, 1000)
+      expect compared.builds == builds
+      for line in earlier + later {
+        for name in if subject is :stack {
+          List.filled(1, line.frames().join(";"))
+        } else {
+          line.frames()
+        } {
+          was = samples_named(earlier, subject, name)
+          now = samples_named(later, subject, name)
+          if compared.largest.first_where(row => row.name == name) is some(row) {
+            expect_covers(row.before, before, was)
+            expect_covers(row.after, after, now)
+          } else if before.folded + after.folded == 0 {
+            expect was * builds.after == now * builds.before
+          }
+        }
+      }
+    }
+  })
+}
+
+fn samples_named(lines: [Line], subject: Subject, name: Text) -> Int {
+  samples_where(lines, stack => match subject {
+    :function => stack.has(name)
+    :stack => stack.join(";") == name
+  })
+}

@@ -1,0 +1,24 @@
+#!/bin/sh
+# Takes a very deep stack and a very wide profile through each command of the built program.
+set -eu
+
+awk 'BEGIN { for (i = 0; i < 500000; i++) printf "f%d;", i % 7; print "leaf 1000000" }' > deep
+awk 'BEGIN { for (i = 0; i < 500000; i++) print "main;f" i % 1000 ";g" i " 1" }' > wide
+
+"$PROGRAM" db init
+"$PROGRAM" db add 2015-03-02 deep
+"$PROGRAM" db add 2015-03-03 wide
+"$PROGRAM" db merge 2015
+"$PROGRAM" db show 2015-03-02 | cmp - deep
+"$PROGRAM" db show 2015-03-03 | sort > shown
+sort wide | cmp - shown
+
+"$PROGRAM" db callers f1 2015-03-02 | grep -q '^1,000,000  100.0%  f0$'
+"$PROGRAM" db compare 2015-03-02 2015-03-03 | grep -q ' +500,000.0  yes   main$'
+"$PROGRAM" db compare 2015-03-02 2015-03-03 --by stack > changes
+grep -q '^and 499,981 more$' changes
+
+"$PROGRAM" db fold 2015 --below 0.1%
+"$PROGRAM" db show 2015-03-02 | cmp - deep
+test "$("$PROGRAM" db show 2015-03-03 | grep -c '^main;f[0-9]*;\[folded\] 500$')" = 1000
+"$PROGRAM" db verify

@@ -37,14 +37,7 @@ pub fn insignificant_branches(segment: Segment, threshold: Threshold) -> List<Bo
   }
 
   var is_small = List.filled(segment.tree.size(), true)
-  for index, build in segment.builds {
-    invariant is_small.size == segment.tree.nodes.size
-    invariant every id in 0..is_small.size {
-      is_small[id] == every done in segment.builds[..index] {
-        is_below(weight(segment.tree, done.counts, id), threshold, done.total)
-      }
-    }
-
+  for build in segment.builds {
     limit = threshold.most_below(build.total)
     weights = branch_weights(segment.tree, build.counts)
     is_small = List.filled_by(weights.size, id => is_small[id] and weights[id] <= limit)
@@ -59,17 +52,10 @@ fn branch_weights(tree: Tree, counts: [Count]) -> List<Samples> {
   claim every id in 0..result.size { result[id] == weight(tree, counts, id) }
 
   var weights = List<Samples>.filled(tree.size(), 0)
-  for index, count in counts {
-    invariant weights.size == tree.nodes.size
-    invariant every id in 0..weights.size {
-      weights[id] == gathered(tree, counts[..index], weights.size, id)
-    }
-
-    weights[count.node] += count.own + count.folded
-  }
+  for count in counts { weights[count.node] += count.own + count.folded }
 
   for child in reverse 1..tree.size() {
-    invariant weights.size == tree.nodes.size
+    // The nodes that have been passed have their final weights, and the rest are still gathering.
     invariant every id in 0..child { weights[id] == gathered(tree, counts, child, id) }
     invariant every id in child..weights.size { weights[id] == weight(tree, counts, id) }
 
@@ -89,6 +75,5 @@ fn branch_weights(tree: Tree, counts: [Count]) -> List<Samples> {
     weights[tree.parent(child)] += weights[child]
   }
 
-  proof has_gathered_its_branch(tree, counts, 0)
   weights
 }

@@ -14,3 +14,16 @@
 4. A query never passes a folded count off as exact: the true count is at least what's shown, and at most that plus what's said to be hidden.
 5. A command changes the store completely or not at all, even if the power fails or another command runs beside it, and a build that was accepted is never lost.
 6. A damaged file is reported, and never read as different counts.
+
+## Other rules that a user would notice
+- A profile with no samples is refused. Blank lines and lines with a count of 0 are ignored, and spaces around a name are dropped.
+- A build's samples have to add up to at most 2^63 - 1. Sums over builds may be larger.
+- `[folded]` can't be a function's name, so what `show` prints for a folded build can't be added as if it were exact.
+- A build may be added late. It has its own segment until a merge or `compact` takes it in, and `compact` may fold it by itself first.
+- `merge` and `fold` refuse a range that takes only some of a segment's builds.
+- A segment isn't folded at a threshold lower than one already used on any of its builds, since the earlier fold hides how heavy its branches were. `fold` says that it skipped the segment, and `compact` only merges it.
+- `compact` treats a segment as being as young as its newest build.
+- A range with no builds is refused. A function that's never seen isn't an error, since it may have been folded.
+- Rows that tie are in order of their names. `compare` leaves out rows whose visible count per build hasn't changed.
+- A damaged segment stops the commands that have to read it, and no others. Nothing repairs or removes it.
+- `init` leaves an existing store as it is, and refuses any other folder that has files.

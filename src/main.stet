@@ -13,7 +13,7 @@ import ./store
 import ./threshold { Threshold }
 
 // Keeps years of nightly profiles in the folder STORE. A DATE looks like 2026-03-14.
-// A RANGE is a day, a month or a year, or two of them, as in 2025-11..2026 or 2026-03-14..
+// A RANGE is a day, a month or a year, or runs between two, as in 2025-11..2026 or ..2024-06.
 data Options { store: cli.File, command: Command }
 
 type Command =

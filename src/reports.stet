@@ -34,7 +34,8 @@ pub fn segments(entries: [SegmentEntry]) -> Text {
 // Lists the heaviest callers of a function, each with its share of that function's samples.
 pub fn callers(profile: Profile, callee: Str, top: Int) -> Text {
   samples = (profile.functions().get(callee) else profile.unseen()).seen
-  var text = "seen in {whole(samples)} of {counted(profile.total, "sample")}, over {counted(profile.build_count, "build")}\n"
+  build_count = counted(profile.build_count, "build")
+  var text = "seen in {whole(samples)} of {counted(profile.total, "sample")}, over {build_count}\n"
 
   heaviest = profile.callers(callee)
     .map((name, estimate) => (Text(name), estimate.seen))
@@ -127,6 +128,7 @@ fn tenths(numerator: i128, denominator: i128, rounding: Round) -> Text {
   "{whole(rounded / 10)}.{rounded % 10}"
 }
 
+// Makes a list of a literal, which would otherwise be an array.
 fn row(take cells: List<Text>) -> List<Text> { cells }
 
 fn layout(columns: [(Str, Align)], rows: [List<Text>]) -> Text {

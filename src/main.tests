@@ -353,6 +353,54 @@ test "a comparison says which changes folded samples could account for" with sce
   })
 }
 
+test "a comparison counts the folded samples of both ranges" with scenarios {
+  subject = each("function", "stack")
+  with_two_builds(() => {
+    _ = output("fold 2015-03-03 --below 1%")
+    expect output("compare 2015-03-02 2015-03-03 --by {subject}").starts_with("""
+      before: 1 build, 1,000 samples, 0 folded
+      after:  1 build, 1,000 samples, 5 folded
+      5 folded samples could hide a difference
+
+      """)
+
+    _ = output("fold 2015-03-02 --below 1%")
+    expect output("compare 2015-03-02 2015-03-03 --by {subject}")
+      .contains("\n9 folded samples could hide a difference\n")
+  })
+}
+
+test "a comparison that sees no change still says what could hide one" with scenarios {
+  with_empty_store(() => {
+    _ = output("add 2015-03-02", input: "a 99\nb 1")
+    _ = output("add 2015-03-03", input: "a 99\nc 1")
+    _ = output("fold .. --below 2%")
+    expect output("compare 2015-03-02 2015-03-03")
+      .ends_with("\n2 folded samples could hide a difference\n\nno change is seen\n")
+  })
+}
+
+test "what's hidden is shared among its own range's builds, and rounded up" with scenarios {
+  with_empty_store(() => {
+    for day in 1..=3 {
+      _ = output("add 2015-03-0{day}", input: "a 100\nb {Int(day == 1)}")
+    }
+
+    for day in 1..=7 {
+      _ = output("add 2015-04-0{day}", input: "a 200\nb {Int(day == 1)}")
+    }
+
+    _ = output("fold .. --below 2%")
+
+    // Each month has one folded sample, which is 0.33 a build in March and 0.14 in April.
+    expect output("compare 2015-03 2015-04").ends_with("""
+      before  hidden  after  hidden  change  sure  function
+       100.0     0.4  200.0     0.2  +100.0  yes   a
+
+      """)
+  })
+}
+
 test "sums over many builds can exceed 63 bits" with scenarios {
   with_empty_store(() => {
     for day in 1..=3 {

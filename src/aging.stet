@@ -23,6 +23,10 @@ fn Stage.period_of(self, date: Date) -> Range {
 // Returns the date from which ages are counted, or none for an empty store. Folding is for good, so
 // neither a wrong clock nor a mistyped build date can age the store by itself.
 pub fn present(manifest: Manifest, today: Date) -> Date? {
+  claim if result is some(now) {
+    now <= today and manifest.builds_in(all_time).any(build => now <= build.date)
+  }
+
   newest = (try manifest.builds_in(all_time).last()).date
   if newest < today { newest } else { today }
 }

@@ -1,7 +1,7 @@
 // These tests run the real main on a simulated machine, whose store is the folder db.
 import server/scenarios {
-  CommandResult, check_all_or_nothing, check_concurrent, read_file, read_file_bytes, run_command,
-  start_command, write_file,
+  CommandResult, check_all_or_nothing, check_concurrent, move_clock, read_file, read_file_bytes,
+  run_command, start_command, write_file,
 }
 
 const monday = "main;check 300\nmain;lint;style 4\nmain;parse 696\n"
@@ -226,6 +226,29 @@ test "compact merges and folds more as the data gets older" with scenarios {
     _ = output("compact")
     expect output("show 2014-12-15") == "[folded] 55\na 99945\n"
     expect output("verify") == "no damage: 7 builds in 4 segments\n"
+  })
+}
+
+// The simulated machine's clock starts on 2027-03-01.
+test "a mistyped year doesn't make compact fold a build before its time" with scenarios {
+  with_empty_store(() => {
+    add_nights(["2026-12-31", "2072-01-01"])
+    expect output("compact") == "nothing to do\n"
+
+    move_clock(24h * 29)
+    expect output("compact") == "nothing to do\n"
+
+    // December has now been over for 90 days.
+    move_clock(24h)
+    expect output("compact") == "folded 2026-12-31 below 0.01%, keeping 2 of 3 nodes\n"
+  })
+}
+
+test "a clock that's years ahead doesn't make compact fold the newest builds" with scenarios {
+  with_empty_store(() => {
+    add_nights(["2026-12-31", "2027-02-28"])
+    move_clock(24h * 3650)
+    expect output("compact") == "nothing to do\n"
   })
 }
 

@@ -1,7 +1,8 @@
 // These tests run the real main on a simulated machine, whose store is the folder db.
+import codec
 import server/scenarios {
   CommandResult, check_all_or_nothing, check_concurrent, move_clock, read_file, read_file_bytes,
-  run_command, start_command, write_file,
+  remove_file, run_command, start_command, write_file,
 }
 
 const monday = "main;check 300\nmain;lint;style 4\nmain;parse 696\n"
@@ -191,6 +192,69 @@ test "damage stops a merge, and the sound segments stay" with scenarios {
     write_file("db/segment-000002", "")
     expect run_command("db merge ..") == failure(3, "db/segment-000002 is damaged or missing")
     expect output("show 2015-03-02") == monday
+  })
+}
+
+test "a missing segment is damage, for just the commands that have to read it" with scenarios {
+  reader = each(
+    "verify",
+    "show 2015-03-03",
+    "callers check",
+    "compare 2015-03-02 2015-03-03",
+    "merge ..",
+    "fold .. --below 1%",
+    "compact",
+  )
+
+  with_two_builds(() => {
+    remove_file("db/segment-000002")
+    _ = output("add 2015-04-01 monday")
+    listed = output("builds")
+
+    expect run_command("db {reader}") == failure(3, "db/segment-000002 is damaged or missing")
+    expect output("builds") == listed and output("show 2015-03-02") == monday
+  })
+}
+
+test "verify reads every block of a merged segment" with scenarios {
+  with_two_builds(() => {
+    _ = output("merge ..")
+    sound = read_file_bytes("db/segment-000003") else panic("the merge wrote it")
+    for at in 0..sound.size {
+      var damaged = copy sound
+      damaged[at] ^= 1
+      write_file("db/segment-000003", damaged)
+      expect run_command("db verify") == failure(3, "db/segment-000003 is damaged or missing")
+    }
+  })
+}
+
+// The first version wrote these files, for monday and tuesday, merged and then folded at 1%. Stores
+// are kept for years, so don't write them again to suit a new format.
+const first_manifest = """
+  820b3cee8105a105ea1f5e59d85d0f83ffa20383ad4287abfcfa001b45081ea3182604a2052b08f5266e562d9679e819
+  70400483ad4287abfcfa18261ba052aafb182719e8034231251971400583ad4287abfcfa184d1bbd4de89e182719e803
+  42312503fb132b66
+  """
+const first_segment = """
+  826a9714c1644045636865636b446d61696e457061727365a4023016df300000000201010103842b082d967ae279e819
+  704019e803a303aa0af526ccff000401192c01000219b8020003423125842b082d967ae279e819714019e803a303aa0a
+  f526ccff00050119f401000219ef010003423125
+  """
+
+fn from_hex(lines: Str) -> List<u8> {
+  codec.from_hex(lines.replace("\n", "")) else panic("a test's hex is valid")
+}
+
+test "a store that the first version wrote can be read and added to" with scenarios {
+  with_empty_store(() => {
+    write_file("db/manifest", from_hex(first_manifest))
+    write_file("db/segment-000004", from_hex(first_segment))
+    _ = output("add 2015-03-04 monday")
+    _ = output("merge ..")
+    expect output("show 2015-03-02") == "main;[folded] 4\nmain;check 300\nmain;parse 696\n"
+    expect output("show 2015-03-03") == "main;[folded] 5\nmain;check 500\nmain;parse 495\n"
+    expect output("builds 2015-03-03").ends_with("2015-03-03    1,000       5         1%\n")
   })
 }
 

@@ -1,9 +1,11 @@
 // Runs random histories on a real store, and checks it against the profiles as they were given.
 import system { FakeDisk }
 import ./comparison { BuildCounts }
-import ./fixtures { Level, Line, Lines, date_of, profile_text }
+import ./fixtures { Level, Lines, date_of, threshold_of }
 import ./maintenance
+import ./manifest { Manifest, SegmentEntry }
 import ./profile { Estimate }
+import ./threshold { Threshold }
 
 with Fs, Disk, FileInfo, FileControl = FakeDisk.new()
 
@@ -19,40 +21,68 @@ type Steps = List<Step> where it.size <= 6
 
 // Every night has a build, and they come in any order, with steps between them.
 data Arrival { order: u8, lines: Lines, steps: Steps }
-type Given = Map<Date, Lines>
+data Line { frames: List<Text>, samples: Int }
+type Given = Map<Date, List<Line>>
+
+// A generated line has up to 255 samples. The larger scales add a heavy line to every build, so
+// that one of `compact`'s thresholds comes to about 200 samples, and shrink those of `fold` to
+// match.
+table Scale   | heavy_samples: Int | threshold_divisor: Int {
+  small       | 0                  | 1
+  year_folds  | 200_000            | 250
+  month_folds | 2_000_000          | 2500
+}
+
+fn Scale.lines(self, generated: Lines) -> List<Line> {
+  var lines = generated.map(line => Line { frames: line.frames(), samples: line.samples })
+  if @heavy_samples > 0 {
+    lines.push(Line { frames: ["a", "b"], samples: @heavy_samples })
+  }
+
+  lines
+}
+
+fn Scale.threshold(self, level: Level) -> Threshold {
+  Threshold { per_million: level.threshold().per_million / @threshold_divisor }
+}
 
 fn Span.range(self) -> Range {
   Range { first: date_of(night_dates[min(@a, @b)]), last: date_of(night_dates[max(@a, @b)]) }
 }
 
-fn perform(step: Step) {
+fn perform(step: Step, scale: Scale) {
   _ = match step {
     :merge(span) => maintenance.merge("db", span.range())
-    :fold(span, level) => maintenance.fold("db", span.range(), level.threshold())
+    :fold(span, level) => maintenance.fold("db", span.range(), scale.threshold(level))
     :compact => maintenance.compact("db", date_of("2020-01-01"))
   } catch Refusal(_) {
     ""
   }
 }
 
+// A step, and the segments that there were before it.
+data Taken { step: Step, earlier: Manifest }
+
 // Calls `check` after each step, with the builds so far.
-fn play(arrivals: [Arrival; 6], check: fn(Given)) {
+fn play(arrivals: [Arrival; 6], scale: Scale, check: fn(Given, Taken)) {
   store.create("db")
   var given = Given()
   for night in List.filled_by(6, index => index).sorted_by(index => arrivals[index].order) {
     date = date_of(night_dates[night])
-    io.save("input", profile_text(arrivals[night].lines))
+    lines = scale.lines(arrivals[night].lines)
+    io.save("input", lines.map(line => "{line.frames.join(";")} {line.samples}\n").join(""))
     _ = add("db", date, "input")
-    given[date] = arrivals[night].lines
+    given[date] = lines
     for step in arrivals[night].steps {
-      perform(step)
-      check(given)
+      earlier = copy store.open("db").manifest
+      perform(step, scale)
+      check(given, Taken { step, earlier })
     }
   }
 }
 
 fn samples_where(lines: [Line], matches: fn([Text]) -> Bool) -> Int {
-  lines.sum(line => if matches(line.frames()) { Int(line.samples) } else { 0 })
+  lines.sum(line => if matches(line.frames) { line.samples } else { 0 })
 }
 
 fn starts_with(frames: [Text], branch: [Text]) -> Bool { frames.first_items(branch.size) == branch }
@@ -71,14 +101,18 @@ test "totals stay exact, and only what was small in every build is folded" (
 ) {
   set_time_limit(120s)
   var gone = Set<(Date, List<Text>)>()
-  play(arrivals, given => {
+  play(arrivals, each(Scale.all), (given, taken) => {
     open = store.open("db")
     for date, lines in given {
       stacks = shown_stacks(open, date)
       expect stacks.sum(((_, samples)) => samples) == samples_where(lines, _ => true)
 
+      for (stack, samples) in stacks {
+        expect samples == samples_where(lines, frames => shown_as(frames, stacks) == stack)
+      }
+
       for line in lines {
-        frames = line.frames()
+        frames = line.frames
         for depth in 1..=frames.size {
           branch = frames[..depth]
           left =
@@ -86,7 +120,7 @@ test "totals stay exact, and only what was small in every build is folded" (
           if left > 0 {
             expect left == samples_where(lines, stack => starts_with(stack, branch))
           } else if gone.add((date, copy branch)) {
-            expect_small_in_its_segment(open, given, date, branch)
+            expect_small_in_its_segment(open, given, taken, date, branch)
           }
         }
       }
@@ -94,14 +128,56 @@ test "totals stay exact, and only what was small in every build is folded" (
   })
 }
 
-// The branch has just been folded in this build.
-fn expect_small_in_its_segment(open: Store, given: Given, date: Date, branch: [Text]) {
-  threshold = open.manifest.builds_in(dates.day(date))[0].folded_below else panic("it was folded")
-  for build in open.manifest.segments_in(dates.day(date))[0].builds {
-    lines = given[build.date]
-    expect samples_where(lines, stack => starts_with(stack, branch)) * 1_000_000
-      < samples_where(lines, _ => true) * threshold.per_million
+// Returns the stack that should have a line's samples: as much of it as is left, and then [folded].
+fn shown_as(frames: [Text], shown: [(List<Text>, Int)]) -> List<Text> {
+  var kept = List<Text>()
+  for depth, frame in frames {
+    is_left = shown.any(((stack, _)) => starts_with(stack, frames[..depth + 1]))
+    kept.push(if is_left { frame } else { "[folded]" })
+    if not is_left { break }
   }
+
+  kept
+}
+
+test "at the larger scales, compact folds some generated lines and keeps others" {
+  lines: Lines = [
+    fixtures.Line { stack: [:b], samples: 150 },
+    fixtures.Line { stack: [:c], samples: 250 },
+  ]
+
+  arrivals = [Arrival { order: 0, lines, steps: [:compact] }; 6]
+  (scale, night) = each((Scale.year_folds, "2014-01-01"), (Scale.month_folds, "2015-06-01"))
+  play(arrivals, scale, (_, _) => {})
+  expect show(store.open("db"), date_of(night))
+    == "[folded] 150\na;b {scale.heavy_samples}\nc 250\n"
+}
+
+// The branch has just been folded in this build. One `compact` can fold a month and then merge it
+// into its year, and in that case the branch's segment was the month's.
+fn expect_small_in_its_segment(
+  open: Store,
+  given: Given,
+  taken: Taken,
+  date: Date,
+  branch: [Text],
+) {
+  if taken.step is :compact {
+    month = taken.earlier.segments_in(dates.day(date))[0].dates().last.year_month()
+    merged = taken.earlier.segments.filter(segment => segment.dates().last.year_month() == month)
+    if is_small_in(merged, given, branch, threshold_of("0.01%")) { return }
+  }
+
+  threshold = open.manifest.builds_in(dates.day(date))[0].folded_below else panic("it was folded")
+  expect is_small_in(open.manifest.segments_in(dates.day(date)), given, branch, threshold)
+}
+
+fn is_small_in(segments: [SegmentEntry], given: Given, branch: [Text], below: Threshold) -> Bool {
+  segments.all(segment => segment.builds.all(build => {
+    lines = given[build.date]
+    samples_where(lines, stack => starts_with(stack, branch)) * 1_000_000
+      < samples_where(lines, _ => true) * below.per_million
+  }))
 }
 
 fn lines_in(given: Given, range: Range) -> List<Line> {
@@ -130,7 +206,7 @@ fn calls(frames: [Text], caller: Str, callee: Str) -> Bool {
 
 test "the truth is within every estimate" (arrivals: [Arrival; 6], first: Span, second: Span) {
   set_time_limit(120s)
-  play(arrivals, given => {
+  play(arrivals, each(Scale.all), (given, _) => {
     earlier = lines_in(given, first.range())
     later = lines_in(given, second.range())
     if earlier.is_empty() or later.is_empty() { return }
@@ -161,9 +237,9 @@ test "the truth is within every estimate" (arrivals: [Arrival; 6], first: Span, 
       expect compared.builds == builds
       for line in earlier + later {
         for name in if subject is :stack {
-          List.filled(1, line.frames().join(";"))
+          List.filled(1, line.frames.join(";"))
         } else {
-          line.frames()
+          line.frames
         } {
           was = samples_named(earlier, subject, name)
           now = samples_named(later, subject, name)

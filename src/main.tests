@@ -293,6 +293,19 @@ test "compact merges and folds more as the data gets older" with scenarios {
   })
 }
 
+test "one compact judges a month's fold by that month, and a year's by the year" with scenarios {
+  with_empty_store(() => {
+    _ = output("add 2014-01-31", input: "a 200000\nc 201")
+    _ = output("add 2014-02-01", input: "a 200000\nc 1")
+    _ = output("add 2014-03-01", input: "a 200000\nc 100")
+    _ = output("add 2016-01-01", input: "a 1")
+    _ = output("compact")
+    expect output("show 2014-01-31") == "a 200000\nc 201\n"
+    expect output("show 2014-02-01") == "[folded] 1\na 200000\n"
+    expect output("show 2014-03-01") == "a 200000\nc 100\n"
+  })
+}
+
 // The simulated machine's clock starts on 2027-03-01.
 test "a mistyped year doesn't make compact fold a build before its time" with scenarios {
   with_empty_store(() => {

@@ -133,7 +133,7 @@ fn Profile.samples_under(self, credited: fn(NodeId) -> NodeId?) -> Map<Text, Est
     samples = branches[id].own + branches[id].folded
     if id < counted_to[name] or samples == 0 { continue }
 
-    counted_to[name] = id + sizes[id]
+    counted_to[name] = id + Int(sizes[id])
     edit estimate = estimates.get_or_insert(@tree.names[name], @unseen())
     estimate.seen += samples
     estimate.hidden -= branches[id].folded

@@ -2,21 +2,13 @@
 import ./build { Count, Samples }
 import ./segment { Segment }
 import ./threshold { Threshold, is_below }
-import ./tree { Tree }
+import ./tree { Tree, is_within }
 
 part proofs/significance
 
-// Whether `node` is `branch` itself or one of its descendants.
-spec fn is_within(tree: Tree, node: Int, branch: Int) -> Bool {
-  decreases node
-
-  if node == branch { return true }
-  0 < node < tree.nodes.size and is_within(tree, tree.nodes[node].parent, branch)
-}
-
 // A branch's weight is all the samples in it, including those that were folded earlier.
 spec fn weight(tree: Tree, counts: [Count], branch: Int) -> Int {
-  counts.sum(count => if is_within(tree, count.node, branch) {
+  counts.sum(count => if is_within(tree.nodes, count.node, branch) {
     count.own + count.folded
   } else {
     0

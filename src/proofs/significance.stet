@@ -22,7 +22,7 @@ spec fn gathered(tree: Tree, counts: [Count], passed: Int, id: Int) -> Int {
 }
 
 proof fn holder_is_ancestor(tree: Tree, node: Int, id: Int) {
-  claim (holder(tree, node, id + 1) == id) == is_within(tree, node, id)
+  claim (holder(tree, node, id + 1) == id) == is_within(tree.nodes, node, id)
 }
 
 proof fn holder_moves_up(tree: Tree, node: Int, child: Int) {

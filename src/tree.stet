@@ -1,7 +1,8 @@
 // A tree of call stacks, in which stacks that begin with the same frames share those nodes.
 import bytes { Bytes }
+import ./stacks { Stack }
 
-part proofs/branch_sums, proofs/depth_first
+part proofs/branch_sums, proofs/depth_first, proofs/renumbering
 
 // A node's position in its tree. It stands for the stack that leads from the root to it.
 pub type NodeId = Size
@@ -37,6 +38,42 @@ pub spec fn is_within(nodes: [Node], node: Int, branch: Int) -> Bool {
     and is_within(nodes, nodes[node].parent, branch)
 }
 
+// The stack that a node stands for.
+pub spec fn Tree.stack(self, id: Int) -> Stack {
+  decreases id
+
+  if not (0 < id < @nodes.size) { return :empty }
+  :call(@stack(@nodes[id].parent), @names[@nodes[id].name])
+}
+
+// Each name and each stack is stored once, and the nodes are in depth-first order.
+pub spec fn Tree.is_canonical(self) -> Bool {
+  @names[@nodes[root].name] == ""
+    and @names.all_distinct(name => name)
+    and @shares_stacks()
+    and is_depth_first(@nodes)
+}
+
+pub spec fn Tree.shares_stacks(self) -> Bool {
+  every a in 0..@nodes.size {
+    every b in 0..@nodes.size { a == b or @stack(a) != @stack(b) }
+  }
+}
+
+// All that comes between a node and its parent is in the parent's branch.
+pub spec fn is_depth_first(nodes: [Node]) -> Bool {
+  every id in 1..nodes.size {
+    every other in nodes[id].parent..id { is_within(nodes, other, nodes[id].parent) }
+  }
+}
+
+// Each node stands for the same stack as the one at its new id in `other`.
+pub spec fn Tree.maps_to(self, other: Tree, new_ids: [NodeId]) -> Bool {
+  new_ids.size == @nodes.size and every id, new_id in new_ids {
+    new_id < other.nodes.size and other.stack(new_id) == @stack(id)
+  }
+}
+
 pub fn Tree.size(self) -> Size { @nodes.size }
 
 pub fn Tree.parent(self, id: NodeId) -> NodeId { @nodes[id].parent }
@@ -59,15 +96,39 @@ pub fn Tree.frames(self, id: NodeId) -> List<Str> {
 pub fn Tree.branch_sizes(self) -> List<i128> { branch_sums(@nodes, List.filled(@size(), 1)) }
 
 // A tree that's still growing. Its ids are provisional until `finish` renumbers them.
-pub type Builder { name_ids: Map<Text, Size>, node_ids: Map<Node, NodeId>, nodes: List<Node> }
-  claim is_rooted(@nodes)
+pub type Builder {
+  name_ids: Map<Text, Size>,
+  node_ids: Map<Node, NodeId>,
+  nodes: List<Node>,
+  pub readonly stacks: ProofOnly<List<Stack>>,
+}
+  claim is_rooted(@nodes) and @stacks.size == @nodes.size and @stacks[root] == :empty
+  claim numbers_names(@name_ids)
+  claim finds_nodes(@node_ids, @nodes)
+  claim spells_stacks(@name_ids, @nodes, @stacks)
+  // No stack is stored twice.
+  claim @stacks.all_distinct(stack => stack)
 
 pub fn Builder.new() -> Builder {
+  claim result.stacks.size == 1
+
   Builder {
     name_ids: Map.of_pairs([("", 0)]),
     node_ids: Map(),
     nodes: [Node { parent: root, name: 0 }],
+    stacks: proof_only([Stack.empty]),
   }
+}
+
+// Every id that `earlier` gave out still stands for the same stack.
+pub spec fn Builder.extends(self, earlier: Builder) -> Bool {
+  earlier.stacks.size <= @stacks.size
+    and every id in 0..earlier.stacks.size { @stacks[id] == earlier.stacks[id] }
+}
+
+// Each of the tree's first nodes is here, at its place in `ids`.
+pub spec fn Builder.holds(self, tree: Tree, ids: [NodeId]) -> Bool {
+  every node, id in ids { id < @stacks.size and @stacks[id] == tree.stack(node) }
 }
 
 pub fn Builder.size(self) -> Size { @nodes.size }
@@ -77,41 +138,110 @@ pub fn Builder.parent(self, id: NodeId) -> NodeId { @nodes[id].parent }
 // Returns the node for a call of `name` from the stack `parent`, and adds it if it's new.
 pub fn Builder.child(edit self, parent: NodeId, name: Str) -> NodeId {
   require parent < @nodes.size
+  claim @extends(old self)
+  claim result < @stacks.size and @stacks[result] == :call(@stacks[parent], name)
 
   unused_name_id = @name_ids.size
   node = Node { parent, name: @name_ids.get_or_insert(name, unused_name_id) }
+  prove numbers_names(@name_ids) and spells_stacks(@name_ids, @nodes, @stacks)
+  prove @name_ids.get(name) == node.name
   id: NodeId = @node_ids.get_or_insert(node, @nodes.size)
-  if id == @nodes.size { @nodes.push(node) }
+  if id == @nodes.size {
+    prove every other in 1..@nodes.size { @nodes[other] != node }
+    prove every stack in @stacks { stack != :call(@stacks[parent], name) }
+    @nodes.push(node)
+    @stacks = proof_only(@stacks + [Stack.call(@stacks[parent], name)])
+  }
+
   id
 }
 
 // Adds all of another tree's stacks, and returns the provisional id for each of its nodes.
 pub fn Builder.add_tree(edit self, tree: Tree) -> List<NodeId> {
+  claim @extends(old self)
+  claim result.size == tree.nodes.size and @holds(tree, result)
+
   var ids: List<NodeId> = [root]
-  for id in 1..tree.size() { ids.push(@child(ids[tree.parent(id)], tree.name(id))) }
+  for id in 1..tree.size() {
+    invariant @extends(old self) and ids.size == id and @holds(tree, ids)
+
+    ids.push(@child(ids[tree.parent(id)], tree.name(id)))
+  }
+
   ids
 }
 
 // Returns the finished tree, and the final id for each provisional one.
 pub fn Builder.finish(self) -> (Tree, List<NodeId>) {
-  names = @name_ids.keys().sorted()
-  var final_names = List<Size>.filled(names.size, 0)
-  for position, name in names { final_names[@name_ids[name]] = position }
+  claim result.0.is_canonical()
 
-  renamed = @nodes.map(node => Node { ..node, name: final_names[node.name] })
-  final_ids = depth_first_ids(renamed)
-  var nodes = copy renamed
-  for id, node in renamed {
-    nodes[final_ids[id]] = Node { ..node, parent: final_ids[node.parent] }
+  // Renumbering changes no node's stack, and adds no node.
+  claim result.0.nodes.size == @stacks.size and result.1.size == @stacks.size
+  claim every id, final_id in result.1 {
+    final_id < @stacks.size and result.0.stack(final_id) == @stacks[id]
   }
 
-  (Tree { names, nodes }, final_ids)
+  (names, final_names) = sorted_names(@name_ids)
+  renamed = @nodes.map(node => Node { ..node, name: final_names[node.name] })
+  final_ids = depth_first_ids(renamed)
+  tree = Tree { names, nodes: moved(renamed, final_ids) }
+  prove is_named_by(tree.names, renamed, @stacks)
+  proof moving_keeps_stacks(renamed, @stacks, final_ids, tree)
+  (tree, final_ids)
+}
+
+// Returns the names in order, and the final id for each provisional one.
+fn sorted_names(name_ids: Map<Text, Size>) -> (List<Text>, List<Size>) {
+  proved require numbers_names(name_ids)
+  claim result.0.all_distinct(name => name)
+  claim every name, id in name_ids {
+    id < result.1.size and result.1[id] < result.0.size and result.0[result.1[id]] == name
+  }
+
+  names = name_ids.keys().sorted()
+  prove every name, _ in name_ids { names.has(name) }
+  var final_names = List<Size>.filled(names.size, 0)
+  for position, name in names {
+    invariant final_names.size == names.size
+    invariant every done in 0..position {
+      name_ids.get(names[done]) is some(id) and final_names.get(id) == done
+    }
+
+    final_names[name_ids[name]] = position
+  }
+
+  (names, final_names)
+}
+
+fn moved(nodes: [Node], new_ids: [NodeId]) -> List<Node> {
+  proved require is_depth_first_numbering(nodes, new_ids)
+  claim is_moved(nodes, new_ids, result)
+
+  var placed = copy nodes
+  for id, node in nodes {
+    invariant are_placed(nodes, new_ids, placed, id)
+
+    placed[new_ids[id]] = Node { ..node, parent: new_ids[node.parent] }
+  }
+
+  placed
 }
 
 // Returns a tree with the stacks of all these trees, and for each of them, its nodes' new ids.
 pub fn union(trees: [read Tree]) -> (Tree, List<List<NodeId>>) {
+  claim result.0.is_canonical() and result.1.size == trees.size
+  claim every index, tree in trees { tree.maps_to(result.0, result.1[index]) }
+
   var builder = Builder(), provisional_ids = List<List<NodeId>>()
-  for tree in trees { provisional_ids.push(builder.add_tree(tree)) }
+  for index, tree in trees {
+    invariant provisional_ids.size == index
+    invariant every done, ids in provisional_ids {
+      ids.size == trees[done].nodes.size and builder.holds(trees[done], ids)
+    }
+
+    provisional_ids.push(builder.add_tree(tree))
+  }
+
   (united, final_ids) = builder.finish()
   (united, provisional_ids.map(ids => ids.map(id => final_ids[id])))
 }

@@ -1,0 +1,109 @@
+// Why a Builder's nodes stand for the same stacks once they're renumbered.
+part of tree
+
+// Each name has an id of its own.
+spec fn numbers_names(name_ids: Map<Text, Size>) -> Bool {
+  every _, id in name_ids { id < name_ids.size } and every a, a_id in name_ids {
+    every b, b_id in name_ids { a == b or a_id != b_id }
+  }
+}
+
+spec fn finds_nodes(node_ids: Map<Node, NodeId>, nodes: [Node]) -> Bool {
+  every id in 1..nodes.size { node_ids.get(nodes[id]) == id }
+    and every node, id in node_ids { 0 < id < nodes.size and nodes[id] == node }
+}
+
+// Each node's stack is its parent's, and then its own name.
+spec fn spells_stacks(name_ids: Map<Text, Size>, nodes: [Node], stacks: [Stack]) -> Bool {
+  is_rooted(nodes)
+    and stacks.size == nodes.size
+    and name_ids.get("") == nodes[root].name
+    and every id in 1..nodes.size {
+      stacks[id] is :call(caller, name)
+        and caller == stacks[nodes[id].parent]
+        and name_ids.get(name) == nodes[id].name
+    }
+}
+
+// The same, once the names are in a list.
+spec fn is_named_by(names: [Text], nodes: [Node], stacks: [Stack]) -> Bool {
+  is_rooted(nodes)
+    and stacks.size == nodes.size
+    and stacks[root] == :empty
+    and every node in nodes { node.name < names.size }
+    and names[nodes[root].name] == ""
+    and every id in 1..nodes.size {
+      stacks[id] == :call(stacks[nodes[id].parent], names[nodes[id].name])
+    }
+}
+
+// The nodes before `end` are in `placed`, at their new ids and with their parents' new ids.
+spec fn are_placed(nodes: [Node], ids: [NodeId], placed: [Node], end: Int) -> Bool {
+  is_depth_first_numbering(nodes, ids)
+    and placed.size == nodes.size
+    and end <= nodes.size
+    and every id in 0..end {
+      placed[ids[id]].name == nodes[id].name and ids.get(nodes[id].parent) == placed[ids[id]].parent
+    }
+}
+
+spec fn is_moved(nodes: [Node], ids: [NodeId], placed: [Node]) -> Bool {
+  are_placed(nodes, ids, placed, nodes.size)
+}
+
+// The node that got this new id. There is one, since there are only as many ids as nodes.
+spec fn source_of(nodes: [Node], ids: [NodeId], new_id: Int) -> Int {
+  require is_depth_first_numbering(nodes, ids), 0 <= new_id < nodes.size
+  claim 0 <= result < nodes.size and ids[result] == new_id by {
+    pigeonhole_in_range(ids, id => id, 0, nodes.size)
+  }
+
+  ids.find_where(id => id == new_id) else 0
+}
+
+proof fn moving_keeps_stack(nodes: [Node], stacks: [Stack], ids: [NodeId], tree: Tree, id: Int) {
+  require is_named_by(tree.names, nodes, stacks),
+    is_moved(nodes, ids, tree.nodes),
+    0 <= id < nodes.size
+  decreases id
+  claim tree.stack(ids[id]) == stacks[id]
+
+  if id > 0 {
+    moving_keeps_stack(nodes, stacks, ids, tree, nodes[id].parent)
+  }
+}
+
+proof fn moving_keeps_branch(nodes: [Node], ids: [NodeId], placed: [Node], id: Int, branch: Int) {
+  require is_moved(nodes, ids, placed), 0 <= branch <= id < nodes.size, is_within(nodes, id, branch)
+  decreases id
+  claim is_within(placed, ids[id], ids[branch])
+
+  if id != branch {
+    moving_keeps_branch(nodes, ids, placed, nodes[id].parent, branch)
+  }
+}
+
+proof fn moving_keeps_stacks(nodes: [Node], stacks: [Stack], ids: [NodeId], tree: Tree) {
+  require is_named_by(tree.names, nodes, stacks), is_moved(nodes, ids, tree.nodes)
+  require stacks.all_distinct(stack => stack)
+  claim every id in 0..nodes.size { tree.stack(ids[id]) == stacks[id] }
+  claim tree.shares_stacks() and is_depth_first(tree.nodes)
+
+  prove every id in 0..nodes.size { tree.stack(ids[id]) == stacks[id] } by {
+    moving_keeps_stack(nodes, stacks, ids, tree, id)
+  }
+
+  prove every a in 0..nodes.size {
+    every b in 0..nodes.size { a == b or tree.stack(a) != tree.stack(b) }
+  } by {
+    prove tree.stack(a) == stacks[source_of(nodes, ids, a)]
+    prove tree.stack(b) == stacks[source_of(nodes, ids, b)]
+  }
+
+  prove every id in 1..nodes.size {
+    every other in tree.nodes[id].parent..id { is_within(tree.nodes, other, tree.nodes[id].parent) }
+  } by {
+    parent = nodes[source_of(nodes, ids, id)].parent
+    moving_keeps_branch(nodes, ids, tree.nodes, source_of(nodes, ids, other), parent)
+  }
+}

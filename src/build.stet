@@ -1,8 +1,9 @@
 // One build's sample counts.
 import bytes { Bytes }
 import time { Date }
+import ./stacks { Query }
 import ./threshold { Threshold }
-import ./tree { NodeId }
+import ./tree { NodeId, Tree }
 
 pub type Samples = Int where it >= 0
 
@@ -16,6 +17,24 @@ pub data Count { node: NodeId, own: Samples, folded: Samples = 0 }
 pub spec fn samples_in(counts: [Count]) -> Int { counts.sum(count => count.own + count.folded) }
 
 pub spec fn own_samples_in(counts: [Count]) -> Int { counts.sum(count => count.own) }
+
+// The unfolded samples of the stacks that match.
+pub spec fn own_matching(tree: Tree, counts: [Count], query: Query) -> Int {
+  counts.sum(count => if query.matches(tree.stack(count.node)) { count.own } else { 0 })
+}
+
+// The samples that were folded into the stacks that match.
+pub spec fn folded_matching(tree: Tree, counts: [Count], query: Query) -> Int {
+  counts.sum(count => if query.matches(tree.stack(count.node)) { count.folded } else { 0 })
+}
+
+// Each stack has the same samples in both, folded and unfolded, so no query can tell them apart.
+pub spec fn reads_same(tree: Tree, counts: [Count], other_tree: Tree, others: [Count]) -> Bool {
+  every query: Query {
+    own_matching(tree, counts, query) == own_matching(other_tree, others, query)
+      and folded_matching(tree, counts, query) == folded_matching(other_tree, others, query)
+  }
+}
 
 // There's one count for each node that has samples, in the order of the nodes. Each branch that was
 // ever folded had less than `folded_below` of this build's samples.
@@ -36,6 +55,7 @@ pub fn Build.folded_samples(self) -> Samples { @counts.sum(count => count.folded
 pub fn Build.new(date: Date, total: Total, take counts: List<Count>) -> Build {
   proved require total == samples_in(counts)
   claim result.date == date and result.total == total
+  claim every tree: Tree { reads_same(tree, result.counts, tree, old counts) }
 
   Build { date, total, counts: combined(counts) }
 }
@@ -43,6 +63,10 @@ pub fn Build.new(date: Date, total: Total, take counts: List<Count>) -> Build {
 // Returns the same samples for another tree, in which each node has the id `new_ids[node]`.
 pub fn Build.renumbered(self, new_ids: [NodeId]) -> Build {
   claim result.date == @date and result.total == @total
+  claim result.folded_below == @folded_below
+  claim every from: Tree, to: Tree {
+    if from.maps_to(to, new_ids) { reads_same(to, result.counts, from, @counts) }
+  }
 
   counts = @counts.map(count => Count { ..count, node: new_ids[count.node] })
   Build { ..self, counts: combined(counts) }
@@ -71,10 +95,19 @@ pub fn Build.folded(self, threshold: Threshold, is_folded: [Bool], new_ids: [Nod
 fn combined(take counts: List<Count>) -> List<Count> {
   claim samples_in(result) == samples_in(old counts)
   claim own_samples_in(result) == own_samples_in(old counts)
+  claim every tree: Tree { reads_same(tree, result, tree, old counts) }
 
   counts.sort_by_int(count => count.node)
   var sums = List<Count>()
-  for count in counts {
+  for index, count in counts {
+    invariant every tree: Tree, query: Query {
+      own_matching(tree, sums, query) == own_matching(tree, counts[..index], query)
+    }
+
+    invariant every tree: Tree, query: Query {
+      folded_matching(tree, sums, query) == folded_matching(tree, counts[..index], query)
+    }
+
     if sums.last()?.node == count.node {
       edit sum = sums[sums.size - 1]
       sum.own += count.own

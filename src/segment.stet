@@ -1,6 +1,6 @@
 // A segment: some builds, and the tree that their counts refer to.
 import time { Date }
-import ./build { Build }
+import ./build { Build, reads_same }
 import ./tree { NodeId, Tree, union }
 
 // The builds are in order of their dates.
@@ -9,6 +9,20 @@ pub data Segment { tree: Tree, builds: List<Build> }
 // The total of the build with this date, or 0 if there's none.
 spec fn total_on(date: Date, builds: [Build]) -> Int {
   builds.sum(build => if build.date == date { build.total } else { 0 })
+}
+
+// It's the same build, and each stack has the same function names and counts, whatever its id is.
+pub spec fn is_same_build(tree: Tree, build: Build, other_tree: Tree, other: Build) -> Bool {
+  build.date == other.date
+    and build.total == other.total
+    and build.folded_below == other.folded_below
+    and reads_same(tree, build.counts, other_tree, other.counts)
+}
+
+spec fn has_builds_of(tree: Tree, builds: [Build], source: Segment) -> Bool {
+  every given in source.builds {
+    any build in builds { is_same_build(tree, build, source.tree, given) }
+  }
 }
 
 // Returns one segment with all of these builds. Names and stacks that the segments have in common
@@ -20,12 +34,17 @@ pub fn merge(segments: [Segment]) -> Segment {
     total_on(date, result.builds) == segments.sum(segment => total_on(date, segment.builds))
   }
 
+  // Merging changes no answer.
+  claim every segment in segments { has_builds_of(result.tree, result.builds, segment) }
+  claim result.tree.is_canonical()
+
   var trees = List<read Tree>()
   for segment in segments { trees.push(segment.tree) }
   (tree, new_ids) = union(trees)
 
   var builds = List<Build>()
   for index, segment in segments {
+    invariant every done in 0..index { has_builds_of(tree, builds, segments[done]) }
     invariant every date: Date {
       total_on(date, builds) == segments[..index].sum(done => total_on(date, done.builds))
     }
@@ -40,6 +59,11 @@ pub fn merge(segments: [Segment]) -> Segment {
 fn renumbered(builds: [Build], new_ids: [NodeId]) -> List<Build> {
   claim result.size == builds.size
   claim every date: Date { total_on(date, result) == total_on(date, builds) }
+  claim every from: Tree, to: Tree {
+    if from.maps_to(to, new_ids) {
+      every index, build in builds { is_same_build(to, result[index], from, build) }
+    }
+  }
 
   builds.map(build => build.renumbered(new_ids))
 }

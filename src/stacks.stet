@@ -1,3 +1,32 @@
 // Call stacks by their function names, which claims use to say what a node stands for.
 
 pub spec type Stack = empty | call(caller: Stack, function: Text)
+
+// The innermost function. The empty stack has the empty name.
+pub spec fn Stack.name(self) -> Text {
+  match self {
+    :empty => ""
+    :call(_, function) => function
+  }
+}
+
+// Every way in which the program counts samples.
+pub spec type Query =
+  | stack(Stack)                      // exactly this stack
+  | branch(Stack)                     // the stacks that begin with this one
+  | function(Text)                    // the stacks that have this function anywhere
+  | call(caller: Text, callee: Text)  // the stacks in which one calls the other directly
+
+// Whether the stack ends with what the query looks for.
+pub spec fn Query.ends(self, stack: Stack) -> Bool {
+  match self {
+    :stack(wanted) | :branch(wanted) => stack == wanted
+    :function(name) => stack is :call(_, function) and function == name
+    :call(caller, callee) =>
+      stack is :call(outer, function) and function == callee and outer.name() == caller
+  }
+}
+
+pub spec fn Query.matches(self, stack: Stack) -> Bool {
+  @ends(stack) or (self is not :stack(_) and stack is :call(outer, _) and @matches(outer))
+}

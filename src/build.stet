@@ -72,12 +72,52 @@ pub fn Build.renumbered(self, new_ids: [NodeId]) -> Build {
   Build { ..self, counts: combined(counts) }
 }
 
+// In `after`, the samples of each marked branch are folded samples of that branch's parent, and all
+// the others are as they were.
+pub spec fn is_folded_into_parents(
+  tree: Tree,
+  before: [Count],
+  is_folded: [Bool],
+  pruned: Tree,
+  after: [Count],
+) -> Bool {
+  every query: Query {
+    own_matching(pruned, after, query) == own_left(tree, before, is_folded, query)
+      and folded_matching(pruned, after, query) == folded_into(tree, before, is_folded, query)
+  }
+}
+
+pub spec fn own_left(tree: Tree, counts: [Count], is_folded: [Bool], query: Query) -> Int {
+  counts.sum(count => {
+    if is_folded.get(count.node) != true and query.matches(tree.stack(count.node)) {
+      count.own
+    } else {
+      0
+    }
+  })
+}
+
+pub spec fn folded_into(tree: Tree, counts: [Count], is_folded: [Bool], query: Query) -> Int {
+  counts.sum(count => {
+    samples = count.folded + if is_folded.get(count.node) == true { count.own } else { 0 }
+    if query.matches(tree.stack(tree.survivor(is_folded, count.node))) { samples } else { 0 }
+  })
+}
+
 // Like `renumbered`, for a tree that lacks the nodes marked in `is_folded`. Their `new_ids` are
 // those of the ancestors that take their samples.
 pub fn Build.folded(self, threshold: Threshold, is_folded: [Bool], new_ids: [NodeId]) -> Build {
   claim result.date == @date and result.total == @total
   claim own_samples_in(result.counts)
     == @counts.sum(count => if is_folded.get(count.node) == true { 0 } else { count.own })
+  claim result.folded_below == threshold
+  claim every from: Tree, to: Tree {
+    if every id, new_id in new_ids {
+      to.stack(new_id) == from.stack(from.survivor(is_folded, id))
+    } {
+      is_folded_into_parents(from, @counts, is_folded, to, result.counts)
+    }
+  }
 
   counts = @counts.map(count => {
     node = new_ids[count.node]

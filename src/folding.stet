@@ -1,5 +1,5 @@
 // Folds a segment's insignificant branches into their parents.
-import ./build { Build, own_samples_in }
+import ./build { Build, is_folded_into_parents, own_samples_in }
 import ./segment { Segment }
 import ./significance { insignificant_branches, is_below_in_every_build }
 import ./threshold { Threshold }
@@ -24,9 +24,25 @@ pub fn fold(segment: Segment, threshold: Threshold) -> Segment {
     own_samples_in(result.builds[index].counts) == significant_samples(segment, threshold, build)
   }
 
+  // They go to the parents of those branches, and every other sample stays at its stack.
+  claim every index, build in segment.builds {
+    is_folded_into_parents(
+      segment.tree,
+      build.counts,
+      small_branches(segment, threshold),
+      result.tree,
+      result.builds[index].counts,
+    )
+  }
+
   is_folded = insignificant_branches(segment, threshold)
+  prove is_folded == small_branches(segment, threshold)
   (tree, new_ids) = segment.tree.pruned(is_folded)
   Segment { tree, builds: segment.builds.map(build => build.folded(threshold, is_folded, new_ids)) }
+}
+
+spec fn small_branches(segment: Segment, threshold: Threshold) -> [Bool] {
+  range_list(0, segment.tree.nodes.size).map(id => is_below_in_every_build(segment, threshold, id))
 }
 
 // A build's unfolded samples, less those in branches that are below the threshold in every build.

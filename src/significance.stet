@@ -28,6 +28,17 @@ pub fn insignificant_branches(segment: Segment, threshold: Threshold) -> List<Bo
     result[id] == is_below_in_every_build(segment, threshold, id)
   }
 
+  claim segment.tree.marks_whole_branches(result)
+
+  prove every id in 1..segment.tree.nodes.size {
+    every build in segment.builds {
+      weight(segment.tree, build.counts, id)
+        <= weight(segment.tree, build.counts, segment.tree.nodes[id].parent)
+    }
+  } by {
+    parent_is_no_lighter(segment.tree, build.counts, id)
+  }
+
   var is_small = List.filled(segment.tree.size(), true)
   for build in segment.builds {
     limit = threshold.most_below(build.total)

@@ -246,11 +246,38 @@ pub fn union(trees: [read Tree]) -> (Tree, List<List<NodeId>>) {
   (united, provisional_ids.map(ids => ids.map(id => final_ids[id])))
 }
 
+// Whatever is below a marked node is marked too.
+pub spec fn Tree.marks_whole_branches(self, is_removed: [Bool]) -> Bool {
+  is_removed.size == @nodes.size and every id in 1..@nodes.size {
+    if is_removed[@nodes[id].parent] { is_removed[id] }
+  }
+}
+
+// The node itself if it stays, or else the parent of the largest removed branch that it's in.
+pub spec fn Tree.survivor(self, is_removed: [Bool], id: Int) -> Int {
+  decreases id
+
+  if 0 < id < @nodes.size and is_removed.get(id) == true {
+    @survivor(is_removed, @nodes[id].parent)
+  } else {
+    id
+  }
+}
+
 // Returns the tree without the marked branches or the names that only they used, and each node's
 // new id. A node that's removed gets the id of its nearest remaining ancestor.
 pub fn Tree.pruned(self, is_removed: [Bool]) -> (Tree, List<NodeId>) {
+  proved require @marks_whole_branches(is_removed)
+  claim result.0.is_canonical() and result.1.size == @nodes.size
+  claim every id, new_id in result.1 { result.0.stack(new_id) == @stack(@survivor(is_removed, id)) }
+
   var builder = Builder(), ids: List<NodeId> = [root]
   for id in 1..@size() {
+    invariant ids.size == id
+    invariant every done, at in ids {
+      at < builder.stacks.size and builder.stacks[at] == @stack(@survivor(is_removed, done))
+    }
+
     parent = ids[@parent(id)]
     ids.push(if is_removed[id] { parent } else { builder.child(parent, @name(id)) })
   }

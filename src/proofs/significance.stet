@@ -55,3 +55,18 @@ proof fn passes_to_parent(tree: Tree, counts: [Count], child: Int, id: Int) {
     passes_to_parent(tree, counts[..counts.size - 1], child, id)
   }
 }
+
+proof fn is_within_parent(tree: Tree, node: Int, id: Int) {
+  require 0 < id < tree.nodes.size
+  claim if is_within(tree.nodes, node, id) { is_within(tree.nodes, node, tree.nodes[id].parent) }
+}
+
+proof fn parent_is_no_lighter(tree: Tree, counts: [Count], id: Int) {
+  require 0 < id < tree.nodes.size
+  claim weight(tree, counts, id) <= weight(tree, counts, tree.nodes[id].parent)
+
+  if counts.last() is some(last) {
+    is_within_parent(tree, last.node, id)
+    parent_is_no_lighter(tree, counts[..counts.size - 1], id)
+  }
+}

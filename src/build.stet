@@ -111,6 +111,7 @@ pub fn Build.folded(self, threshold: Threshold, is_folded: [Bool], new_ids: [Nod
   claim own_samples_in(result.counts)
     == @counts.sum(count => if is_folded.get(count.node) == true { 0 } else { count.own })
   claim result.folded_below == threshold
+  claim every count in @counts { count.node < is_folded.size }
   claim every from: Tree, to: Tree {
     if every id, new_id in new_ids {
       to.stack(new_id) == from.stack(from.survivor(is_folded, id))

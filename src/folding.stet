@@ -1,8 +1,13 @@
 // Folds a segment's insignificant branches into their parents.
-import ./build { Build, is_folded_into_parents, own_samples_in }
+import ./bounds { Stored, empty_branch_has_all }
+import ./build { Build, folded_into, is_folded_into_parents, own_left, own_samples_in }
 import ./segment { Segment }
-import ./significance { insignificant_branches, is_below_in_every_build }
+import ./significance { insignificant_branches, is_below_in_every_build, weight }
+import ./stacks { Query, Stack }
 import ./threshold { Threshold }
+import ./tree { Tree, branch_is_prefix, root }
+
+part proofs/folding
 
 // Whether a build can take part in a fold at this threshold. After a fold at a higher one, a branch
 // that seems to be absent from the build may really be above this one, so nothing can be judged.
@@ -12,6 +17,7 @@ pub fn can_judge(folded_below: Threshold?, threshold: Threshold) -> Bool {
 
 pub fn fold(segment: Segment, threshold: Threshold) -> Segment {
   require segment.builds.all(build => can_judge(build.folded_below, threshold))
+  proved require segment.tree.shares_stacks()
 
   // Every build stays, with its total.
   claim result.builds.size == segment.builds.size
@@ -35,10 +41,25 @@ pub fn fold(segment: Segment, threshold: Threshold) -> Segment {
     )
   }
 
+  // A count that was within a query's bounds still is, even if the build had been folded before.
+  claim every index, build in segment.builds {
+    Stored { tree: result.tree, build: result.builds[index] }.covers(Stored {
+      tree: segment.tree,
+      build,
+    })
+  }
+
   is_folded = insignificant_branches(segment, threshold)
   prove is_folded == small_branches(segment, threshold)
   (tree, new_ids) = segment.tree.pruned(is_folded)
-  Segment { tree, builds: segment.builds.map(build => build.folded(threshold, is_folded, new_ids)) }
+  builds = segment.builds.map(build => build.folded(threshold, is_folded, new_ids))
+  prove every index, build in segment.builds {
+    Stored { tree, build: builds[index] }.covers(Stored { tree: segment.tree, build })
+  } by {
+    fold_covers(segment, threshold, index, is_folded, Stored { tree, build: builds[index] })
+  }
+
+  Segment { tree, builds }
 }
 
 spec fn small_branches(segment: Segment, threshold: Threshold) -> [Bool] {

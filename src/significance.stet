@@ -7,7 +7,7 @@ import ./tree { Tree, is_within }
 part proofs/significance
 
 // A branch's weight is all the samples in it, including those that were folded earlier.
-spec fn weight(tree: Tree, counts: [Count], branch: Int) -> Int {
+pub spec fn weight(tree: Tree, counts: [Count], branch: Int) -> Int {
   counts.sum(count => if is_within(tree.nodes, count.node, branch) {
     count.own + count.folded
   } else {

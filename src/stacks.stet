@@ -30,3 +30,7 @@ pub spec fn Query.ends(self, stack: Stack) -> Bool {
 pub spec fn Query.matches(self, stack: Stack) -> Bool {
   @ends(stack) or (self is not :stack(_) and stack is :call(outer, _) and @matches(outer))
 }
+
+pub spec fn Stack.starts_with(self, branch: Stack) -> Bool { Query.branch(branch).matches(self) }
+
+pub proof fn starts_with_empty(stack: Stack) { claim stack.starts_with(:empty) }

@@ -107,3 +107,11 @@ proof fn moving_keeps_stacks(nodes: [Node], stacks: [Stack], ids: [NodeId], tree
     moving_keeps_branch(nodes, ids, tree.nodes, source_of(nodes, ids, other), parent)
   }
 }
+
+pub proof fn branch_is_prefix(tree: Tree, id: Int, branch: Int) {
+  require tree.shares_stacks(), 0 <= id < tree.nodes.size, 0 <= branch < tree.nodes.size
+  decreases id
+  claim is_within(tree.nodes, id, branch) == tree.stack(id).starts_with(tree.stack(branch))
+
+  if id > 0 { branch_is_prefix(tree, tree.nodes[id].parent, branch) }
+}

@@ -1,0 +1,107 @@
+// What a stored build says about the profile that it came from. Only claims use this.
+//
+// A new build's bounds are its exact counts. A merge keeps them and a fold only widens them, so the
+// true count stays between them, and a query adds them up over its builds.
+import ./build { Build, folded_matching, own_matching }
+import ./segment { is_same_build }
+import ./stacks { Query, Stack, starts_with_empty }
+import ./tree { Tree }
+
+pub spec data Stored { tree: Tree, build: Build }
+
+pub spec fn Stored.own(self, query: Query) -> Int {
+  claim result >= 0
+
+  own_matching(@tree, @build.counts, query)
+}
+
+pub spec fn Stored.folded(self, query: Query) -> Int {
+  claim result >= 0
+
+  folded_matching(@tree, @build.counts, query)
+}
+
+pub spec fn Stored.samples(self, query: Query) -> Int { @own(query) + @folded(query) }
+
+pub spec fn Stored.all_folded(self) -> Int { @build.counts.sum(count => count.folded) }
+
+// The most samples that any one of its folded branches had.
+pub spec fn Stored.limit(self) -> Int {
+  claim result >= 0
+
+  if @build.folded_below is some(threshold) {
+    (@build.total * threshold.per_million - 1) / 1_000_000
+  } else {
+    0
+  }
+}
+
+// The most that any one branch folded into this stack can have had.
+pub spec fn Stored.hideable(self, stack: Stack) -> Int { min(@folded(:stack(stack)), @limit()) }
+
+// A stack that's still there is exact. Any other may be among its ancestors' folded samples.
+pub spec fn Stored.hidden_at(self, stack: Stack) -> Int {
+  claim result >= 0
+
+  if stack is :call(outer, _) and @samples(:branch(stack)) == 0 {
+    @hidden_at(outer) + @hideable(outer)
+  } else {
+    0
+  }
+}
+
+// The samples that are known to match.
+pub spec fn Stored.seen(self, query: Query) -> Int {
+  if query is :stack(_) { @own(query) } else { @samples(query) }
+}
+
+// How many more may have matched before they were folded.
+pub spec fn Stored.hidden(self, query: Query) -> Int {
+  if query is :stack(stack) { @hidden_at(stack) } else { @all_folded() - @folded(query) }
+}
+
+pub spec fn Stored.most(self, query: Query) -> Int { @seen(query) + @hidden(query) }
+
+// Whatever count `earlier` allows, this allows too.
+pub spec fn Stored.covers(self, earlier: Stored) -> Bool {
+  every query: Query {
+    @seen(query) <= earlier.seen(query) and earlier.most(query) <= @most(query)
+  }
+}
+
+// So a build covers the one that was added, after any number of merges and folds.
+pub proof fn covering_is_transitive(first: Stored, second: Stored, third: Stored) {
+  require second.covers(first), third.covers(second)
+  claim third.covers(first)
+}
+
+// A merged build has the same bounds as before.
+pub proof fn same_build_covers(a: Stored, b: Stored) {
+  require is_same_build(a.tree, a.build, b.tree, b.build)
+  claim a.covers(b) and b.covers(a)
+
+  prove every stack: Stack { a.hidden_at(stack) == b.hidden_at(stack) } by {
+    hides_the_same(a, b, stack)
+  }
+
+  empty_branch_has_all(a)
+  empty_branch_has_all(b)
+}
+
+proof fn hides_the_same(a: Stored, b: Stored, stack: Stack) {
+  require is_same_build(a.tree, a.build, b.tree, b.build)
+  claim a.hidden_at(stack) == b.hidden_at(stack)
+
+  if stack is :call(outer, _) { hides_the_same(a, b, outer) }
+}
+
+pub proof fn empty_branch_has_all(stored: Stored) {
+  claim stored.folded(:branch(:empty)) == stored.all_folded()
+  claim stored.samples(:branch(:empty)) == stored.build.total
+
+  prove every count in stored.build.counts {
+    stored.tree.stack(count.node).starts_with(:empty)
+  } by {
+    starts_with_empty(stored.tree.stack(count.node))
+  }
+}

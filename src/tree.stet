@@ -38,6 +38,10 @@ pub spec fn is_within(nodes: [Node], node: Int, branch: Int) -> Bool {
     and is_within(nodes, nodes[node].parent, branch)
 }
 
+pub spec fn Tree.empty() -> Tree {
+  Tree { names: [""], nodes: [Node { parent: root, name: 0 }] }
+}
+
 // The stack that a node stands for.
 pub spec fn Tree.stack(self, id: Int) -> Stack {
   decreases id
@@ -133,7 +137,65 @@ pub spec fn Builder.holds(self, tree: Tree, ids: [NodeId]) -> Bool {
 
 pub fn Builder.size(self) -> Size { @nodes.size }
 
-pub fn Builder.parent(self, id: NodeId) -> NodeId { @nodes[id].parent }
+pub fn Builder.parent(self, id: NodeId) -> NodeId {
+  require id < @nodes.size
+  claim id == root or (result < id and @stacks[id] is :call(outer, _) and outer == @stacks[result])
+
+  @nodes[id].parent
+}
+
+// Returns these nodes and all of their ancestors, apart from the root.
+pub fn Builder.with_ancestors(self, starts: [NodeId]) -> Set<NodeId> {
+  proved require every start in starts { start < @stacks.size }
+  claim every id in result { 0 < id < @stacks.size }
+  claim every id in 1..@stacks.size {
+    result.has(id) == any start in starts { @stacks[start].starts_with(@stacks[id]) }
+  }
+
+  var found = Set<NodeId>()
+  for index, start in starts {
+    invariant every other: NodeId {
+      found.has(other) == (other != root and is_above_any(@nodes, other, starts[..index]))
+    }
+
+    var id = start
+    while id != root and found.add(id) {
+      invariant id < @nodes.size
+      invariant every other in 0..=id {
+        is_within(@nodes, start, other) == is_within(@nodes, id, other)
+      }
+
+      invariant every other: NodeId {
+        found.has(other)
+          == ((other != root and is_above_any(@nodes, other, starts[..index]))
+            or (other > id and is_within(@nodes, start, other)))
+      }
+
+      id = @parent(id)
+    }
+
+    prove every other in 1..=id {
+      if is_within(@nodes, id, other) { is_above_any(@nodes, other, starts[..index]) }
+    } by {
+      ancestor_is_above_too(@nodes, id, other, starts[..index])
+    }
+
+    prove every other: NodeId {
+      is_above_any(@nodes, other, starts[..index + 1])
+        == (is_above_any(@nodes, other, starts[..index]) or is_within(@nodes, start, other))
+    }
+  }
+
+  prove every start in starts {
+    every id in 1..@stacks.size {
+      is_within(@nodes, start, id) == @stacks[start].starts_with(@stacks[id])
+    }
+  } by {
+    growing_branch_is_prefix(self, start, id)
+  }
+
+  found
+}
 
 // Returns the node for a call of `name` from the stack `parent`, and adds it if it's new.
 pub fn Builder.child(edit self, parent: NodeId, name: Str) -> NodeId {

@@ -115,3 +115,46 @@ pub proof fn branch_is_prefix(tree: Tree, id: Int, branch: Int) {
 
   if id > 0 { branch_is_prefix(tree, tree.nodes[id].parent, branch) }
 }
+
+proof fn growing_branch_is_prefix(builder: Builder, id: Int, branch: Int) {
+  require 0 <= id < builder.nodes.size, 0 <= branch < builder.nodes.size
+  decreases id
+  claim is_within(builder.nodes, id, branch)
+    == builder.stacks[id].starts_with(builder.stacks[branch])
+
+  if id > 0 {
+    growing_branch_is_prefix(builder, builder.nodes[id].parent, branch)
+  }
+}
+
+pub proof fn has_every_prefix(builder: Builder, id: Int, prefix: Stack) {
+  require 0 <= id < builder.stacks.size, builder.stacks[id].starts_with(prefix)
+  decreases id
+  claim builder.stacks.has(prefix)
+
+  if builder.stacks[id] != prefix { has_every_prefix(builder, builder.nodes[id].parent, prefix) }
+}
+
+spec fn is_above_any(nodes: [Node], branch: Int, ids: [NodeId]) -> Bool {
+  any id in ids { is_within(nodes, id, branch) }
+}
+
+pub proof fn within_is_transitive(nodes: [Node], id: Int, inner: Int, outer: Int) {
+  decreases id
+  claim if is_within(nodes, id, inner) and is_within(nodes, inner, outer) {
+    is_within(nodes, id, outer)
+  }
+
+  if 0 < id < nodes.size and nodes[id].parent < id {
+    within_is_transitive(nodes, nodes[id].parent, inner, outer)
+  }
+}
+
+proof fn ancestor_is_above_too(nodes: [Node], inner: Int, outer: Int, ids: [NodeId]) {
+  require is_above_any(nodes, inner, ids), is_within(nodes, inner, outer)
+  claim is_above_any(nodes, outer, ids)
+
+  if ids.first_where(id => is_within(nodes, id, inner)) is some(below) {
+    within_is_transitive(nodes, below, inner, outer)
+  }
+}

@@ -4,7 +4,7 @@
 // true count stays between them, and a query adds them up over its builds.
 import ./build { Build, folded_matching, own_matching }
 import ./segment { is_same_build }
-import ./stacks { Query, Stack, starts_with_empty }
+import ./stacks { Query, Stack, is_in_outer_branch, starts_with_empty }
 import ./tree { Tree }
 
 pub spec data Stored { tree: Tree, build: Build }
@@ -103,5 +103,17 @@ pub proof fn empty_branch_has_all(stored: Stored) {
     stored.tree.stack(count.node).starts_with(:empty)
   } by {
     starts_with_empty(stored.tree.stack(count.node))
+  }
+}
+
+pub proof fn parent_holds_branch(stored: Stored, branch: Stack, outer: Stack) {
+  require branch is :call(caller, _) and caller == outer
+  claim stored.samples(:branch(outer))
+    >= stored.samples(:branch(branch)) + stored.folded(:stack(outer))
+
+  prove every stack: Stack {
+    if stack.starts_with(branch) { stack.starts_with(outer) and stack != outer }
+  } by {
+    is_in_outer_branch(stack, branch, outer)
   }
 }

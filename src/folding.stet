@@ -1,5 +1,5 @@
 // Folds a segment's insignificant branches into their parents.
-import ./bounds { Stored, empty_branch_has_all }
+import ./bounds { Stored, empty_branch_has_all, parent_holds_branch }
 import ./build { Build, folded_into, is_folded_into_parents, own_left, own_samples_in }
 import ./segment { Segment }
 import ./significance { insignificant_branches, is_below_in_every_build, weight }

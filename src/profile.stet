@@ -3,14 +3,20 @@
 import ./bounds { Stored }
 import ./build { Build, Count, Samples }
 import ./stacks { Query, Stack, starts_with_empty }
-import ./tree { Builder, NodeId, Tree, has_every_prefix, root }
+import ./tree { Builder, NodeId, Tree, branch_sum, branch_sums, has_every_prefix, is_within, root }
 
-part proofs/tallies
+part proofs/estimates, proofs/tallies
 
 // The true count is at least `seen`, and at most `seen + hidden`.
 pub data Estimate { seen: i128 = 0, hidden: i128 = 0 }
 
 pub spec fn Estimate.allows(self, count: Int) -> Bool { @seen <= count <= @seen + @hidden }
+
+// The estimate is just what these builds' own bounds add up to.
+pub spec fn Estimate.answers(self, query: Query, builds: [Stored]) -> Bool {
+  @seen == builds.sum(stored => stored.seen(query))
+    and @hidden == builds.sum(stored => stored.hidden(query))
+}
 
 // One node's counts, over all the builds.
 // - `hideable`: the most that any one branch folded into this node can have had.
@@ -236,25 +242,48 @@ fn moved(tallies: [Tally], new_ids: [NodeId], node_count: Size) -> List<Tally> {
 }
 
 // Returns the samples that have each function anywhere in their stack.
-pub fn Profile.functions(self) -> Map<Text, Estimate> { @samples_under(id => id) }
+pub fn Profile.functions(self) -> Map<Text, Estimate> {
+  claim every name: Text {
+    (result.get(name) else @unseen()).answers(:function(name), @builds)
+  }
+
+  @samples_under(none)
+}
 
 // Returns the samples in which each function calls `callee` directly. The empty name has those
 // whose stack begins with it.
 pub fn Profile.callers(self, callee: Str) -> Map<Text, Estimate> {
-  @samples_under(id => if @tree.name(id) == callee { @tree.parent(id) } else { none })
+  claim every name: Text {
+    (result.get(name) else @unseen()).answers(:call(name, callee), @builds)
+  }
+
+  @samples_under(callee)
 }
 
 // Returns the samples of exactly each stack in `larger`, a tree that has this profile's nodes at
 // `new_ids`.
 pub fn Profile.stacks(self, larger: Tree, new_ids: [NodeId]) -> List<Estimate> {
   proved require @tree.maps_to(larger, new_ids) and larger.shares_stacks()
+  claim result.size == larger.nodes.size and result[root] == Estimate {}
+  claim every id in 1..result.size { result[id].answers(:stack(larger.stack(id)), @builds) }
 
   tallies = moved(@tallies, new_ids, larger.size())
+  proof moving_keeps_tallies(stacks_of(@tree), @tallies, @builds, new_ids, larger, tallies)
   var estimates: List<Estimate> = [Estimate {}]
   for id in 1..larger.size() {
+    invariant estimates.size == id and estimates[root] == Estimate {}
+    invariant every done in 1..id { estimates[done].answers(:stack(larger.stack(done)), @builds) }
+
     parent = larger.parent(id)
     hidden = estimates[parent].hidden + tallies[parent].hideable - tallies[id].ruled_out
     estimates.push(Estimate { seen: tallies[id].own, hidden })
+    proof hidden_passes_down(
+      @builds,
+      larger.stack(parent),
+      tallies[parent],
+      larger.stack(id),
+      tallies[id],
+    )
   }
 
   estimates
@@ -263,32 +292,64 @@ pub fn Profile.stacks(self, larger: Tree, new_ids: [NodeId]) -> List<Estimate> {
 // The estimate for a function or a call that isn't seen at all.
 pub fn Profile.unseen(self) -> Estimate { Estimate { hidden: @folded } }
 
-// Credits each node's branch to the name of the node that `credited` returns, if any. A sample
-// counts once for a name, however often its stack recurses. Any other folded sample may belong too.
-fn Profile.samples_under(self, credited: fn(NodeId) -> NodeId?) -> Map<Text, Estimate> {
-  var branches = copy @tallies
-  for id in reverse 1..@tree.size() {
-    branch = branches[id]
-    edit parent = branches[@tree.parent(id)]
-    parent.own += branch.own
-    parent.folded += branch.folded
+// Credits each node's branch to its own name, or with a callee, each of that function's branches to
+// its caller's name. A sample counts once for a name, however often its stack recurses. Any other
+// folded sample may belong too.
+fn Profile.samples_under(self, callee: Str?) -> Map<Text, Estimate> {
+  claim every name: Text {
+    (result.get(name) else @unseen()).answers(query_for(name, callee), @builds)
+  }
+
+  own = branch_sums(@tree.nodes, @tallies.map(tally => tally.own))
+  folded = branch_sums(@tree.nodes, @tallies.map(tally => tally.folded))
+  prove every name: Text { @has_credited(@unseen(), query_for(name, callee), 1) } by {
+    starts_with_no_credit(self, query_for(name, callee))
+  }
+
+  prove every name: Text {
+    every id in 0..@tree.nodes.size { not is_credited(@tree, query_for(name, callee), id, 1) }
   }
 
   // In depth-first order a branch is a run of ids, so a node before `counted_to` is inside a branch
   // that has been credited to that name already.
   sizes = @tree.branch_sizes()
-  var estimates = Map<Text, Estimate>(), counted_to = List.filled(@tree.names.size, 0)
+  var estimates = Map<Text, Estimate>(), counted_to = List<i128>.filled(@tree.names.size, 0)
   for id in 1..@tree.size() {
-    owner = credited(id) else continue
-    name = @tree.nodes[owner].name
-    samples = branches[id].own + branches[id].folded
-    if id < counted_to[name] or samples == 0 { continue }
+    invariant marks_credited(@tree, callee, counted_to, id)
+    invariant every name: Text {
+      @has_credited(estimates.get(name) else @unseen(), query_for(name, callee), id)
+    }
 
-    counted_to[name] = id + Int(sizes[id])
+    proof passes_node(self, callee, counted_to, sizes[id], id)
+    prove every text: Text {
+      credit_grows(self, query_for(text, callee), id, own[id], folded[id])
+    } by {
+      credits_branch(self, query_for(text, callee), id)
+    }
+
+    name = credited_name(@tree, callee, id) else continue
+    if id < counted_to[name] { continue }
+    counted_to[name] = id + sizes[id]
+
+    samples = own[id] + folded[id]
+    if own[id] == 0 and folded[id] == 0 { continue }
     edit estimate = estimates.get_or_insert(@tree.names[name], @unseen())
     estimate.seen += samples
-    estimate.hidden -= branches[id].folded
+    estimate.hidden -= folded[id]
+  }
+
+  prove every name: Text {
+    (estimates.get(name) else @unseen()).answers(query_for(name, callee), @builds)
+  } by {
+    full_credit_answers(self, estimates.get(name) else @unseen(), query_for(name, callee))
   }
 
   estimates
+}
+
+fn credited_name(tree: Tree, callee: Str?, id: NodeId) -> Size? {
+  require 0 < id < tree.nodes.size
+
+  function = callee else return tree.nodes[id].name
+  if tree.name(id) == function { tree.nodes[tree.parent(id)].name } else { none }
 }

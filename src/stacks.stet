@@ -34,3 +34,14 @@ pub spec fn Query.matches(self, stack: Stack) -> Bool {
 pub spec fn Stack.starts_with(self, branch: Stack) -> Bool { Query.branch(branch).matches(self) }
 
 pub proof fn starts_with_empty(stack: Stack) { claim stack.starts_with(:empty) }
+
+spec fn depth(stack: Stack) -> Int {
+  if stack is :call(outer, _) { depth(outer) + 1 } else { 0 }
+}
+
+pub proof fn is_in_outer_branch(stack: Stack, branch: Stack, outer: Stack) {
+  require branch is :call(caller, _) and caller == outer
+  claim if stack.starts_with(branch) { stack.starts_with(outer) and depth(stack) > depth(outer) }
+
+  if stack is :call(shorter, _) { is_in_outer_branch(shorter, branch, outer) }
+}

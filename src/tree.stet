@@ -97,7 +97,28 @@ pub fn Tree.frames(self, id: NodeId) -> List<Str> {
 }
 
 // Returns the number of nodes in each node's branch, counting itself.
-pub fn Tree.branch_sizes(self) -> List<i128> { branch_sums(@nodes, List.filled(@size(), 1)) }
+pub fn Tree.branch_sizes(self) -> List<i128> {
+  proved require is_depth_first(@nodes)
+
+  // A branch is a run of ids.
+  claim result.size == @nodes.size
+  claim every branch, size in result {
+    every id in 0..@nodes.size {
+      is_within(@nodes, id, branch) == (branch <= id < branch + size)
+    }
+  }
+
+  ones = List<i128>.filled(@size(), 1)
+  prove every branch in 0..@nodes.size {
+    every id in 0..@nodes.size {
+      is_within(@nodes, id, branch) == (branch <= id < branch + branch_sum(@nodes, ones, branch))
+    }
+  } by {
+    branch_is_run(@nodes, ones, branch, @nodes.size)
+  }
+
+  branch_sums(@nodes, ones)
+}
 
 // A tree that's still growing. Its ids are provisional until `finish` renumbers them.
 pub type Builder {

@@ -164,3 +164,35 @@ proof fn layout_is_depth_first(nodes: [Node], sizes: [i128], offsets: [Size], id
     run_is_branch(nodes, sizes, offsets, ids, other, nodes[id].parent)
   }
 }
+
+proof fn branch_has_no_gaps(nodes: [Node], branch: Int, middle: Int, id: Int) {
+  require is_depth_first(nodes), 0 <= branch <= middle <= id, is_within(nodes, id, branch)
+  decreases id
+  claim is_within(nodes, middle, branch)
+
+  if middle < id {
+    parent = nodes[id].parent
+    if middle <= parent {
+      branch_has_no_gaps(nodes, branch, middle, parent)
+    } else {
+      within_is_transitive(nodes, middle, parent, branch)
+    }
+  }
+}
+
+proof fn branch_is_run(nodes: [Node], ones: [i128], branch: Int, end: Int) {
+  require is_depth_first(nodes), ones.size == nodes.size, every one in ones { one == 1 }
+  require 0 <= branch, 0 <= end <= nodes.size
+  decreases end
+  claim 0 <= partial_sum(nodes, ones, branch, end) <= max(end - branch, 0)
+  claim every id in 0..end {
+    is_within(nodes, id, branch) == (branch <= id < branch + partial_sum(nodes, ones, branch, end))
+  }
+
+  if end > 0 {
+    branch_is_run(nodes, ones, branch, end - 1)
+    if branch < end - 1 and is_within(nodes, end - 1, branch) {
+      branch_has_no_gaps(nodes, branch, end - 2, end - 1)
+    }
+  }
+}

@@ -50,17 +50,6 @@ proof fn takes_marked_nodes(cut: Cut, id: Int) {
   }
 }
 
-spec fn depth(stack: Stack) -> Int {
-  if stack is :call(outer, _) { depth(outer) + 1 } else { 0 }
-}
-
-proof fn is_in_outer_branch(stack: Stack, branch: Stack, outer: Stack) {
-  require branch is :call(caller, _) and caller == outer
-  claim if stack.starts_with(branch) { stack.starts_with(outer) and depth(stack) > depth(outer) }
-
-  if stack is :call(shorter, _) { is_in_outer_branch(shorter, branch, outer) }
-}
-
 proof fn kept_is_prefix(cut: Cut, stack: Stack, query: Query) {
   require query is not :stack(_)
   claim if query.matches(cut.kept(stack)) { query.matches(stack) }
@@ -202,18 +191,6 @@ proof fn samples_in_branch(stored: Stored, branch: Stack) {
     } else {
       0
     })
-}
-
-proof fn parent_holds_branch(stored: Stored, branch: Stack, outer: Stack) {
-  require branch is :call(caller, _) and caller == outer
-  claim stored.samples(:branch(outer))
-    >= stored.samples(:branch(branch)) + stored.folded(:stack(outer))
-
-  prove every stack: Stack {
-    if stack.starts_with(branch) { stack.starts_with(outer) and stack != outer }
-  } by {
-    is_in_outer_branch(stack, branch, outer)
-  }
 }
 
 proof fn hides_what_it_took(cut: Cut, before: Stored, after: Stored, stack: Stack) {

@@ -1,6 +1,7 @@
 // Compares two ranges of builds by their samples per build.
 import ./profile { Estimate, Profile }
-import ./tree { union }
+import ./stacks { Query, Stack }
+import ./tree { NodeId, Tree, union }
 
 pub type Subject = function | stack
 
@@ -25,7 +26,7 @@ pub fn BuildCounts.is_certain(self, before: Estimate, after: Estimate) -> Bool {
   require @before >= 1 and @after >= 1
 
   // Folding is never passed off as a change: no counts that the estimates allow show otherwise.
-  claim every earlier: Int, later: Int {
+  claim every earlier: i128, later: i128 {
     if result and before.allows(earlier) and after.allows(later) {
       (later * @before - earlier * @after) * (after.seen * @before - before.seen * @after) > 0
     }
@@ -35,7 +36,28 @@ pub fn BuildCounts.is_certain(self, before: Estimate, after: Estimate) -> Bool {
     or @change(before.seen, after.seen + after.hidden) < 0
 }
 
+spec fn Difference.answers(self, query: Query, before: Profile, after: Profile) -> Bool {
+  @before.answers(query, before.builds) and @after.answers(query, after.builds)
+}
+
+// The row has each range's bounds for the function or the stack that it names.
+spec fn Difference.is_right(self, subject: Subject, before: Profile, after: Profile) -> Bool {
+  match subject {
+    :function => @answers(:function(@name), before, after)
+    :stack => any stack: Stack {
+      spells(@name, stack) and @answers(:stack(stack), before, after)
+    }
+  }
+}
+
+spec fn spells(name: Text, stack: Stack) -> Bool {
+  any frames: List<Str> { name == frames.join(";") and Stack.of(frames) == stack }
+}
+
 pub fn compare(before: Profile, after: Profile, subject: Subject, top: Int) -> Comparison {
+  claim result.builds.before == before.builds.size and result.builds.after == after.builds.size
+  claim every row in result.largest { row.is_right(subject, before, after) }
+
   match subject {
     :function => by_function(before, after, top)
     :stack => by_stack(before, after, top)
@@ -44,6 +66,8 @@ pub fn compare(before: Profile, after: Profile, subject: Subject, top: Int) -> C
 
 // Compares the samples that have each function anywhere in their stack.
 fn by_function(before: Profile, after: Profile, top: Int) -> Comparison {
+  claim every row in result.largest { row.is_right(:function, before, after) }
+
   earlier = before.functions()
   later = after.functions()
   names = Set.of(earlier.keys() + later.keys()).keys().sorted()
@@ -54,11 +78,19 @@ fn by_function(before: Profile, after: Profile, top: Int) -> Comparison {
 
 // Compares the samples of each whole stack.
 fn by_stack(before: Profile, after: Profile, top: Int) -> Comparison {
+  claim every row in result.largest { row.is_right(:stack, before, after) }
+
   (tree, new_ids) = union([before.tree, after.tree])
   earlier = before.stacks(tree, new_ids[0])
   later = after.stacks(tree, new_ids[1])
   estimates = List.filled_by(tree.size(), id => (earlier[id], later[id]))
-  rank(before, after, estimates, top, id => tree.frames(id).join(";"))
+  rank(before, after, estimates, top, id => stack_name(tree, id))
+}
+
+fn stack_name(tree: Tree, id: NodeId) -> Text {
+  claim spells(result, tree.stack(id))
+
+  tree.frames(id).join(";")
 }
 
 // Leaves out what hasn't changed, and keeps ties in order. Only the rows that are kept get a name.
@@ -72,6 +104,10 @@ fn rank(
   builds = BuildCounts { before: before.build_count, after: after.build_count }
   var changes = List<(Size, i128)>()
   for index, (earlier, later) in estimates {
+    invariant every (at, _) in changes {
+      at < estimates.size and (estimates[at].0.seen != 0 or estimates[at].1.seen != 0)
+    }
+
     change = builds.change(earlier.seen, later.seen)
     if change != 0 { changes.push((index, change.abs())) }
   }

@@ -18,6 +18,21 @@ pub spec fn Estimate.answers(self, query: Query, builds: [Stored]) -> Bool {
     and @hidden == builds.sum(stored => stored.hidden(query))
 }
 
+// Rule 4: if each stored build covers the one that was added, as it does after any merges and
+// folds, then an estimate allows the count that those builds really had.
+pub proof fn truth_is_within_estimate(
+  added: [Stored],
+  stored: [Stored],
+  query: Query,
+  estimate: Estimate,
+) {
+  require stored.size == added.size, every index, build in stored { build.covers(added[index]) }
+  require estimate.answers(query, stored)
+  claim estimate.allows(added.sum(build => build.seen(query)))
+
+  sums_cover(added, stored, query)
+}
+
 // One node's counts, over all the builds.
 // - `hideable`: the most that any one branch folded into this node can have had.
 // - `ruled_out`: the part of the parent's `hideable` from builds in which this node is still there.

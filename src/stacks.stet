@@ -2,6 +2,12 @@
 
 pub spec type Stack = empty | call(caller: Stack, function: Text)
 
+// The frames are outermost first.
+pub spec fn Stack.of(frames: [Str]) -> Stack {
+  last = frames.last() else return :empty
+  :call(Stack.of(frames[..frames.size - 1]), last)
+}
+
 // The innermost function. The empty stack has the empty name.
 pub spec fn Stack.name(self) -> Text {
   match self {

@@ -86,13 +86,20 @@ pub fn Tree.name(self, id: NodeId) -> Str { @names[@nodes[id].name] }
 
 // Returns the function names of a node's stack, outermost first.
 pub fn Tree.frames(self, id: NodeId) -> List<Str> {
+  claim Stack.of(result) == @stack(id)
+
   var frames = List<Str>(), at = id
   while at != root {
+    invariant with_calls(@stack(at), frames) == @stack(id)
+
     frames.push(@name(at))
     at = @parent(at)
   }
 
+  proof calls_extend_frames([], frames)
+  spec innermost_first = frames
   frames.reverse()
+  prove frames == innermost_first.reversed()
   frames
 }
 

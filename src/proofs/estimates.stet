@@ -210,3 +210,22 @@ proof fn bounds_by_kind(builds: [Stored], query: Query) {
 
   if builds.size > 0 { bounds_by_kind(builds[..builds.size - 1], query) }
 }
+
+proof fn sums_cover(added: [Stored], stored: [Stored], query: Query) {
+  require stored.size == added.size, every index, build in stored { build.covers(added[index]) }
+
+  spec seen = stored.sum(build => build.seen(query))
+  claim seen
+    <= added.sum(build => build.seen(query))
+    <= seen + stored.sum(build => build.hidden(query))
+
+  if added.size > 0 {
+    last = added.size - 1
+    prove added[last].folded(query) <= added[last].all_folded()
+    prove stored[last].seen(query)
+      <= added[last].seen(query)
+      <= added[last].most(query)
+      <= stored[last].most(query)
+    sums_cover(added[..last], stored[..last], query)
+  }
+}

@@ -158,3 +158,22 @@ proof fn ancestor_is_above_too(nodes: [Node], inner: Int, outer: Int, ids: [Node
     within_is_transitive(nodes, below, inner, outer)
   }
 }
+
+// The calls are innermost first.
+spec fn with_calls(outer: Stack, calls: [Str]) -> Stack {
+  decreases calls.size
+
+  last = calls.last() else return outer
+  with_calls(:call(outer, last), calls[..calls.size - 1])
+}
+
+proof fn calls_extend_frames(frames: [Str], calls: [Str]) {
+  decreases calls.size
+  claim with_calls(Stack.of(frames), calls) == Stack.of(frames + calls.reversed())
+
+  if calls.last() is some(last) {
+    rest = calls[..calls.size - 1]
+    calls_extend_frames(frames + [last], rest)
+    prove frames + [last] + rest.reversed() == frames + calls.reversed()
+  }
+}

@@ -1,8 +1,9 @@
 // The "collapsed stacks" text that flame graph tools use. Each line has a stack's function names,
 // outermost first and separated by semicolons, and then a space and a sample count.
 import time { Date }
-import ./build { Build, Count, Samples, Total, samples_in }
+import ./build { Build, Count, Samples, Total, folded_matching, own_matching, samples_in }
 import ./segment { Segment }
+import ./stacks { Query, Stack }
 import ./tree { Builder, NodeId, Tree, root }
 
 // The last frame of a printed line that stands for folded samples.
@@ -22,12 +23,30 @@ pub data NoSamples {}
 // Collects one build's profile, a line at a time.
 pub type Parser { builder: Builder, counts: List<Count>, total: Samples, line_number: Int }
   claim @total == samples_in(@counts)
+  claim every count in @counts { count.node < @builder.stacks.size and count.folded == 0 }
+
+// The matching samples in the lines so far.
+pub spec fn Parser.given(self, query: Query) -> Int { matching(@builder.stacks, @counts, query) }
+
+spec fn matching(stacks: [Stack], counts: [Count], query: Query) -> Int {
+  counts.sum(count => if query.matches(stacks.get(count.node) else :empty) { count.own } else { 0 })
+}
 
 pub fn Parser.new() -> Parser {
+  claim every query: Query { result.given(query) == 0 }
+
   Parser { builder: Builder(), counts: [], total: 0, line_number: 0 }
 }
 
 pub fn Parser.add_line(edit self, line: [u8]) {
+  // A line's samples are added to its stack, and to no other.
+  claim if succeeds and not line.trim().is_empty() and parse_line(line) returns (stack, added) {
+    every query: Query {
+      @given(query)
+        == (old self).given(query) + if query.matches(Stack.of(stack)) { added } else { 0 }
+    }
+  }
+
   @line_number += 1
   if line.trim().is_empty() { return }
 
@@ -40,16 +59,35 @@ pub fn Parser.add_line(edit self, line: [u8]) {
     else fail BadLine { number: @line_number, problem: :too_many_samples }
 
   var node: NodeId = root
-  for frame in frames { node = @builder.child(node, frame) }
+  for depth, frame in frames {
+    invariant @builder.extends(old @builder)
+    invariant node < @builder.stacks.size and @builder.stacks[node] == Stack.of(frames[..depth])
+
+    node = @builder.child(node, frame)
+  }
+
+  prove every query: Query {
+    matching(@builder.stacks, @counts, query) == (old self).given(query)
+  }
+
   @counts.push(Count { node, own: samples })
   @total = total
 }
 
 // Seals the profile as a segment with one build.
 pub fn Parser.finish(self, date: Date) -> Segment {
+  // The build has the samples that were given, and none of them is folded.
+  claim if succeeds {
+    result.builds.size == 1 and every query: Query {
+      own_matching(result.tree, result.builds[0].counts, query) == @given(query)
+        and folded_matching(result.tree, result.builds[0].counts, query) == 0
+    }
+  }
+
   total = Total.of(@total) else fail NoSamples {}
   (tree, final_ids) = @builder.finish()
-  Segment { tree, builds: [Build(date, total, @counts).renumbered(final_ids)] }
+  counts = @counts.map(count => Count { ..count, node: final_ids[count.node] })
+  Segment { tree, builds: [Build(date, total, counts)] }
 }
 
 fn parse_line(line: [u8]) -> (List<Str>, Samples) {

@@ -48,6 +48,11 @@ Options is cli.Cli { store as "STORE", command as "COMMAND" }
 Compare is cli.Cli { subject as "--by" }
 Fold is cli.Cli { below as "--below PERCENT" }
 
+// The tests of kills and power cuts cover `create` and `change`, so no command may write around
+// them.
+claim never uses files except [files.read, store.open, store.create, store.change, store.Store.put]
+claim before store.Store.put(_, _, _) inside store.change { store.save_manifest never called }
+
 const exit_refused = 1
 const exit_io_failed = 2  // std/cli uses this for a bad command line too.
 const exit_damaged = 3

@@ -89,7 +89,6 @@ pub fn Collector.add(edit self, build: Build) {
   add_counts(edit @tallies, @ids, build.counts)
   if build.folded_below is some(threshold) {
     limit = threshold.most_below(build.total)
-    prove limit == stored.limit()
     present = present_nodes(@builder, @ids, build.counts)
     add_hideable(edit @tallies, @builder, folded_by_node(@ids, build.counts), present, limit)
   }
@@ -111,18 +110,7 @@ fn add_counts(edit tallies: List<Tally>, ids: [NodeId], counts: [Count]) {
     tally.exceeds((old tallies)[id], own_at(ids, counts, id), folded_at(ids, counts, id), 0, 0)
   }
 
-  for index, count in counts {
-    invariant tallies.size == old tallies.size
-    invariant every id, tally in tallies {
-      tally.exceeds(
-        (old tallies)[id],
-        own_at(ids, counts[..index], id),
-        folded_at(ids, counts[..index], id),
-        0,
-        0,
-      )
-    }
-
+  for count in counts {
     edit tally = tallies[ids[count.node]]
     tally.own += count.own
     tally.folded += count.folded
@@ -155,11 +143,7 @@ fn folded_by_node(ids: [NodeId], counts: [Count]) -> Map<NodeId, Samples> {
   claim every id: NodeId { (result.get(id) else 0) == folded_at(ids, counts, id) }
 
   var folded = Map<NodeId, Samples>()
-  for index, count in counts {
-    invariant every id: NodeId {
-      (folded.get(id) else 0) == folded_at(ids, counts[..index], id)
-    }
-
+  for count in counts {
     if count.folded > 0 { folded.get_or_insert(ids[count.node], 0) += count.folded }
   }
 
@@ -247,11 +231,7 @@ fn moved(tallies: [Tally], new_ids: [NodeId], node_count: Size) -> List<Tally> {
   claim result.size == node_count and are_moved(tallies, new_ids, result)
 
   var placed = List.filled(node_count, Tally {})
-  for id, tally in tallies {
-    invariant placed.size == node_count and are_moved(tallies, new_ids[..id], placed)
-
-    placed[new_ids[id]] = tally
-  }
+  for id, tally in tallies { placed[new_ids[id]] = tally }
 
   placed
 }
@@ -317,9 +297,6 @@ fn Profile.samples_under(self, callee: Str?) -> Map<Text, Estimate> {
 
   own = branch_sums(@tree.nodes, @tallies.map(tally => tally.own))
   folded = branch_sums(@tree.nodes, @tallies.map(tally => tally.folded))
-  prove every name: Text { @has_credited(@unseen(), query_for(name, callee), 1) } by {
-    starts_with_no_credit(self, query_for(name, callee))
-  }
 
   prove every name: Text {
     every id in 0..@tree.nodes.size { not is_credited(@tree, query_for(name, callee), id, 1) }

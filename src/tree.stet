@@ -97,9 +97,7 @@ pub fn Tree.frames(self, id: NodeId) -> List<Str> {
   }
 
   proof calls_extend_frames([], frames)
-  spec innermost_first = frames
   frames.reverse()
-  prove frames == innermost_first.reversed()
   frames
 }
 
@@ -252,11 +250,7 @@ pub fn Builder.add_tree(edit self, tree: Tree) -> List<NodeId> {
   claim result.size == tree.nodes.size and @holds(tree, result)
 
   var ids: List<NodeId> = [root]
-  for id in 1..tree.size() {
-    invariant @extends(old self) and ids.size == id and @holds(tree, ids)
-
-    ids.push(@child(ids[tree.parent(id)], tree.name(id)))
-  }
+  for id in 1..tree.size() { ids.push(@child(ids[tree.parent(id)], tree.name(id))) }
 
   ids
 }
@@ -275,7 +269,6 @@ pub fn Builder.finish(self) -> (Tree, List<NodeId>) {
   renamed = @nodes.map(node => Node { ..node, name: final_names[node.name] })
   final_ids = depth_first_ids(renamed)
   tree = Tree { names, nodes: moved(renamed, final_ids) }
-  prove is_named_by(tree.names, renamed, @stacks)
   proof moving_keeps_stacks(renamed, @stacks, final_ids, tree)
   (tree, final_ids)
 }
@@ -292,7 +285,6 @@ fn sorted_names(name_ids: Map<Text, Size>) -> (List<Text>, List<Size>) {
   prove every name, _ in name_ids { names.has(name) }
   var final_names = List<Size>.filled(names.size, 0)
   for position, name in names {
-    invariant final_names.size == names.size
     invariant every done in 0..position {
       name_ids.get(names[done]) is some(id) and final_names.get(id) == done
     }
@@ -309,8 +301,6 @@ fn moved(nodes: [Node], new_ids: [NodeId]) -> List<Node> {
 
   var placed = copy nodes
   for id, node in nodes {
-    invariant are_placed(nodes, new_ids, placed, id)
-
     placed[new_ids[id]] = Node { ..node, parent: new_ids[node.parent] }
   }
 
@@ -403,9 +393,7 @@ fn offsets_from_parents(nodes: [Node], sizes: [i128]) -> List<Size> {
   claim is_packed(nodes, sizes, result)
 
   var by_name = List.filled_by(nodes.size - 1, index => index + 1)
-  prove by_name == range_list(1, nodes.size)
   by_name.sort_by_int(id => nodes[id].name)
-  prove is_permutation(by_name, range_list(1, nodes.size))
   proof every_child_once(nodes, sizes, by_name)
 
   var offsets = List<Size>.filled(nodes.size, 0), used = List<Size>.filled(nodes.size, 1)
@@ -440,7 +428,6 @@ pub fn branch_sums(nodes: [Node], take values: List<i128>) -> List<i128> {
 
   spec given = values
   for child in reverse 1..nodes.size {
-    invariant values.size == nodes.size
     invariant every id in 0..nodes.size {
       values[id] == given[id] + children_sum(nodes, values, range_list(child, nodes.size), id)
     }

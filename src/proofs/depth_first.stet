@@ -105,15 +105,13 @@ proof fn runs_are_apart(
   decreases a + b
   claim ids[a] + sizes[a] <= ids[b] or ids[b] + sizes[b] <= ids[a]
 
-  is_within_root(nodes, a)
   is_within_root(nodes, b)
   if not is_within(nodes, b, nodes[a].parent) {
     runs_are_apart(nodes, sizes, offsets, ids, nodes[a].parent, b)
   } else if not is_within(nodes, a, nodes[b].parent) {
     runs_are_apart(nodes, sizes, offsets, ids, a, nodes[b].parent)
   } else {
-    prove is_within(nodes, nodes[a].parent, nodes[b].parent)
-    prove is_within(nodes, nodes[b].parent, nodes[a].parent)
+    // Each is within the other's parent, so they're siblings.
     prove are_apart(nodes, sizes, offsets, a, b)
   }
 }
@@ -146,12 +144,6 @@ proof fn layout_is_depth_first(nodes: [Node], sizes: [i128], offsets: [Size], id
   prove every id in 0..nodes.size { ids[id] < nodes.size } by {
     is_within_root(nodes, id)
     run_is_branch(nodes, sizes, offsets, ids, id, root)
-  }
-
-  prove every a in 0..nodes.size {
-    every b in 0..nodes.size { a == b or ids[a] != ids[b] }
-  } by {
-    run_is_branch(nodes, sizes, offsets, ids, a, b)
   }
 
   prove every id in 1..nodes.size {

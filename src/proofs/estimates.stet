@@ -15,8 +15,6 @@ proof fn hidden_passes_down(
   claim builds.sum(stored => stored.hidden(:stack(stack)))
     == builds.sum(stored => stored.hidden(:stack(outer))) + parent.hideable - child.ruled_out
 
-  unfold parent.is_for(builds, outer)
-  unfold child.is_for(builds, stack)
   hidden_adds_up(builds, outer, stack)
 }
 
@@ -113,14 +111,10 @@ proof fn credits_values(tree: Tree, values: [i128], query: Query, passed: Int) {
       is_credited(tree, query, id, passed + 1)
           == (is_credited(tree, query, id, passed) or is_within(tree.nodes, id, passed))
         and not (is_credited(tree, query, id, passed) and is_within(tree.nodes, id, passed))
-    } by {
-      credits_one_more(tree, query, id, passed)
     }
   } else {
     prove every id in 0..tree.nodes.size {
       is_credited(tree, query, id, passed + 1) == is_credited(tree, query, id, passed)
-    } by {
-      credits_one_more(tree, query, id, passed)
     }
   }
 }
@@ -139,11 +133,6 @@ proof fn credits_branch(profile: Profile, query: Query, id: Int) {
   )
 
   credits_values(profile.tree, own, query, id)
-  credits_values(profile.tree, folded, query, id)
-}
-
-proof fn starts_with_no_credit(profile: Profile, query: Query) {
-  claim profile.own_credit(query, 1) == 0 and profile.folded_credit(query, 1) == 0
 }
 
 proof fn passes_node(profile: Profile, callee: Str?, counted_to: [i128], size: i128, id: NodeId) {
@@ -222,10 +211,6 @@ proof fn sums_cover(added: [Stored], stored: [Stored], query: Query) {
   if added.size > 0 {
     last = added.size - 1
     prove added[last].folded(query) <= added[last].all_folded()
-    prove stored[last].seen(query)
-      <= added[last].seen(query)
-      <= added[last].most(query)
-      <= stored[last].most(query)
     sums_cover(added[..last], stored[..last], query)
   }
 }

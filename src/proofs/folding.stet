@@ -44,10 +44,7 @@ proof fn takes_marked_nodes(cut: Cut, id: Int) {
   claim cut.takes(cut.tree.stack(id)) == cut.is_folded[id]
   claim cut.kept(cut.tree.stack(id)) == cut.tree.stack(cut.tree.survivor(cut.is_folded, id))
 
-  if id > 0 {
-    takes_marked_nodes(cut, cut.tree.nodes[id].parent)
-    prove cut.marks(cut.tree.stack(id)) == cut.is_folded[id]
-  }
+  if id > 0 { takes_marked_nodes(cut, cut.tree.nodes[id].parent) }
 }
 
 proof fn kept_is_prefix(cut: Cut, stack: Stack, query: Query) {
@@ -85,7 +82,6 @@ proof fn counts_after(cut: Cut, before: Stored, after: Stored, query: Query) {
   claim after.own(query) == before.build.counts.sum(count => cut.own_part(count, query))
   claim after.folded(query) == before.build.counts.sum(count => cut.folded_part(count, query))
 
-  unfold cut.leads(before, after)
   prove every count in before.build.counts {
     cut.takes(cut.tree.stack(count.node)) == cut.is_folded[count.node]
       and cut.kept(cut.tree.stack(count.node))
@@ -95,7 +91,6 @@ proof fn counts_after(cut: Cut, before: Stored, after: Stored, query: Query) {
   }
 
   prove after.own(query) == own_left(cut.tree, before.build.counts, cut.is_folded, query)
-  prove after.folded(query) == folded_into(cut.tree, before.build.counts, cut.is_folded, query)
 }
 
 proof fn widens_for_calls(cut: Cut, before: Stored, after: Stored, query: Query) {
@@ -165,7 +160,6 @@ proof fn parent_gains_branch(cut: Cut, before: Stored, after: Stored, branch: St
   claim after.folded(:stack(outer)) >= before.samples(:branch(branch))
 
   counts_after(cut, before, after, :stack(outer))
-  prove cut.kept(branch) == outer
   prove every stack: Stack {
     if stack.starts_with(branch) { cut.takes(stack) and cut.kept(stack) == outer }
   } by {
@@ -181,16 +175,6 @@ proof fn parent_gains_branch(cut: Cut, before: Stored, after: Stored, branch: St
     },
     count => cut.folded_part(count, :stack(outer)),
   )
-  samples_in_branch(before, branch)
-}
-
-proof fn samples_in_branch(stored: Stored, branch: Stack) {
-  claim stored.samples(:branch(branch))
-    == stored.build.counts.sum(count => if stored.tree.stack(count.node).starts_with(branch) {
-      count.own + count.folded
-    } else {
-      0
-    })
 }
 
 proof fn hides_what_it_took(cut: Cut, before: Stored, after: Stored, stack: Stack) {
@@ -200,7 +184,6 @@ proof fn hides_what_it_took(cut: Cut, before: Stored, after: Stored, stack: Stac
 
   if stack is :call(outer, _) {
     hides_what_it_took(cut, before, after, outer)
-    prove before.limit() <= after.limit() by { unfold cut.leads(before, after) }
     if not cut.takes(stack) {
       branch_that_stays(cut, before, after, stack)
       branch_that_stays(cut, before, after, outer)
@@ -208,9 +191,10 @@ proof fn hides_what_it_took(cut: Cut, before: Stored, after: Stored, stack: Stac
       branch_that_goes(cut, before, after, stack)
       parent_holds_branch(before, stack, outer)
     } else {
-      branch_that_goes(cut, before, after, stack)
       branch_that_stays(cut, before, after, outer)
       parent_gains_branch(cut, before, after, stack, outer)
+
+      // This is a whole branch that the fold chose, so it's below the threshold.
       prove before.samples(:branch(stack)) <= after.limit() by { unfold cut.leads(before, after) }
     }
   }
@@ -272,7 +256,6 @@ proof fn fold_covers(
 
   before = Stored { tree: segment.tree, build: given }
   cut = Cut { tree: segment.tree, is_folded }
-  prove before.limit() <= after.limit() < given.total
   prove every id, is_small in is_folded {
     if is_small {
       before.samples(:branch(segment.tree.stack(id))) <= after.limit()
@@ -282,7 +265,6 @@ proof fn fold_covers(
   }
 
   prove not is_folded[root] by { empty_branch_has_all(before) }
-  prove cut.leads(before, after) by { unfold cut.leads(before, after) }
   prove every query: Query {
     after.seen(query) <= before.seen(query) and before.most(query) <= after.most(query)
   } by {

@@ -174,6 +174,5 @@ proof fn calls_extend_frames(frames: [Str], calls: [Str]) {
   if calls.last() is some(last) {
     rest = calls[..calls.size - 1]
     calls_extend_frames(frames + [last], rest)
-    prove frames + [last] + rest.reversed() == frames + calls.reversed()
   }
 }

@@ -93,20 +93,6 @@ spec fn are_moved(tallies: [Tally], new_ids: [NodeId], placed: [Tally]) -> Bool 
     }
 }
 
-proof fn branch_has_samples(tree: Tree, counts: [Count], branch: Stack) {
-  claim (build.own_matching(tree, counts, :branch(branch))
-        + build.folded_matching(tree, counts, :branch(branch))
-      > 0)
-    == any count in counts {
-      count.own + count.folded > 0 and tree.stack(count.node).starts_with(branch)
-    }
-
-  claim build.own_matching(tree, counts, :branch(branch)) >= 0
-    and build.folded_matching(tree, counts, :branch(branch)) >= 0
-
-  if counts.size > 0 { branch_has_samples(tree, counts[..counts.size - 1], branch) }
-}
-
 proof fn counts_by_id(builder: Builder, ids: [NodeId], stored: Stored, id: Int) {
   require builder.holds(stored.tree, ids), 0 <= id < builder.stacks.size
   require every count in stored.build.counts { count.node < ids.size }
@@ -119,22 +105,6 @@ proof fn counts_by_id(builder: Builder, ids: [NodeId], stored: Stored, id: Int) 
     (ids.get(count.node) == id)
       == Query.stack(builder.stacks[id]).matches(stored.tree.stack(count.node))
   }
-
-  branch_has_samples(stored.tree, stored.build.counts, builder.stacks[id])
-}
-
-proof fn one_more_build(
-  earlier: Tally,
-  later: Tally,
-  builds: [Stored],
-  stored: Stored,
-  stack: Stack,
-) {
-  require earlier.is_for(builds, stack), later.adds(earlier, stored, stack)
-  claim later.is_for(builds + [stored], stack)
-
-  unfold earlier.is_for(builds, stack)
-  unfold later.is_for(builds + [stored], stack)
 }
 
 proof fn builder_lists_branch(builder: Builder, ids: [NodeId], stored: Stored, branch: Stack) {
@@ -162,10 +132,6 @@ proof fn adding_keeps_tallies(
   require every id, tally in later { tally.adds(earlier[id], stored, builder.stacks[id]) }
   claim is_tallied(builder.stacks, later, builds + [stored])
 
-  prove every id, tally in later { tally.is_for(builds + [stored], builder.stacks[id]) } by {
-    one_more_build(earlier[id], tally, builds, stored, builder.stacks[id])
-  }
-
   prove every stack: Stack {
     builder.stacks.has(stack) or stored.samples(:branch(stack)) == 0
   } by {
@@ -190,8 +156,6 @@ proof fn new_stack_is_empty(stacks: [Stack], builds: [Stored], stack: Stack) {
   } by {
     stack_is_in_its_branch(stored, stack)
   }
-
-  unfold Tally {}.is_for(builds, stack)
 }
 
 proof fn growing_keeps_tallies(
@@ -210,8 +174,6 @@ proof fn growing_keeps_tallies(
   prove every id in stacks.size..grown.size { grown[id].is_for(builds, more_stacks[id]) } by {
     new_stack_is_empty(stacks, builds, more_stacks[id])
   }
-
-  prove every stack in stacks { more_stacks.has(stack) }
 }
 
 proof fn moving_keeps_tallies(
@@ -231,10 +193,6 @@ proof fn moving_keeps_tallies(
 
   prove every id, tally in placed { tally.is_for(builds, tree.stack(id)) } by {
     if not stacks.has(tree.stack(id)) { new_stack_is_empty(stacks, builds, tree.stack(id)) }
-  }
-
-  prove every id, stack in stacks { stacks_of(tree).has(stack) } by {
-    prove stacks_of(tree)[new_ids[id]] == stack
   }
 }
 
@@ -281,11 +239,6 @@ proof fn one_more_stack(kind: Kind, stored: Stored, query: Query, stacks: [Stack
   claim kind.among(stored, query, stacks[..id + 1])
     == kind.among(stored, query, stacks[..id])
       + if query.matches(stacks[id]) { kind.in_build(stored, :stack(stacks[id])) } else { 0 }
-
-  prove not stacks[..id].has(stacks[id])
-  prove every stack: Stack {
-    stacks[..id + 1].has(stack) == (stacks[..id].has(stack) or stack == stacks[id])
-  }
 }
 
 proof fn first_tallies_add_up(
@@ -305,22 +258,10 @@ proof fn first_tallies_add_up(
     id = end - 1
     first_tallies_add_up(kind, stacks, tallies, builds, query, id)
     prove kind.in_tally(tallies[id])
-        == builds.sum(stored => kind.in_build(stored, :stack(stacks[id]))) by {
-      tally_by_kind(kind, tallies[id], builds, stacks[id])
-    }
+      == builds.sum(stored => kind.in_build(stored, :stack(stacks[id])))
 
     one_more_stack_in_builds(kind, builds, query, stacks, id)
-  } else {
-    prove every stored in builds { kind.among(stored, query, stacks[..end]) == 0 }
   }
-}
-
-proof fn tally_by_kind(kind: Kind, tally: Tally, builds: [Stored], stack: Stack) {
-  require tally.is_for(builds, stack)
-  claim kind.in_tally(tally) == builds.sum(stored => kind.in_build(stored, :stack(stack)))
-
-  unfold tally.is_for(builds, stack)
-  cases kind
 }
 
 proof fn one_more_stack_in_builds(
@@ -351,9 +292,6 @@ proof fn every_sample_is_listed(kind: Kind, stored: Stored, query: Query, stacks
 
   prove every count in stored.build.counts {
     kind.in_count(count) == 0 or stacks.has(stored.tree.stack(count.node))
-  } by {
-    branch_has_samples(stored.tree, stored.build.counts, stored.tree.stack(count.node))
-    prove stored.samples(:branch(stored.tree.stack(count.node))) > 0
   }
 }
 

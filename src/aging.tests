@@ -21,6 +21,13 @@ test "an old build doesn't get a young one folded" {
   expect due(each(:old_month, :old_year), manifest, "2020-03-01").is_empty()
 }
 
+test "a segment that spans two months is merged with the later one" {
+  manifest =
+    manifest_of([[("2020-01-05", 1)], [("2020-01-31", 1), ("2020-02-01", 1)], [("2020-02-05", 1)]])
+  expect due(:past_month, manifest, "2020-03-01")
+    == ["2020-01-05", "2020-01-31..2020-02-01 2020-02-05"]
+}
+
 test "neither a wrong clock nor a mistyped date ages the store" {
   today = date_of("2020-01-01")
   expect present(manifest_of([[("2020-01-01", 1)]]), date_of("2099-01-01")) == today

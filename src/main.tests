@@ -363,6 +363,10 @@ test "two changes at once act as if one ran after the other" (first: Change, sec
   with_old_builds(() => check_concurrent(first.arguments, second.arguments, reads: state))
 }
 
+test "init doesn't undo a build that's added beside it" with scenarios {
+  with_two_builds(() => check_concurrent("db init", Change.add.arguments, reads: state))
+}
+
 test "a reader isn't disturbed by a change that removes its files" with scenarios {
   reader = each("db show 2015-03-02", "db verify")
   with_old_builds(() => check_concurrent(reader, "db compact", reads: state))
@@ -374,6 +378,23 @@ test "a change removes what a killed run left, and nothing else" with scenarios 
     write_file("db/segment-7", "someone else's")
     _ = output("merge ..")
     expect store_files() == ["segment-000003"] and read_file("db/segment-7") == "someone else's"
+  })
+}
+
+test "what a killed run left is removed first, so even a refused change frees its space"
+    with scenarios {
+  with_two_builds(() => {
+    write_file("db/segment-000003", "never listed")
+    expect run_command("db add 2015-03-02 monday").exit_code == 1
+    expect store_files() == ["segment-000001", "segment-000002"]
+  })
+}
+
+test "callers mentions even a single folded sample" with scenarios {
+  with_empty_store(() => {
+    _ = output("add 2015-03-02", input: "a 99\nb 1")
+    _ = output("fold .. --below 2%")
+    expect output("callers b").ends_with("\n1 folded sample could hide more calls\n")
   })
 }
 

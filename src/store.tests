@@ -1,4 +1,4 @@
-// These reach the checks that only a bug, or damage that has the right checksum, would set off.
+// These set up states that the commands can't be made to reach from outside.
 import sim
 import system { FakeDisk }
 import tasks
@@ -11,6 +11,22 @@ fn store_two_builds() -> SegmentEntry {
   merged = segment.merge([sealed("2020-01-01", "a 5"), sealed("2020-01-02", "b 5")])
   change("db", (edit store) => _ = store.put(merged))
   open("db").manifest.segments[0]
+}
+
+data Refused {}
+
+// Someone who's told that a build is there already may well delete their copy.
+test "a build that a killed run left is durable once a later change has seen it" {
+  create("db")
+  empty = io.read("db/manifest")
+  entry = store_two_builds()
+  io.rename("db/manifest", "db/next")
+  io.save("db/manifest", empty)
+  io.rename("db/next", "db/manifest", durable: false)
+
+  expect change("db", (edit _store) => fail Refused {}) fails Refused {}
+  Disk.restart(each(0..10))
+  expect open("db").manifest.segments == [entry]
 }
 
 type Mistake = loses | repeats | alters

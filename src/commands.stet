@@ -38,6 +38,7 @@ pub fn show(open: Store, date: Date) -> Text {
 pub fn verify(open: Store) -> Text {
   var build_count = 0
   for segment in open.manifest.segments {
+    open.check_size(segment)
     _ = open.read_tree(segment)
     open.each_build(segment, all_time, _ => build_count += 1)
   }

@@ -117,6 +117,14 @@ test "any damaged byte is reported" (is_manifest: Bool, position: u16, new_byte:
   })
 }
 
+test "a file that has grown is damaged" with scenarios {
+  file = each("db/manifest", "db/segment-000002")
+  with_two_builds(() => {
+    write_file(file, (read_file_bytes(file) else panic("the store has this file")) + [0])
+    expect run_command("db verify") == failure(3, "{file} is damaged or missing")
+  })
+}
+
 test "a sound segment under another's name is damage too" with scenarios {
   with_two_builds(() => {
     write_file("db/segment-000002", read_file_bytes("db/segment-000001") else panic("it's there"))

@@ -109,12 +109,19 @@ pub fn Store.read_segment(self, segment: SegmentEntry) -> Segment {
   Segment { tree: @read_tree(segment), builds }
 }
 
-fn Store.read_block(self, segment: SegmentEntry, block: Block) -> List<u8> {
-  file = io.open("{@folder}/{file_name(segment.id)}") catch io.Error { reason: :missing, .. } {
+// No checksum covers bytes that come after the last block.
+pub fn Store.check_size(self, segment: SegmentEntry) {
+  if @open_file(segment).size() != segment.file_size() { fail damaged(segment) }
+}
+
+fn Store.open_file(self, segment: SegmentEntry) -> io.File {
+  io.open("{@folder}/{file_name(segment.id)}") catch io.Error { reason: :missing, .. } {
     fail damaged(segment)
   }
+}
 
-  contents = file.read_exact(block.at, block.size) else fail damaged(segment)
+fn Store.read_block(self, segment: SegmentEntry, block: Block) -> List<u8> {
+  contents = @open_file(segment).read_exact(block.at, block.size) else fail damaged(segment)
   if checksum(contents) != block.checksum { fail damaged(segment) }
   contents
 }

@@ -47,6 +47,10 @@ pub fn Parser.add_line(edit self, line: [u8]) {
     }
   }
 
+  claim if fails or line.trim().is_empty() {
+    every query: Query { @given(query) == (old self).given(query) }
+  }
+
   @line_number += 1
   if line.trim().is_empty() { return }
 

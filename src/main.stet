@@ -50,7 +50,7 @@ Fold is cli.Cli { below as "--below PERCENT" }
 
 // The tests of kills and power cuts cover `create` and `change`, so no command may write around
 // them.
-claim never uses files except [files.read, store.open, store.create, store.change, store.Store.put]
+claim never uses files except [files.read, io.lock, store.create, store.change, store.Store.put]
 claim before store.Store.put(_, _, _) inside store.change { store.save_manifest never called }
 
 const exit_refused = 1

@@ -1,7 +1,7 @@
 # Notes
 
 ## Open questions about the spec
-- **Does "in every build in that segment" still bind after a later merge?** We apply it when a branch is folded. A branch that was folded in January can be heavy in June, and merging the two can't bring January's detail back. Queries count those samples as hidden.
+- **Does "in every build in that segment" still bind after a later merge?** We apply it when a branch is folded. A branch that was folded in January can be heavy in June, and merging the two can't bring January's detail back. Queries count those samples as hidden. This can happen within one `compact` that has fallen behind, since it folds each month before it merges the year.
 - **Is the threshold a number of samples or a share?** We take it as a share of each build's own total, so that a short profile counts as much as a long one.
 - **What makes two ranges of different lengths comparable?** We compare samples per build, and not shares, so a compiler that got slower everywhere shows as slower. That assumes a steady workload and sampling rate.
 - **Can a night have two builds?** We assume not. A build is named by its date, and a second one for that date is refused.
@@ -25,5 +25,7 @@
 - `compact` treats a segment as being as young as its newest build.
 - A range with no builds is refused. A function that's never seen isn't an error, since it may have been folded.
 - Rows that tie are in order of their names. `compare` leaves out rows whose visible count per build hasn't changed.
-- A damaged segment stops the commands that have to read it, and no others. Nothing repairs or removes it.
+- A damaged or missing segment stops the commands that have to read it, and no others. Nothing repairs or removes it.
+- Only `verify` reports extra bytes at the end of a segment's file, since its counts can still be read.
+- A folder whose manifest is missing is reported as not being a store, and not as damaged.
 - `init` leaves an existing store as it is, and refuses any other folder that has files.

@@ -69,14 +69,22 @@ Five years of made-up profiles with 20,000 lines a night (17 GB of text) took 35
 
 ## What's proved, checked and tested
 
-**Proved,** for the functions that work on segments in memory:
-- A build's counts always add up to its total. A merge or a fold keeps every build, with the same total.
-- The branches chosen for folding are exactly those below the threshold in every build in the segment, going by the counts that it holds. The samples that a fold leaves unfolded add up to just those outside these branches. That each sample ends up at the right stack is only tested.
-- If a change is marked `sure`, it goes the same way for any counts within the two bounds. Working out the bounds is only tested.
+**Proved,** for the functions that work on segments in memory. The proofs cover the calls that return, and don't rule out a panic.
+- A new build has each parsed line's samples at that line's stack, and nothing else. A build's counts always add up to its total.
+- A merge keeps every build, with the same total, and with the same samples at every stack. Stacks are compared by their function names, so this covers the renumbering.
+- A fold keeps every build, with the same total. It takes exactly the branches that are below the threshold in every build in the segment, going by the counts that it holds. Their samples go to their parents, and all other samples stay where they were.
+- Each row that `compare` works out has, for the function or stack that it names, the sum of its builds' bounds, as src/bounds.stet defines them. So does each caller's count. A merge keeps a build's bounds and a fold only widens them, so after any number of those, the true count is at least what's seen, and at most that plus what's hidden.
+- A range's numbers of builds, samples and folded samples are those of the builds that were read.
+- If a change is marked `sure`, it goes the same way for any counts within the two bounds.
+- The date that ages are counted to is no later than the newest build, or than the date that's passed in as today.
 
-**Checked at run time:** every read checks its block's checksum, and that the build's counts add up to the manifest's total. Every change checks that no build is lost, repeated or given another total before it saves.
+It's also proved that the program writes files only in `init` or in the one function that makes a change, and that a change writes no segment after it has saved its manifest.
+
+**Checked at run time:** every read checks its block's checksum, and that the build's counts add up to the manifest's total. Every change checks that no build is lost, repeated or given another total before it saves. Every fold checks that none of its builds was folded at a higher threshold.
 
 **Only tested:**
-- Parsing, renumbering, choosing segments by age, and the reports. Random histories of adds, merges and folds are compared with the profiles as they were given, including for a fold after an earlier one.
+- What joins the proved parts: that segments read back as they were written, including from the first version's files, and that each command passes on the right builds and threshold. Random histories of adds, merges, folds and compacts are compared with the profiles as they were given, at sizes where each of `compact`'s thresholds folds something.
+- Splitting a line into its names and count, choosing segments by age, and that `compact` is given today's date.
+- Which rows are listed and in what order, and all printing, including the division by builds, the rounding, and the lines that say how many folded samples could hide something.
 - That a change is all or nothing, under simulated kills, power cuts and failing disks, and with two commands at once.
-- That damage is reported, and that very deep stacks and very wide profiles work.
+- That damage and missing segments are reported, and that very deep stacks and very wide profiles work.

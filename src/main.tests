@@ -301,7 +301,8 @@ test "compact merges and folds more as the data gets older" with scenarios {
   })
 }
 
-test "one compact judges a month's fold by that month, and a year's by the year" with scenarios {
+test "a compact that has fallen behind spares a branch that's heavy in another month"
+    with scenarios {
   with_empty_store(() => {
     _ = output("add 2014-01-31", input: "a 200000\nc 201")
     _ = output("add 2014-02-01", input: "a 200000\nc 1")
@@ -309,8 +310,19 @@ test "one compact judges a month's fold by that month, and a year's by the year"
     _ = output("add 2016-01-01", input: "a 1")
     _ = output("compact")
     expect output("show 2014-01-31") == "a 200000\nc 201\n"
-    expect output("show 2014-02-01") == "[folded] 1\na 200000\n"
+    expect output("show 2014-02-01") == "a 200000\nc 1\n"
     expect output("show 2014-03-01") == "a 200000\nc 100\n"
+  })
+}
+
+test "a build that comes late keeps the branches that are heavy in its year" with scenarios {
+  with_empty_store(() => {
+    _ = output("add 2014-01-31", input: "a 200000\nc 5000")
+    _ = output("add 2016-06-01", input: "a 1")
+    _ = output("compact")
+    _ = output("add 2014-03-01", input: "a 200000\nc 10")
+    _ = output("compact")
+    expect output("show 2014-03-01") == "a 200000\nc 10\n"
   })
 }
 

@@ -1,9 +1,9 @@
 // Runs random histories on a real store, and checks it against the profiles as they were given.
+import arrays
 import system { FakeDisk }
 import ./comparison { BuildCounts }
-import ./fixtures { Level, Lines, date_of, threshold_of }
+import ./fixtures { Level, Lines, date_of }
 import ./maintenance
-import ./manifest { Manifest, SegmentEntry }
 import ./profile { Estimate }
 import ./threshold { Threshold }
 
@@ -60,11 +60,8 @@ fn perform(step: Step, scale: Scale) {
   }
 }
 
-// A step, and the segments that there were before it.
-data Taken { step: Step, earlier: Manifest }
-
 // Calls `check` after each step, with the builds so far.
-fn play(arrivals: [Arrival; 6], scale: Scale, check: fn(Given, Taken)) {
+fn play(arrivals: [Arrival; 6], scale: Scale, check: fn(Given)) {
   store.create("db")
   var given = Given()
   for night in List.filled_by(6, index => index).sorted_by(index => arrivals[index].order) {
@@ -74,9 +71,8 @@ fn play(arrivals: [Arrival; 6], scale: Scale, check: fn(Given, Taken)) {
     _ = add("db", date, "input")
     given[date] = lines
     for step in arrivals[night].steps {
-      earlier = copy store.open("db").manifest
       perform(step, scale)
-      check(given, Taken { step, earlier })
+      check(given)
     }
   }
 }
@@ -100,8 +96,32 @@ test "totals stay exact, and only what was small in every build is folded" (
   arrivals: [Arrival; 6],
 ) {
   set_time_limit(120s)
+  expect_sound_folds(arrivals, each(Scale.all))
+}
+
+// A light line is below both of `compact`'s thresholds at the scale `year_folds`, and a heavy one
+// is above both.
+data Nightly { order: u8, lines: Lines, is_heavy: Bool, is_compacted: Bool }
+
+test "however late compact runs, it folds only what's small in every build of its segments" (
+  nights: [Nightly; 6],
+) {
+  set_time_limit(120s)
+  arrivals = arrays.map(nights, night => Arrival {
+    order: night.order,
+    lines: night.lines.map(line => fixtures.Line {
+      ..line,
+      samples: if night.is_heavy { 250 } else { 1 },
+    }),
+    steps: if night.is_compacted { [:compact] } else { [] },
+  })
+
+  expect_sound_folds(arrivals, :year_folds)
+}
+
+fn expect_sound_folds(arrivals: [Arrival; 6], scale: Scale) {
   var gone = Set<(Date, List<Text>)>()
-  play(arrivals, each(Scale.all), (given, taken) => {
+  play(arrivals, scale, given => {
     open = store.open("db")
     for date, lines in given {
       stacks = shown_stacks(open, date)
@@ -120,7 +140,7 @@ test "totals stay exact, and only what was small in every build is folded" (
           if left > 0 {
             expect left == samples_where(lines, stack => starts_with(stack, branch))
           } else if gone.add((date, copy branch)) {
-            expect_small_in_its_segment(open, given, taken, date, branch)
+            expect_small_in_its_segment(open, given, date, branch)
           }
         }
       }
@@ -148,36 +168,19 @@ test "at the larger scales, compact folds some generated lines and keeps others"
 
   arrivals = [Arrival { order: 0, lines, steps: [:compact] }; 6]
   (scale, night) = each((Scale.year_folds, "2014-01-01"), (Scale.month_folds, "2015-06-01"))
-  play(arrivals, scale, (_, _) => {})
+  play(arrivals, scale, _ => {})
   expect show(store.open("db"), date_of(night))
     == "[folded] 150\na;b {scale.heavy_samples}\nc 250\n"
 }
 
-// The branch has just been folded in this build. One `compact` can fold a month and then merge it
-// into its year, and in that case the branch's segment was the month's.
-fn expect_small_in_its_segment(
-  open: Store,
-  given: Given,
-  taken: Taken,
-  date: Date,
-  branch: [Text],
-) {
-  if taken.step is :compact {
-    month = taken.earlier.segments_in(dates.day(date))[0].dates().last.year_month()
-    merged = taken.earlier.segments.filter(segment => segment.dates().last.year_month() == month)
-    if is_small_in(merged, given, branch, threshold_of("0.01%")) { return }
-  }
-
-  threshold = open.manifest.builds_in(dates.day(date))[0].folded_below else panic("it was folded")
-  expect is_small_in(open.manifest.segments_in(dates.day(date)), given, branch, threshold)
-}
-
-fn is_small_in(segments: [SegmentEntry], given: Given, branch: [Text], below: Threshold) -> Bool {
-  segments.all(segment => segment.builds.all(build => {
+// The branch has just been folded in this build, by the command that wrote this segment.
+fn expect_small_in_its_segment(open: Store, given: Given, date: Date, branch: [Text]) {
+  below = open.manifest.builds_in(dates.day(date))[0].folded_below else panic("it was folded")
+  for build in open.manifest.segments_in(dates.day(date))[0].builds {
     lines = given[build.date]
-    samples_where(lines, stack => starts_with(stack, branch)) * 1_000_000
+    expect samples_where(lines, stack => starts_with(stack, branch)) * 1_000_000
       < samples_where(lines, _ => true) * below.per_million
-  }))
+  }
 }
 
 fn lines_in(given: Given, range: Range) -> List<Line> {
@@ -206,7 +209,7 @@ fn calls(frames: [Text], caller: Str, callee: Str) -> Bool {
 
 test "the truth is within every estimate" (arrivals: [Arrival; 6], first: Span, second: Span) {
   set_time_limit(120s)
-  play(arrivals, each(Scale.all), (given, _) => {
+  play(arrivals, each(Scale.all), given => {
     earlier = lines_in(given, first.range())
     later = lines_in(given, second.range())
     if earlier.is_empty() or later.is_empty() { return }

@@ -1,7 +1,7 @@
 # Notes
 
 ## Open questions about the spec
-- **Does "in every build in that segment" still bind after a later merge?** We apply it when a branch is folded. A branch that was folded in January can be heavy in June, and merging the two can't bring January's detail back. Queries count those samples as hidden. This can happen within one `compact` that has fallen behind, since it folds each month before it merges the year.
+- **Does "in every build in that segment" still bind after a later merge?** We apply it when a branch is folded. A branch that was folded in January can be heavy in June, and merging the two can't bring January's detail back. Queries count those samples as hidden.
 - **Is the threshold a number of samples or a share?** We take it as a share of each build's own total, so that a short profile counts as much as a long one.
 - **What makes two ranges of different lengths comparable?** We compare samples per build, and not shares, so a compiler that got slower everywhere shows as slower. That assumes a steady workload and sampling rate.
 - **Can a night have two builds?** We assume not. A build is named by its date, and a second one for that date is refused.
@@ -19,7 +19,8 @@
 - A profile with no samples is refused. Blank lines and lines with a count of 0 are ignored, and spaces around a name are dropped.
 - A build's samples have to add up to at most 2^63 - 1. Sums over builds may be larger.
 - `[folded]` can't be a function's name, so what `show` prints for a folded build can't be added as if it were exact.
-- A build may be added late. It has its own segment until a merge or `compact` takes it in, and `compact` may fold it by itself first.
+- A build may be added late. It has its own segment until a merge or `compact` takes it in.
+- `compact` folds a segment only after all the merging that's due, so one that has fallen behind may keep more than nightly ones would have.
 - `merge` and `fold` refuse a range that takes only some of a segment's builds.
 - A segment isn't folded at a threshold lower than one already used on any of its builds, since the earlier fold hides how heavy its branches were. `fold` says that it skipped the segment, and `compact` only merges it.
 - `compact` treats a segment as being as young as its newest build.

@@ -6,11 +6,13 @@ import ./threshold { Threshold }
 
 type Period = month | year
 
-// A period's segments become one, `days` after its last day. Data goes through the stages in order.
+// A period's segments become one, `days` after its last day. `compact` runs the stages in this
+// order. Years come before old months, so that no month is folded alone just before it joins a year
+// whose other builds should have a say.
 pub table Stage | period: Period | days: Int | below: Threshold? {
   past_month    | :month         | 1         | none
-  old_month     | :month         | 90        | Threshold { per_million: 100 }
   old_year      | :year          | 365       | Threshold { per_million: 1000 }
+  old_month     | :month         | 90        | Threshold { per_million: 100 }
 }
 
 fn Stage.period_of(self, date: Date) -> Range {

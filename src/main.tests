@@ -285,11 +285,13 @@ test "compact merges and folds more as the data gets older" with scenarios {
     expect output("show 2014-11-01") == "[folded] 5\na 99945\nb 50\n"
 
     add_nights(["2015-12-31"])
-    expect output("compact").ends_with("""
+    expect output("compact") == """
       merged 2 segments into 2014-11-01..2014-12-31
-      folded 2014-11-01..2014-12-31 below 0.1%, keeping 1 of 2 nodes
+      folded 2014-11-01..2014-12-31 below 0.1%, keeping 1 of 3 nodes
+      folded 2015-01-01 below 0.01%, keeping 2 of 3 nodes
+      folded 2015-03-30 below 0.01%, keeping 2 of 3 nodes
 
-      """)
+      """
     expect output("show 2014-12-31") == "[folded] 55\na 99945\n"
     expect output("compact") == "nothing to do\n"
 

@@ -125,6 +125,13 @@ test "a file that has grown is damaged" with scenarios {
   })
 }
 
+test "a store whose manifest is lost is damaged" with scenarios {
+  with_two_builds(() => {
+    remove_file("db/manifest")
+    expect run_command("db verify") == failure(3, "db/manifest is damaged or missing")
+  })
+}
+
 test "a sound segment under another's name is damage too" with scenarios {
   with_two_builds(() => {
     write_file("db/segment-000002", read_file_bytes("db/segment-000001") else panic("it's there"))

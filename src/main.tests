@@ -125,6 +125,36 @@ test "a file that has grown is damaged" with scenarios {
   })
 }
 
+// These have to read the second build.
+const readers: List<Text> = [
+  "verify",
+  "show 2015-03-03",
+  "callers check",
+  "compare 2015-03-02 2015-03-03",
+  "merge ..",
+  "fold .. --below 1%",
+  "compact",
+]
+
+test "whichever file is lost or emptied, a command that needs it reports damage" with scenarios {
+  file = each("db/manifest", "db/segment-000002")
+  is_lost = each(true, false)
+  others: List<Text> = if file == "db/manifest" {
+    ["builds", "segments", "add 2015-05-01 monday"]
+  } else {
+    []
+  }
+
+  with_old_builds(() => {
+    if is_lost { remove_file(file) } else { write_file(file, "") }
+    sound = read_file_bytes("db/segment-000001")
+    for command in readers + others {
+      expect run_command("db {command}") == failure(3, "{file} is damaged or missing")
+      expect read_file_bytes("db/segment-000001") == sound
+    }
+  })
+}
+
 test "a store whose manifest is lost is damaged" with scenarios {
   with_two_builds(() => {
     remove_file("db/manifest")
@@ -211,16 +241,7 @@ test "damage stops a merge, and the sound segments stay" with scenarios {
 }
 
 test "a missing segment is damage, for just the commands that have to read it" with scenarios {
-  reader = each(
-    "verify",
-    "show 2015-03-03",
-    "callers check",
-    "compare 2015-03-02 2015-03-03",
-    "merge ..",
-    "fold .. --below 1%",
-    "compact",
-  )
-
+  reader = each(readers)
   with_two_builds(() => {
     remove_file("db/segment-000002")
     _ = output("add 2015-04-01 monday")

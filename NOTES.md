@@ -28,5 +28,5 @@
 - Rows that tie are in order of their names. `compare` leaves out rows whose visible count per build hasn't changed.
 - A damaged or missing segment stops the commands that have to read it, and no others. Nothing repairs or removes it.
 - Only `verify` reports extra bytes at the end of a segment's file, since its counts can still be read.
-- A folder whose manifest is missing is reported as not being a store, and not as damaged.
+- A folder that has segments but no manifest is a damaged store. One with neither isn't a store.
 - `init` leaves an existing store as it is, and refuses any other folder that has files.

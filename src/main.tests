@@ -64,7 +64,11 @@ test "init keeps a store that exists, and refuses any other folder that has file
     write_file("lost/segment-000001", "all that's left")
     expect run_command("lost init") == failure(1, "lost isn't empty, and has no manifest")
     expect run_command("lost add 2015-03-02 monday")
-      == failure(1, "lost isn't a store, which `init` makes")
+      == failure(3, "lost/manifest is damaged or missing")
+
+    write_file("other/segment-1", "someone else's")
+    expect run_command("other add 2015-03-02 monday")
+      == failure(1, "other isn't a store, which `init` makes")
     expect run_command("typo show 2015-03-02")
       == failure(1, "typo isn't a store, which `init` makes")
     expect read_file("lost/segment-000001") == "all that's left"

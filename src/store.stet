@@ -128,10 +128,10 @@ fn Store.read_block(self, segment: SegmentEntry, block: Block) -> List<u8> {
 
 fn Store.remove_files(self, is_unwanted: fn(Int) -> Bool) {
   for name in io.list_names(@folder) {
-    id = name.strip_prefix(segment_prefix)?.to_int() else continue
+    id = segment_id(name) else continue
 
     // A power cut may bring the file back, which does no harm.
-    if name == file_name(id) and is_unwanted(id) { io.remove("{@folder}/{name}", durable: false) }
+    if is_unwanted(id) { io.remove("{@folder}/{name}", durable: false) }
   }
 }
 
@@ -143,19 +143,30 @@ fn add_block(edit contents: List<u8>, block: [u8]) -> Block {
 
 fn file_name(id: Int) -> Text { "{segment_prefix}{id.zero_pad(6)}" }
 
+// Returns none for a name that the store wouldn't give to a segment.
+fn segment_id(name: Str) -> Int? {
+  id = try name.strip_prefix(segment_prefix)?.to_int()
+  if name == file_name(id) { id } else { none }
+}
+
 fn damaged(segment: SegmentEntry) -> Damaged { Damaged { file: file_name(segment.id) } }
 
 fn open_locked(folder: Path, is_shared: Bool) -> Store {
-  {
-    lock = io.lock("{folder}/", shared: is_shared)
-    Store { folder, lock, manifest: load_manifest(folder) }
-  } catch io.Error { reason: :missing, .. } {
+  lock = io.lock("{folder}/", shared: is_shared) catch io.Error { reason: :missing, .. } {
     fail NotAStore {}
   }
+
+  Store { folder, lock, manifest: load_manifest(folder) }
 }
 
 fn load_manifest(folder: Path) -> Manifest {
-  manifest.decode(io.read("{folder}/{manifest_name}")) else fail Damaged { file: manifest_name }
+  contents = io.read("{folder}/{manifest_name}") catch io.Error { reason: :missing, .. } {
+    // Segments show that this was a store.
+    if io.list_names(folder).all(name => segment_id(name) is none) { fail NotAStore {} }
+    fail Damaged { file: manifest_name }
+  }
+
+  manifest.decode(contents) else fail Damaged { file: manifest_name }
 }
 
 fn save_manifest(folder: Path, contents: Manifest) {

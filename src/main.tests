@@ -444,6 +444,17 @@ test "what a killed run left is removed first, so even a refused change frees it
   })
 }
 
+test "a killed run's replaced or half-written segment doesn't keep the disk full" with scenarios {
+  leftover = each("db/segment-000001", "db/.segment-000007.6519503fdf8b575c.saving~")
+  with_two_builds(() => {
+    _ = output("merge ..")
+    write_file(leftover, "x".repeat(100_000))
+    scenarios.main_host().edit_disk((edit disk) => disk.free_bytes = 0)
+    _ = output("add 2015-03-04 monday")
+    expect read_file(leftover) is none
+  })
+}
+
 test "callers mentions even a single folded sample" with scenarios {
   with_empty_store(() => {
     _ = output("add 2015-03-02", input: "a 99\nb 1")

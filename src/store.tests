@@ -29,6 +29,20 @@ test "a build that a killed run left is durable once a later change has seen it"
   expect open("db").manifest.segments == [entry]
 }
 
+test "wherever a run is cut off, the next change begins with only the live files" {
+  entry = store_two_builds()
+  Disk.power_loss_after = each(0..30)
+  change("db", (edit store) => {
+    rewritten = store.put(store.read_segment(entry), replaced: [entry])
+    _ = store.put(store.read_segment(rewritten), replaced: [rewritten])
+  }) catch _ {}
+
+  Disk.restart(each(0..10))
+  change("db", (edit store) => {
+    expect io.list_names("db").join(" ") == "manifest {file_name(store.manifest.segments[0].id)}"
+  })
+}
+
 type Mistake = loses | repeats | alters
 
 test "a change that loses, repeats or alters a build isn't saved" {

@@ -27,6 +27,7 @@
 - A range with no builds is refused. A function that's never seen isn't an error, since it may have been folded.
 - Rows that tie are in order of their names. `compare` leaves out rows whose visible count per build hasn't changed.
 - A damaged or missing segment stops the commands that have to read it, and no others. Nothing repairs or removes it.
+- Each change, even a refused one, first removes the segments that the manifest doesn't list, and half-written files. If it can't, it says so and carries on.
 - Only `verify` reports extra bytes at the end of a segment's file, since its counts can still be read.
 - A folder that has segments but no manifest is a damaged store. One with neither isn't a store.
 - `init` leaves an existing store as it is, and refuses any other folder that has files.

@@ -455,6 +455,16 @@ test "a killed run's replaced or half-written segment doesn't keep the disk full
   })
 }
 
+test "a leftover that can't be removed is reported, and doesn't cost a night's build"
+    with scenarios {
+  with_two_builds(() => {
+    write_file("db/segment-000007/kept", "a folder that has files can't be removed")
+    result = run_command("db add 2015-03-04 monday")
+    expect result.exit_code == 0 and result.stderr.contains("some unused files are left")
+    expect output("show 2015-03-04") == monday
+  })
+}
+
 test "callers mentions even a single folded sample" with scenarios {
   with_empty_store(() => {
     _ = output("add 2015-03-02", input: "a 99\nb 1")

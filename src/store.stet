@@ -4,6 +4,7 @@
 // each build, so a query reads only the builds that it needs. A change writes its new segments
 // first, and takes effect at the moment when the manifest is replaced.
 import bytes
+import file_changes
 import file_trees
 import io
 import ./build { Build }
@@ -42,19 +43,15 @@ pub fn change<E>(folder: Path, make: fn(edit Store) fails E) {
   var store = open_locked(folder, is_shared: false)
   earlier = copy store.manifest
 
-  // A run that was killed may have left a manifest that isn't durable yet, and segments that no
-  // manifest ever listed.
+  // A run that was killed may have left a manifest that isn't durable yet, and files whose space
+  // this change needs.
   io.sync(folder)
-  store.remove_files(id => id >= earlier.next_id)
+  store.sweep()
 
   make(edit store)
   if not store.manifest.keeps_builds_of(earlier) { panic("a change lost or altered a build") }
   save_manifest(folder, store.manifest)
-
-  live = Set.of(store.manifest.segments.map(segment => segment.id))
-  store.remove_files(id => not live.has(id)) catch e {
-    Log.line("the change is saved, and the next one will remove the files that it replaced: {e}")
-  }
+  store.sweep()
 }
 
 // Writes a segment's file, and lists it in place of the `replaced` ones. It's only for `change`.
@@ -126,12 +123,18 @@ fn Store.read_block(self, segment: SegmentEntry, block: Block) -> List<u8> {
   contents
 }
 
-fn Store.remove_files(self, is_unwanted: fn(Int) -> Bool) {
-  for name in io.list_names(@folder) {
-    id = segment_id(name) else continue
-
-    // A power cut may bring the file back, which does no harm.
-    if is_unwanted(id) { io.remove("{@folder}/{name}", durable: false) }
+// Removes half-written files, and the segments that the manifest doesn't list. The manifest has to
+// be durable. A file that stays, or that a power cut brings back, only takes up space.
+fn Store.sweep(self) {
+  live = Set.of(@manifest.segments.map(segment => segment.id))
+  {
+    _ = file_changes.remove_temps(@folder)
+    for name in io.list_names(@folder) {
+      id = segment_id(name) else continue
+      if not live.has(id) { io.remove("{@folder}/{name}", durable: false) }
+    }
+  } catch e {
+    Log.line("some unused files are left, and the next change will try to remove them: {e}")
   }
 }
 

@@ -566,6 +566,18 @@ test "a comparison counts the folded samples of both ranges" with scenarios {
   })
 }
 
+test "a build that's in both ranges has its folded samples counted once" with scenarios {
+  with_two_builds(() => {
+    _ = output("fold .. --below 1%")
+    expect output("compare 2015 2015-03-03").starts_with("""
+      before: 2 builds, 2,000 samples, 9 folded
+      after:  1 build, 1,000 samples, 5 folded
+      9 folded samples could hide a difference
+
+      """)
+  })
+}
+
 test "a comparison that sees no change still says what could hide one" with scenarios {
   with_empty_store(() => {
     _ = output("add 2015-03-02", input: "a 99\nb 1")

@@ -264,3 +264,22 @@ fn samples_named(lines: [Line], subject: Subject, name: Text) -> Int {
     :stack => stack.join(";") == name
   })
 }
+
+test "a comparison counts each folded sample of its builds once" (
+  arrivals: [Arrival; 6],
+  first: Span,
+  second: Span,
+) {
+  set_time_limit(120s)
+  play(arrivals, :small, _ => {})
+  open = store.open("db")
+  folded = night_dates
+    .map(night => date_of(night))
+    .filter(date => first.range().has(date) or second.range().has(date))
+    .flat_map(date => shown_stacks(open, date))
+    .sum(((stack, samples)) => if stack.last() == "[folded]" { samples } else { 0 })
+
+  text = compare(open, first.range(), second.range(), :function, 1)
+  number = if folded == 0 { "no" } else { folded.with_commas() }
+  expect text.lines()[2].starts_with("{number} folded sample")
+}

@@ -25,6 +25,7 @@
 - A segment isn't folded at a threshold lower than one already used on any of its builds, since the earlier fold hides how heavy its branches were. `fold` says that it skipped the segment, and `compact` only merges it.
 - `compact` treats a segment as being as young as its newest build.
 - A range with no builds is refused. A function that's never seen isn't an error, since it may have been folded.
+- Compared ranges may overlap. A build in both counts in both averages, but once in the number of folded samples that could hide a difference.
 - Rows that tie are in order of their names. `compare` leaves out rows whose visible count per build hasn't changed.
 - A damaged or missing segment stops the commands that have to read it, and no others. Nothing repairs or removes it.
 - Each change, even a refused one, first removes the segments that the manifest doesn't list, and half-written files. If it can't, it says so and carries on.

@@ -54,7 +54,12 @@ pub fn callers(open: Store, function: Str, range: Range, top: Int) -> Text {
 pub fn compare(open: Store, earlier: Range, later: Range, subject: Subject, top: Int) -> Text {
   before = read_profile(open, earlier)
   after = read_profile(open, later)
-  reports.comparison(before, after, comparison.compare(before, after, subject, top), subject.name)
+  compared = comparison.compare(before, after, subject, top)
+
+  // The ranges may overlap, as when a night is compared with its year.
+  in_both = open.manifest.builds_in(earlier).filter(build => later.has(build.date))
+  folded = before.folded + after.folded - in_both.sum(build => i128(build.folded))
+  reports.comparison(before, after, folded, compared, subject.name)
 }
 
 fn read_profile(open: Store, range: Range) -> Profile {

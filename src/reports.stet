@@ -57,10 +57,16 @@ pub fn callers(profile: Profile, callee: Str, top: Int) -> Text {
   text
 }
 
-// Lists the largest changes. `subject` is the heading for their names.
-pub fn comparison(before: Profile, after: Profile, compared: Comparison, subject: Str) -> Text {
+// Lists the largest changes. `folded` counts the folded samples that are in either range, and
+// `subject` is the heading for the changes' names.
+pub fn comparison(
+  before: Profile,
+  after: Profile,
+  folded: i128,
+  compared: Comparison,
+  subject: Str,
+) -> Text {
   var text = "before: {summary(before)}\nafter:  {summary(after)}\n"
-  folded = before.folded + after.folded
   text.add(
     if folded == 0 {
       "no folded samples could hide a difference\n\n"

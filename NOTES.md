@@ -2,6 +2,9 @@
 
 ## Open questions about the spec
 - **Does "in every build in that segment" still bind after a later merge?** We apply it when a branch is folded. A branch that was folded in January can be heavy in June, and merging the two can't bring January's detail back. Queries count those samples as hidden.
+- **Should a change be refused if the manifest looks older than the segments?** We trust the manifest. If an old one is put back by hand, the newer segments look like a killed run's, and the next change removes them, even if they're the only copy of its builds. We could refuse while a listed segment is missing, but then one lost file would stop every night's `add`, and an old manifest whose segments are all there would still pass.
+- **Should one night that was folded by hand keep its year from aging?** It does. If its threshold was above 0.1%, `compact` merges that year and never folds it, without saying so, even if that fold took nothing. We could keep such a night in a segment of its own, or judge each branch by what the night's folded samples could hide.
+- **Can a build be taken back?** We assume not, so a mistyped date stays, and so does a profile whose pipe was cut short, which looks like a whole one. A command to remove a build would need an exception to rule 5.
 - **Is the threshold a number of samples or a share?** We take it as a share of each build's own total, so that a short profile counts as much as a long one.
 - **What makes two ranges of different lengths comparable?** We compare samples per build, and not shares, so a compiler that got slower everywhere shows as slower. That assumes a steady workload and sampling rate.
 - **Can a night have two builds?** We assume not. A build is named by its date, and a second one for that date is refused.
@@ -24,7 +27,7 @@
 - `merge` and `fold` refuse a range that takes only some of a segment's builds.
 - A segment isn't folded at a threshold lower than one already used on any of its builds, since the earlier fold hides how heavy its branches were. `fold` says that it skipped the segment, and `compact` only merges it.
 - `compact` treats a segment as being as young as its newest build.
-- A range with no builds is refused. A function that's never seen isn't an error, since it may have been folded.
+- A range with no builds is refused, except by `builds`, which lists nothing. A function that's never seen isn't an error, since it may have been folded.
 - Compared ranges may overlap. A build in both counts in both averages, but once in the number of folded samples that could hide a difference.
 - Rows that tie are in order of their names. `compare` leaves out rows whose visible count per build hasn't changed.
 - A damaged or missing segment stops the commands that have to read it, and no others. Nothing repairs or removes it.

@@ -61,9 +61,13 @@ The exit code is 1 for a refused request, 2 for a bad command line or a failed r
 | 90 days after its last day | one for the month | 0.01% of each build |
 | 365 days after a year's last day | one for the year | 0.1% of each build |
 
+A `compact` that has fallen a year behind holds that whole year in memory, unfolded. That took about 500 MB with 20,000 lines a night.
+
 ## Files
 
 A `segment-N` file is written once. It has a block for its function names and tree, and one for each build's counts, so a query reads only the builds that it needs. The `manifest` lists the live segments, with each block's place and checksum. A change writes new segments, replaces the manifest, and then removes the old ones. Changes take turns, and queries wait for them.
+
+To back a store up, copy it under its lock, as in `flock -s db cp -r db backup`, and restore only the whole folder. **Never put an older manifest beside newer segments,** since the next change removes every segment that the manifest doesn't list.
 
 Five years of made-up profiles with 20,000 lines a night (17 GB of text) took 35 MB, and no command took over half a second. To repeat that, run `test/years.py 1827 20000` in an empty folder, with the program's path in PROGRAM.
 
@@ -84,7 +88,7 @@ It's also proved that the program writes files only in `init` or in the one func
 
 **Only tested:**
 - What joins the proved parts: that segments read back as they were written, including from the first version's files, and that each command passes on the right builds and threshold. Random histories of adds, merges, folds and compacts are compared with the profiles as they were given, at sizes where each of `compact`'s thresholds folds something.
-- Splitting a line into its names and count, choosing segments by age, and that `compact` is given today's date.
+- Splitting a line into its names and count, choosing segments by age, that `compact` merges before it folds, and that `compact` is given today's date.
 - Which rows are listed and in what order, and all printing, including the division by builds, the rounding, and the lines that say how many folded samples could hide something.
 - That a change is all or nothing, under simulated kills, power cuts and failing disks, and with two commands at once.
-- That damage and missing segments are reported, and that very deep stacks and very wide profiles work.
+- That damaged and missing files are reported, that a killed run's files are removed, and that very deep stacks and very wide profiles work.

@@ -100,6 +100,7 @@ test "builds and segments are listed in order of their dates" with scenarios {
 
       """
     expect read_file_bytes("db/segment-000003")?.size == 47
+    expect output("builds 2016") == "build  samples  folded  threshold\n"
   })
 }
 

@@ -1,5 +1,4 @@
 // Runs random histories on a real store, and checks it against the profiles as they were given.
-import arrays
 import system { FakeDisk }
 import ./comparison { BuildCounts }
 import ./fixtures { Level, Lines, date_of }
@@ -61,10 +60,12 @@ fn perform(step: Step, scale: Scale) {
 }
 
 // Calls `check` after each step, with the builds so far.
-fn play(arrivals: [Arrival; 6], scale: Scale, check: fn(Given)) {
+fn play(arrivals: [Arrival], scale: Scale, check: fn(Given)) {
   store.create("db")
   var given = Given()
-  for night in List.filled_by(6, index => index).sorted_by(index => arrivals[index].order) {
+  for night in List
+      .filled_by(arrivals.size, index => index)
+      .sorted_by(index => arrivals[index].order) {
     date = date_of(night_dates[night])
     lines = scale.lines(arrivals[night].lines)
     io.save("input", lines.map(line => "{line.frames.join(";")} {line.samples}\n").join(""))
@@ -107,7 +108,7 @@ test "however late compact runs, it folds only what's small in every build of it
   nights: [Nightly; 6],
 ) {
   set_time_limit(120s)
-  arrivals = arrays.map(nights, night => Arrival {
+  arrivals = nights.map(night => Arrival {
     order: night.order,
     lines: night.lines.map(line => fixtures.Line {
       ..line,
@@ -119,7 +120,7 @@ test "however late compact runs, it folds only what's small in every build of it
   expect_sound_folds(arrivals, :year_folds)
 }
 
-fn expect_sound_folds(arrivals: [Arrival; 6], scale: Scale) {
+fn expect_sound_folds(arrivals: [Arrival], scale: Scale) {
   var gone = Set<(Date, List<Text>)>()
   play(arrivals, scale, given => {
     open = store.open("db")

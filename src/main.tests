@@ -184,6 +184,37 @@ fn store_files() -> List<Text> {
   names
 }
 
+fn stored(name: Str) -> List<u8> {
+  read_file_bytes("db/{name}") else panic("the store has this file")
+}
+
+test "an older manifest is damage, and the nights that came after it stay" with scenarios {
+  with_empty_store(() => {
+    add_nights(["2015-03-01"])
+    older = stored("manifest")
+    add_nights(["2015-03-02", "2015-03-03", "2015-03-04"])
+    right = stored("manifest")
+
+    write_file("db/manifest", older)
+    expect run_command("db verify") == failure(3, "db/manifest is older than segment-000002")
+    expect run_command("db compact") == failure(3, "db/manifest is older than segment-000002")
+
+    write_file("db/manifest", right)
+    expect output("verify") == "no damage: 4 builds in 4 segments\n"
+  })
+}
+
+test "with a manifest from before a merge, a refused add leaves the only segment" with scenarios {
+  with_two_builds(() => {
+    older = stored("manifest")
+    _ = output("merge ..")
+    write_file("db/manifest", older)
+    result = run_command("db add 2015-03-02 monday")
+    expect store_files() == ["segment-000003"]
+    expect result == failure(3, "db/manifest is older than segment-000003")
+  })
+}
+
 test "a merge keeps every build, and removes the files that it replaces" with scenarios {
   with_two_builds(() => {
     expect output("merge 2015") == "merged 2 segments into 2015-03-02..2015-03-03\n"

@@ -439,6 +439,20 @@ test "whatever fails, a change is made completely or not at all" with scenarios 
   with_old_builds(() => check_all_or_nothing(change.arguments, reads: state))
 }
 
+test "once a killed change can be seen, the manifest from before it is older" with scenarios {
+  set_time_limit(120s)
+  change = each(Change.add, Change.merge)
+  with_two_builds(() => {
+    older = stored("manifest")
+    listed = output("segments")
+    simulate(() => _ = run_command(change.arguments))
+    if output("segments") == listed { return }
+
+    write_file("db/manifest", older)
+    expect run_command("db compact") == failure(3, "db/manifest is older than segment-000003")
+  })
+}
+
 test "whatever fails, init can be run again" with scenarios {
   with_empty_store(() => check_all_or_nothing("new init", reads: ["new verify"]))
 }

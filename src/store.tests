@@ -2,7 +2,10 @@
 import sim
 import system { FakeDisk }
 import tasks
+import time { Date }
+import ./commands
 import ./fixtures { sealed }
+import ./maintenance
 
 with Fs, Disk, FileInfo, FileControl = FakeDisk.new()
 
@@ -75,4 +78,124 @@ test "a sound block that isn't what the manifest describes is damage" {
   }
 
   expect open("db").read_segment(entry) fails Damaged { file: "segment-000001" }
+}
+
+// `rewrite` writes several segments in one change, as a fold or a compact may.
+type Edit = add | merge | rewrite
+
+fn perform(action: Edit, day: Int) {
+  match action {
+    :add => change("db", (edit store) => _ = store.put(sealed("2020-01-{day.zero_pad(2)}", "a 5")))
+    :merge => _ = maintenance.merge("db", all_time)
+    :rewrite => change("db", (edit store) => {
+      for entry in copy store.manifest.segments {
+        _ = store.put(store.read_segment(entry), replaced: [entry])
+      }
+    })
+  }
+}
+
+// Each strikes after that many of the disk's writes, syncs, renames and removals.
+type Moves = Int where 0 <= it <= 40
+type Fault = no_fault | power_cut(Moves, u8) | one_error(Moves) | only_errors(Moves)
+
+fn perform_with(fault: Fault, action: Edit, day: Int) {
+  match fault {
+    :no_fault => return perform(action, day)
+    :power_cut(moves, _) => Disk.power_loss_after = moves
+    :one_error(moves) => Disk.failing_changes = [moves]
+    :only_errors(moves) => Disk.failing_changes = [moves] + List.filled(100, 0)
+  }
+
+  perform(action, day) catch io.Error(_) {}
+  Disk.failing_changes = []
+  if fault is :power_cut(_, seed) { Disk.restart(seed) }
+}
+
+fn files() -> List<(Text, List<u8>)> {
+  io.list_names("db").map(name => (name, io.read("db/{name}")))
+}
+
+fn listed_files(listing: Manifest) -> List<Text> {
+  listing.segments.map(entry => file_name(entry.id)).sorted()
+}
+
+type Runs = List<(Edit, Fault)> where it.size <= 8
+
+test "no run that's cut off looks like damage, and every older manifest does" (runs: Runs) {
+  create("db")
+  var copies: List<Manifest> = [load_manifest("db")]
+  for index, (action, fault) in [(Edit.add, Fault.no_fault)] + runs {
+    perform_with(fault, action, index + 1)
+    _ = commands.verify(open("db"))
+    copies.push(load_manifest("db"))
+  }
+
+  right = load_manifest("db")
+  for older in copies.filter(earlier => earlier.segments != right.segments) {
+    save_manifest("db", older)
+    found = files()
+    expect open("db") fails _
+    expect perform(:add, 31) fails _
+    expect files() == found
+  }
+
+  save_manifest("db", right)
+  change("db", (edit _store) => expect io.list_names("db") == ["manifest"] + listed_files(right))
+  _ = commands.verify(open("db"))
+}
+
+// Someone puts a manifest back, moves out the segments that are newer, and carries on. Segments'
+// numbers then get used again, so they no longer say which manifest knows of a file.
+type Mishap = change(Edit) | put_back(u8) | go_back_to(u8) | move_back_in
+type Mishaps = List<Mishap> where it.size <= 20
+
+test "however files are put back, no build in the folder is deleted or overlooked" (
+  mishaps: Mishaps,
+) {
+  create("db")
+  var copies: List<Manifest> = [load_manifest("db")]
+  var moved_out = Map<Text, List<u8>>(), builds_by_file = Map<List<u8>, List<Date>>()
+  start: List<Mishap> = [:change(:add), :change(:add), :change(:merge)]
+  for index, mishap in start + mishaps {
+    match mishap {
+      :change(action) => {
+        had = builds_in_folder(builds_by_file)
+        earlier = load_manifest("db")
+        perform(action, index + 1) catch _ {}
+
+        later = load_manifest("db")
+        for entry in later.segments.filter(entry => not earlier.segments.has(entry)) {
+          contents = io.read("db/{file_name(entry.id)}")
+          builds_by_file[contents] = entry.builds.map(build => build.date)
+        }
+
+        expect builds_in_folder(builds_by_file).has_all(had)
+        copies.push(later)
+      }
+      :put_back(choice) => save_manifest("db", copies[Int(choice) % copies.size])
+      :go_back_to(choice) => {
+        chosen = copies[Int(choice) % copies.size]
+        save_manifest("db", chosen)
+        for (name, contents) in files() {
+          if segment_id(name) is some(id) and id >= chosen.next_id {
+            moved_out[name] = contents
+            io.remove("db/{name}")
+          }
+        }
+      }
+      :move_back_in => for name, contents in moved_out {
+        if not io.exists("db/{name}") { io.save("db/{name}", contents) }
+      }
+    }
+
+    _ = commands.verify(open("db")) catch _ { continue }
+    listed = load_manifest("db").builds_in(all_time).map(build => build.date)
+    expect Set.of(listed) == builds_in_folder(builds_by_file)
+  }
+}
+
+fn builds_in_folder(builds_by_file: Map<List<u8>, List<Date>>) -> Set<Date> {
+  segments = files().filter(((name, _)) => name != "manifest")
+  Set.of(segments.flat_map(((_, contents)) => builds_by_file[contents]))
 }

@@ -2,7 +2,6 @@
 
 ## Open questions about the spec
 - **Does "in every build in that segment" still bind after a later merge?** We apply it when a branch is folded. A branch that was folded in January can be heavy in June, and merging the two can't bring January's detail back. Queries count those samples as hidden.
-- **Should a change be refused if the manifest looks older than the segments?** We trust the manifest. If an old one is put back by hand, the newer segments look like a killed run's, and the next change removes them, even if they're the only copy of its builds. We could refuse while a listed segment is missing, but then one lost file would stop every night's `add`, and an old manifest whose segments are all there would still pass.
 - **Should one night that was folded by hand keep its year from aging?** It does. If its threshold was above 0.1%, `compact` merges that year and never folds it, without saying so, even if that fold took nothing. We could keep such a night in a segment of its own, or judge each branch by what the night's folded samples could hide.
 - **Can a build be taken back?** We assume not, so a mistyped date stays, and so does a profile whose pipe was cut short, which looks like a whole one. A command to remove a build would need an exception to rule 5.
 - **Is the threshold a number of samples or a share?** We take it as a share of each build's own total, so that a short profile counts as much as a long one.
@@ -17,6 +16,8 @@
 4. A query never passes a folded count off as exact: the true count is at least what's shown, and at most that plus what's said to be hidden.
 5. A command changes the store completely or not at all, even if the power fails or another command runs beside it, and a build that was accepted is never lost.
 6. A damaged file is reported, and never read as different counts.
+7. Whichever manifest from between two earlier changes is put back, no command deletes a later build or calls the store sound without it.
+8. A killed command never leaves a store that's reported as damaged.
 
 ## Other rules that a user would notice
 - A profile with no samples is refused. Blank lines and lines with a count of 0 are ignored, and spaces around a name are dropped.
@@ -31,7 +32,10 @@
 - Compared ranges may overlap. A build in both counts in both averages, but once in the number of folded samples that could hide a difference.
 - Rows that tie are in order of their names. `compare` leaves out rows whose visible count per build hasn't changed.
 - A damaged or missing segment stops the commands that have to read it, and no others. Nothing repairs or removes it.
-- Each change, even a refused one, first removes the segments that the manifest doesn't list, and half-written files. If it can't, it says so and carries on.
+- Each change, even a refused one, first removes half-written files, and the segments that were replaced or that an unfinished change wrote. If it can't, it says so and carries on.
+- A replaced segment that a killed run left is kept while the segment that has its builds is missing.
+- An older manifest is reported before a missing segment, and before anything that's wrong with `add`'s input.
+- The numbers of an unfinished change's segments may be skipped.
 - Only `verify` reports extra bytes at the end of a segment's file, since its counts can still be read.
 - A folder that has segments but no manifest is a damaged store. One with neither isn't a store.
 - `init` leaves an existing store as it is, and refuses any other folder that has files.

@@ -65,11 +65,23 @@ A `compact` that has fallen a year behind holds that whole year in memory, unfol
 
 ## Files
 
-A `segment-N` file is written once. It has a block for its function names and tree, and one for each build's counts, so a query reads only the builds that it needs. The `manifest` lists the live segments, with each block's place and checksum. A change writes new segments, replaces the manifest, and then removes the old ones. Changes take turns, and queries wait for them.
+A `segment-N` file is written once. It has a block for its function names and tree, and one for each build's counts, so a query reads only the builds that it needs. The `manifest` lists the live segments, with each block's place and checksum. A change writes new segments, replaces the manifest, and then removes the old ones. Until it replaces the manifest, a file `draft-FIRST-LAST` names its new segments, so after a kill, a power cut or a full disk, the next change can remove them. Changes take turns, and queries wait for them.
 
-To back a store up, copy it under its lock, as in `flock -s db cp -r db backup`, and restore only the whole folder. **Never put an older manifest beside newer segments,** since the next change removes every segment that the manifest doesn't list.
+To back a store up, copy it under its lock, as in `flock -s db cp -r db backup`. Restore the whole folder, in place of the store and not on top of it.
 
 Five years of made-up profiles with 20,000 lines a night (17 GB of text) took 35 MB, and no command took over half a second. To repeat that, run `test/years.py 1827 20000` in an empty folder, with the program's path in PROGRAM.
+
+### If the manifest is older than a segment
+
+A segment that isn't listed, wasn't replaced and isn't named by a draft means that the store is damaged. Every command but `init` then alters nothing, exits with 3 and names the lowest one, as in `profiles: db/manifest is older than segment-000002`. There are two ways to recover:
+- **Put the right manifest back.** Everything is then as it was.
+- **Move that segment out of the folder,** and each one that's named after it. The store is then what the older manifest describes, without the later builds. Keep those files, and run `verify`: if a merge or a fold came after that manifest, segments that it lists will be missing, and have to come from a backup.
+
+Earlier versions wrote no drafts, so a segment from one of their killed runs may be reported in the same way. Move it out, and run the killed command again.
+
+A manifest that was copied during a change is the one from before or after it, so it's caught like any other. These are the limits:
+- A draft is trusted. Don't remove one by hand, or copy one into a store, where it could get an unlisted segment removed.
+- A store that carries on from an older manifest uses segment numbers again, so take care not to overwrite a file when you move one back in. An unlisted segment whose number the manifest has already used counts as replaced, unless a build can be read from it whose date and total the manifest doesn't have.
 
 ## What's proved, checked and tested
 
@@ -81,6 +93,7 @@ Five years of made-up profiles with 20,000 lines a night (17 GB of text) took 35
 - A range's numbers of builds, samples and folded samples are those of the builds that were read.
 - If a change is marked `sure`, it goes the same way for any counts within the two bounds.
 - The date that ages are counted to is no later than the newest build, or than the date that's passed in as today.
+- An unlisted segment is judged to be replaced only if each build that was read from it is listed, with the same date and total, in a segment whose file was found. Reading those builds, and finding the files and drafts, are only tested.
 
 It's also proved that the program writes files only in `init` or in the one function that makes a change, and that a change writes no segment after it has saved its manifest.
 
@@ -91,4 +104,5 @@ It's also proved that the program writes files only in `init` or in the one func
 - Splitting a line into its names and count, choosing segments by age, that `compact` merges before it folds, and that `compact` is given today's date.
 - Which rows are listed and in what order, and all printing, including the division by builds, the rounding, and the lines that say how many folded samples could hide something.
 - That a change is all or nothing, under simulated kills, power cuts and failing disks, and with two commands at once.
+- That an older manifest is reported and costs no build, and that a run that's cut off never looks like one. Random histories put back every earlier manifest.
 - That damaged and missing files are reported, that a killed run's files are removed, and that very deep stacks and very wide profiles work.

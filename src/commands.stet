@@ -6,6 +6,7 @@ import ./comparison { Subject }
 import ./dates { Range, all_time }
 import ./profile { Collector, Profile }
 import ./reports
+import ./segment { Segment }
 import ./store { Store }
 
 // A request that doesn't suit what's in the store.
@@ -13,9 +14,11 @@ pub type Refusal = duplicate(Date) | no_builds(Range) | splits_segment(Range)
 
 pub fn add(folder: Path, date: Date, input: Path?) -> Text {
   // The input may come slowly from a pipe, so it's read before the store is locked.
-  var parser = collapsed.Parser()
-  io.reader_or_stdin(input).each_line(line => parser.add_line(line))
-  segment = parser.finish(date)
+  segment = read_build(date, input) catch bad_input {
+    // Every command reports an older manifest, whatever else is wrong.
+    if store.older_manifest(folder) is some(older) { fail older }
+    fail bad_input
+  }
 
   store.change(folder, (edit open) => {
     if not open.manifest.builds_in(dates.day(date)).is_empty() { fail Refusal.duplicate(date) }
@@ -23,6 +26,12 @@ pub fn add(folder: Path, date: Date, input: Path?) -> Text {
   })
 
   "added {date}: {segment.builds[0].total.with_noun("sample", "samples")}\n"
+}
+
+fn read_build(date: Date, input: Path?) -> Segment {
+  var parser = collapsed.Parser()
+  io.reader_or_stdin(input).each_line(line => parser.add_line(line))
+  parser.finish(date)
 }
 
 pub fn show(open: Store, date: Date) -> Text {

@@ -51,7 +51,10 @@ Fold is cli.Cli { below as "--below PERCENT" }
 // The tests of kills and power cuts cover `create` and `change`, so no command may write around
 // them.
 claim never uses files except [files.read, io.lock, store.create, store.change, store.Store.put]
-claim before store.Store.put(_, _, _) inside store.change { store.save_manifest never called }
+
+claim before store.Store.put(_, _, _) inside store.change {
+  store.save_manifest never called and store.Store.commit never called
+}
 
 const exit_refused = 1
 const exit_io_failed = 2  // std/cli uses this for a bad command line too.
@@ -105,6 +108,9 @@ fn main() -> u8 {
       store.NotAStore(_) => report(exit_refused, "{folder} isn't a store, which `init` makes")
       store.FolderInUse(_) => report(exit_refused, "{folder} isn't empty, and has no manifest")
       store.Damaged(damage) => report(exit_damaged, "{folder}/{damage.file} is damaged or missing")
+      store.OlderManifest(newer) => {
+        report(exit_damaged, "{folder}/manifest is older than {newer.file}")
+      }
       io.Error(failure) => report(exit_io_failed, failure.unquoted())
     }
   }

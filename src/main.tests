@@ -215,6 +215,66 @@ test "with a manifest from before a merge, a refused add leaves the only segment
   })
 }
 
+test "every command but init reports the lowest segment that nothing accounts for" with scenarios {
+  others: List<Text> = [
+    "builds",
+    "segments",
+    "add 2015-05-01 monday",
+    "add 2015-05-01",
+    "add 2015-05-01 typo",
+  ]
+  with_two_builds(() => {
+    remove_file("db/segment-000002")
+    names = [
+      "draft-000003-000003", "segment-000003", ".segment-000007.6519503fdf8b575c.saving~",
+      "segment-999999", "segment-1000000",
+    ]
+
+    for name in names { write_file("db/{name}", "a later night\n") }
+    older = stored("manifest")
+    expect output("init") == ""
+    for command in readers + others {
+      expect run_command("db {command}") == failure(3, "db/manifest is older than segment-999999")
+      expect stored("manifest") == older
+      for name in names { expect read_file("db/{name}") == "a later night\n" }
+    }
+  })
+}
+
+test "once the newer segments are moved out, the older manifest describes the store"
+    with scenarios {
+  with_two_builds(() => {
+    older = stored("manifest")
+    add_nights(["2015-03-04"])
+    moved = stored("segment-000003")
+    write_file("db/manifest", older)
+    remove_file("db/segment-000003")
+    expect output("verify") == "no damage: 2 builds in 2 segments\n"
+
+    // The file isn't taken for the one that had its name meanwhile, and was replaced.
+    add_nights(["2015-03-05"])
+    _ = output("merge ..")
+    write_file("db/segment-000003", moved)
+    expect run_command("db compact") == failure(3, "db/manifest is older than segment-000003")
+  })
+}
+
+test "a replaced segment stays while the one that replaced it is lost" with scenarios {
+  with_two_builds(() => {
+    replaced = stored("segment-000001")
+    _ = output("merge ..")
+    merged = stored("segment-000003")
+    write_file("db/segment-000001", replaced)
+    remove_file("db/segment-000003")
+    add_nights(["2015-03-04"])
+    expect store_files() == ["segment-000001", "segment-000004"]
+
+    write_file("db/segment-000003", merged)
+    expect output("compact") == "nothing to do\n"
+    expect store_files() == ["segment-000003", "segment-000004"]
+  })
+}
+
 test "a merge keeps every build, and removes the files that it replaces" with scenarios {
   with_two_builds(() => {
     expect output("merge 2015") == "merged 2 segments into 2015-03-02..2015-03-03\n"
@@ -439,14 +499,16 @@ test "whatever fails, a change is made completely or not at all" with scenarios 
   with_old_builds(() => check_all_or_nothing(change.arguments, reads: state))
 }
 
-test "once a killed change can be seen, the manifest from before it is older" with scenarios {
+test "once a killed change has taken effect, the manifest from before it is older" with scenarios {
   set_time_limit(120s)
   change = each(Change.add, Change.merge)
   with_two_builds(() => {
     older = stored("manifest")
-    listed = output("segments")
     simulate(() => _ = run_command(change.arguments))
-    if output("segments") == listed { return }
+    _ = output("verify")
+
+    // A power cut may follow that command, and undo a change that never said that it was saved.
+    if stored("manifest") == older { return }
 
     write_file("db/manifest", older)
     expect run_command("db compact") == failure(3, "db/manifest is older than segment-000003")
@@ -474,16 +536,21 @@ test "a reader isn't disturbed by a change that removes its files" with scenario
 
 test "a change removes what a killed run left, and nothing else" with scenarios {
   with_two_builds(() => {
+    write_file("db/draft-000003-000007", "")
     write_file("db/segment-000007", "never listed")
+    write_file("db/draft-3-7", "someone else's")
     write_file("db/segment-7", "someone else's")
     _ = output("merge ..")
-    expect store_files() == ["segment-000003"] and read_file("db/segment-7") == "someone else's"
+    expect store_files() == ["segment-000008"] and read_file("db/draft-000003-000007") is none
+    expect read_file("db/segment-7") == "someone else's"
+    expect read_file("db/draft-3-7") == "someone else's"
   })
 }
 
 test "what a killed run left is removed first, so even a refused change frees its space"
     with scenarios {
   with_two_builds(() => {
+    write_file("db/draft-000003-000003", "")
     write_file("db/segment-000003", "never listed")
     expect run_command("db add 2015-03-02 monday").exit_code == 1
     expect store_files() == ["segment-000001", "segment-000002"]
@@ -501,10 +568,23 @@ test "a killed run's replaced or half-written segment doesn't keep the disk full
   })
 }
 
+test "an unfinished change's segment doesn't keep the disk full" with scenarios {
+  with_two_builds(() => {
+    write_file("db/draft-000003-000003", "")
+    write_file("db/segment-000003", "x".repeat(100_000))
+    scenarios.main_host().edit_disk((edit disk) => disk.free_bytes = 0)
+    _ = output("add 2015-03-04 monday")
+    expect output("verify") == "no damage: 3 builds in 3 segments\n"
+  })
+}
+
 test "a leftover that can't be removed is reported, and doesn't cost a night's build"
     with scenarios {
+  leftover = each("db/segment-000001", "db/segment-000004", "db/segment-000007")
   with_two_builds(() => {
-    write_file("db/segment-000007/kept", "a folder that has files can't be removed")
+    _ = output("merge ..")
+    write_file("db/draft-000004-000007", "")
+    write_file("{leftover}/kept", "a folder that has files can't be removed")
     result = run_command("db add 2015-03-04 monday")
     expect result.exit_code == 0 and result.stderr.contains("some unused files are left")
     expect output("show 2015-03-04") == monday

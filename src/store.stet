@@ -3,6 +3,10 @@
 // A segment file is written once. It has a block for the names and the tree, and then a block for
 // each build, so a query reads only the builds that it needs. A change writes its new segments
 // first, and takes effect at the moment when the manifest is replaced.
+//
+// Until then it has a draft: a file whose name gives the ids of its new segments. The draft itself
+// is renamed to become the manifest, so no draft ever names a segment that was live. That's what
+// tells a killed run's segments from those that are newer than a manifest that was put back.
 import bytes
 import file_changes
 import file_trees
@@ -12,9 +16,11 @@ import ./dates { Range, all_time }
 import ./manifest { Block, BuildEntry, Manifest, SegmentEntry, checksum }
 import ./segment { Segment }
 import ./tree { Tree }
+import ./unlisted { Held }
 
 const manifest_name = "manifest"
 const segment_prefix = "segment-"
+const draft_prefix = "draft-"
 
 pub data NotAStore {}
 pub data FolderInUse {}
@@ -22,8 +28,23 @@ pub data FolderInUse {}
 // `file` is a name in the store's folder.
 pub data Damaged { file: Text }
 
+// `file` is the lowest segment that the manifest can't account for.
+pub data OlderManifest { file: Text }
+
+// The ids of the segments that one change has begun to write. Both ends are included.
+data Draft { first: Int, last: Int }
+
 // The lock keeps changes out while this is open, so the manifest's files stay in place.
-pub type Store { folder: Path, lock: io.Lock, pub readonly manifest: Manifest }
+pub type Store {
+  folder: Path,
+  lock: io.Lock,
+  pub readonly manifest: Manifest,
+  leftovers: Leftovers,
+  draft: Draft? = none,
+}
+
+// The files that a sweep may remove.
+data Leftovers { segment_ids: List<Int> = [], drafts: List<Draft> = [] }
 
 // Makes an empty store. If there's one in the folder already, it stays as it is.
 pub fn create(folder: Path) {
@@ -38,10 +59,24 @@ pub fn create(folder: Path) {
 
 pub fn open(folder: Path) -> Store { open_locked(folder, is_shared: true) }
 
+// For a command that has failed already, so any other reason why the store won't open is left out.
+pub fn older_manifest(folder: Path) -> OlderManifest? {
+  _store = open(folder) catch e {
+    return if e is OlderManifest(older) { older } else { none }
+  }
+
+  none
+}
+
 // Makes all of a change or none of it. Every command that alters a store goes through here.
 pub fn change<E>(folder: Path, make: fn(edit Store) fails E) {
   var store = open_locked(folder, is_shared: false)
   earlier = copy store.manifest
+
+  // A killed run's draft may outlast the sweep, so its ids mustn't be used again.
+  for draft in store.leftovers.drafts {
+    store.manifest.next_id = max(store.manifest.next_id, draft.last + 1)
+  }
 
   // A run that was killed may have left a manifest that isn't durable yet, and files whose space
   // this change needs.
@@ -50,7 +85,7 @@ pub fn change<E>(folder: Path, make: fn(edit Store) fails E) {
 
   make(edit store)
   if not store.manifest.keeps_builds_of(earlier) { panic("a change lost or altered a build") }
-  save_manifest(folder, store.manifest)
+  store.commit()
   store.sweep()
 }
 
@@ -69,6 +104,7 @@ pub fn Store.put(edit self, segment: Segment, replaced: [SegmentEntry] = []) -> 
     })
   }
 
+  @add_to_draft(id)
   io.save("{@folder}/{file_name(id)}", contents)
 
   // The root and its empty name aren't counted.
@@ -78,7 +114,31 @@ pub fn Store.put(edit self, segment: Segment, replaced: [SegmentEntry] = []) -> 
   @manifest.segments.retain(live => not replaced.any(gone => gone.id == live.id))
   @manifest.segments.push(entry)
   @manifest.segments.sort_by(live => live.dates().first)
+  @leftovers.segment_ids.append(replaced.map(gone => gone.id))
   entry
+}
+
+// The draft's name has to be durable before the segment appears.
+fn Store.add_to_draft(edit self, id: Int) {
+  draft = Draft { first: @draft?.first else id, last: id }
+  path: Path = "{@folder}/{draft.file_name()}"
+  if @draft is some(earlier) {
+    io.rename("{@folder}/{earlier.file_name()}", path, durable: false)
+  } else {
+    _ = io.create_new(path, replacing: "{@folder}/{manifest_name}")
+  }
+
+  io.sync(@folder)
+  @draft = draft
+}
+
+fn Store.commit(self) {
+  draft = @draft else return save_manifest(@folder, @manifest)
+  path: Path = "{@folder}/{draft.file_name()}"
+  file = io.open_to_write(path, durable: false)
+  file.add(@manifest.encode())
+  file.close()
+  io.rename(path, "{@folder}/{manifest_name}")
 }
 
 pub fn Store.read_tree(self, segment: SegmentEntry) -> Tree {
@@ -123,19 +183,65 @@ fn Store.read_block(self, segment: SegmentEntry, block: Block) -> List<u8> {
   contents
 }
 
-// Removes half-written files, and the segments that the manifest doesn't list. The manifest has to
-// be durable. A file that stays, or that a power cut brings back, only takes up space.
-fn Store.sweep(self) {
-  live = Set.of(@manifest.segments.map(segment => segment.id))
+// Removes half-written files and the leftovers. The manifest has to be durable. A file that stays,
+// or that a power cut brings back, only takes up space.
+fn Store.sweep(edit self) {
   {
     _ = file_changes.remove_temps(@folder)
-    for name in io.list_names(@folder) {
-      id = segment_id(name) else continue
-      if not live.has(id) { io.remove("{@folder}/{name}", durable: false) }
+    for id in @leftovers.segment_ids { io.remove("{@folder}/{file_name(id)}", durable: false) }
+    for draft in @leftovers.drafts {
+      // A segment that came back without its draft would be taken for damage.
+      io.sync(@folder)
+      io.remove("{@folder}/{draft.file_name()}")
     }
+
+    @leftovers = Leftovers {}
   } catch e {
     Log.line("some unused files are left, and the next change will try to remove them: {e}")
   }
+}
+
+// Accounts for each segment that the manifest doesn't list, or fails.
+fn find_leftovers(folder: Path, listing: Manifest) -> Leftovers {
+  names = io.list_names(folder)
+  drafts = names.filter_map(name => parse_draft(name))
+  on_disk = names.filter_map(name => segment_id(name)).sorted()
+  live = Set.of(listing.segments.map(segment => segment.id))
+
+  var segment_ids = List<Int>()
+  for id in on_disk {
+    if live.has(id) { continue }
+    if drafts.any(draft => draft.first <= id <= draft.last) {
+      segment_ids.push(id)
+      continue
+    }
+
+    if not 1 <= id < listing.next_id { fail OlderManifest { file: file_name(id) } }
+
+    // Its id isn't enough, since a store that carries on from an older manifest uses ids again.
+    match unlisted.judge(builds_in_file(folder, id), listing, on_disk) {
+      :replaced => segment_ids.push(id)
+      :last_copy => {}
+      :newer => fail OlderManifest { file: file_name(id) }
+    }
+  }
+
+  Leftovers { segment_ids, drafts }
+}
+
+// Reads a segment without the manifest's help, as far as its blocks make sense.
+fn builds_in_file(folder: Path, id: Int) -> List<Held> {
+  contents = io.read("{folder}/{file_name(id)}") catch io.Error { reason: :is_folder, .. } {
+    return []
+  }
+
+  var at = 0, held = List<Held>()
+  if bytes.try_decode_at<Tree>(contents, edit at) is none { return [] }
+  while bytes.try_decode_at<Build>(contents, edit at) is some(build) {
+    held.push(Held { date: build.date, total: build.total })
+  }
+
+  held
 }
 
 fn add_block(edit contents: List<u8>, block: [u8]) -> Block {
@@ -152,6 +258,15 @@ fn segment_id(name: Str) -> Int? {
   if name == file_name(id) { id } else { none }
 }
 
+fn Draft.file_name(self) -> Text { "{draft_prefix}{@first.zero_pad(6)}-{@last.zero_pad(6)}" }
+
+// Returns none for a name that the store wouldn't give to a draft.
+fn parse_draft(name: Str) -> Draft? {
+  (first, last) = (try name.strip_prefix(draft_prefix)).cut('-')
+  draft = Draft { first: try first.to_int(), last: try last?.to_int() }
+  if name == draft.file_name() { draft } else { none }
+}
+
 fn damaged(segment: SegmentEntry) -> Damaged { Damaged { file: file_name(segment.id) } }
 
 fn open_locked(folder: Path, is_shared: Bool) -> Store {
@@ -159,7 +274,8 @@ fn open_locked(folder: Path, is_shared: Bool) -> Store {
     fail NotAStore {}
   }
 
-  Store { folder, lock, manifest: load_manifest(folder) }
+  listing = load_manifest(folder)
+  Store { folder, lock, leftovers: find_leftovers(folder, listing), manifest: listing }
 }
 
 fn load_manifest(folder: Path) -> Manifest {

@@ -145,6 +145,20 @@ test "no run that's cut off looks like damage, and every older manifest does" (r
   _ = commands.verify(open("db"))
 }
 
+test "a power cut while a killed run's files are being removed leaves no damage" {
+  set_time_limit(120s)
+  _ = store_two_builds()
+  expect change("db", (edit store) => {
+    _ = store.put(sealed("2020-01-03", "a 5"))
+    _ = store.put(sealed("2020-01-04", "a 5"))
+    fail Refused {}
+  }) fails Refused {}
+
+  perform_with(:power_cut(each(0..30), u8(each(0..10))), :add, 5)
+  perform(:add, 6)
+  expect io.list_names("db") == ["manifest"] + listed_files(load_manifest("db"))
+}
+
 // Someone puts a manifest back, moves out the segments that are newer, and carries on. Segments'
 // numbers then get used again, so they no longer say which manifest knows of a file.
 type Mishap = change(Edit) | put_back(u8) | go_back_to(u8) | move_back_in

@@ -1,0 +1,44 @@
+// Judges a segment that the manifest doesn't list, and that no unfinished change wrote.
+import time { Date }
+import ./build { Total }
+import ./manifest { Manifest, SegmentEntry }
+
+// A build that was found in the segment's file.
+pub data Held { date: Date, total: Total }
+
+pub type Verdict =
+  | replaced   // Its builds are in other files, so it can go.
+  | last_copy  // It was replaced, but by a segment that has since been lost.
+  | newer      // The manifest knows nothing of one of its builds.
+
+// `on_disk` has the ids of the segments in the folder.
+pub fn judge(held: [Held], manifest: Manifest, on_disk: [Int]) -> Verdict {
+  // Removing the file loses no build.
+  claim if result is :replaced {
+    every build in held {
+      any segment in manifest.segments {
+        on_disk.has(segment.id)
+          and any kept in segment.builds { kept.date == build.date and kept.total == build.total }
+      }
+    }
+  }
+
+  // It's damage just when the manifest lacks a build, so a lost file alone stops nothing.
+  claim (result is not :newer) == every build in held {
+    any segment in manifest.segments {
+      any kept in segment.builds { kept.date == build.date and kept.total == build.total }
+    }
+  }
+
+  if not have_all(manifest.segments, held) { return :newer }
+  present = manifest.segments.filter(segment => on_disk.has(segment.id))
+  if have_all(present, held) { :replaced } else { :last_copy }
+}
+
+fn have_all(segments: [SegmentEntry], held: [Held]) -> Bool {
+  held.all(build => {
+    segments.any(segment => {
+      segment.builds.any(kept => kept.date == build.date and kept.total == build.total)
+    })
+  })
+}

@@ -452,6 +452,27 @@ test "a build that comes late keeps the branches that are heavy in its year" wit
   })
 }
 
+test "a night that was folded by hand doesn't keep its year from aging" with scenarios {
+  with_empty_store(() => {
+    add_nights(["2024-03-01"])
+    _ = output("fold 2024-03-01 --below 1%")
+    add_nights(["2024-06-01", "2026-03-01"])
+    expect output("compact") == "folded 2024-06-01 below 0.1%, keeping 1 of 3 nodes\n"
+    expect output("show 2024-06-01") == "[folded] 55\na 99945\n"
+  })
+}
+
+test "a night that was folded by hand isn't merged into its month" with scenarios {
+  with_empty_store(() => {
+    _ = output("add 2014-03-01", input: "main;x 9950\nmain;y 50\n")
+    expect output("fold 2014-03-01 --below 1%")
+      == "folded 2014-03-01 below 1%, keeping 2 of 3 nodes\n"
+    _ = output("add 2014-03-02", input: "main;x 9995\nmain;tiny 5\n")
+    _ = output("add 2016-03-01", input: "main;x 10000\n")
+    expect output("compact") == "folded 2014-03-02 below 0.1%, keeping 2 of 3 nodes\n"
+  })
+}
+
 // The simulated machine's clock starts on 2027-03-01.
 test "a mistyped year doesn't make compact fold a build before its time" with scenarios {
   with_empty_store(() => {

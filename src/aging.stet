@@ -41,8 +41,21 @@ fn Stage.is_due(self, build: Date, now: Date) -> Bool {
   time.days_between(@period_of(build).last, now) >= @days
 }
 
+spec fn can_fold_with_year(segment: SegmentEntry) -> Bool {
+  every build in segment.builds {
+    if build.folded_below is some(below) { below.per_million <= 1000 }
+  }
+}
+
 // Groups the segments that are due by their period. A segment is as young as its newest build.
 pub fn Stage.groups(self, manifest: Manifest, now: Date) -> List<List<SegmentEntry>> {
+  // No segment that could be folded at 0.1% is put with one that would prevent that.
+  claim every group in result {
+    every a in group {
+      every b in group { can_fold_with_year(a) == can_fold_with_year(b) }
+    }
+  }
+
   manifest.segments
     .filter(segment => @is_due(segment.dates().last, now))
     .group_by(segment => @period_of(segment.dates().last).first)

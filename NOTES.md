@@ -2,7 +2,6 @@
 
 ## Open questions about the spec
 - **Does "in every build in that segment" still bind after a later merge?** We apply it when a branch is folded. A branch that was folded in January can be heavy in June, and merging the two can't bring January's detail back. Queries count those samples as hidden.
-- **Should one night that was folded by hand keep its year from aging?** It does. If its threshold was above 0.1%, `compact` merges that year and never folds it, without saying so, even if that fold took nothing. We could keep such a night in a segment of its own, or judge each branch by what the night's folded samples could hide.
 - **Can a build be taken back?** We assume not, so a mistyped date stays, and so does a profile whose pipe was cut short, which looks like a whole one. A command to remove a build would need an exception to rule 5.
 - **Is the threshold a number of samples or a share?** We take it as a share of each build's own total, so that a short profile counts as much as a long one.
 - **What makes two ranges of different lengths comparable?** We compare samples per build, and not shares, so a compiler that got slower everywhere shows as slower. That assumes a steady workload and sampling rate.
@@ -18,6 +17,7 @@
 6. A damaged file is reported, and never read as different counts.
 7. Whichever manifest from between two earlier changes is put back, no command deletes a later build or calls the store sound without it.
 8. A killed command never leaves a store that's reported as damaged.
+9. A segment folded by hand never keeps `compact` from folding another at 0.1% when that's due.
 
 ## Other rules that a user would notice
 - A profile with no samples is refused. Blank lines and lines with a count of 0 are ignored, and spaces around a name are dropped.
@@ -26,7 +26,8 @@
 - A build may be added late. It has its own segment until a merge or `compact` takes it in.
 - `compact` folds a segment only after all the merging that's due, so one that has fallen behind may keep more than nightly ones would have.
 - `merge` and `fold` refuse a range that takes only some of a segment's builds.
-- A segment isn't folded at a threshold lower than one already used on any of its builds, since the earlier fold hides how heavy its branches were. `fold` says that it skipped the segment, and `compact` only merges it.
+- A segment isn't folded at a threshold lower than one already used on any of its builds, since the earlier fold hides how heavy its branches were. `fold` says that it skipped the segment.
+- A night folded by hand above 0.01%, but not above 0.1%, is merged with its month. `compact` then doesn't fold that month until its year is due.
 - `compact` treats a segment as being as young as its newest build.
 - A range with no builds is refused, except by `builds`, which lists nothing. A function that's never seen isn't an error, since it may have been folded.
 - Compared ranges may overlap. A build in both counts in both averages, but once in the number of folded samples that could hide a difference.

@@ -61,6 +61,8 @@ The exit code is 1 for a refused request, 2 for a bad command line or a failed r
 | 90 days after its last day | one for the month | 0.01% of each build |
 | 365 days after a year's last day | one for the year | 0.1% of each build |
 
+Segments that have a build folded by hand above 0.1% are kept apart. `compact` merges them with each other at the same ages, but never with the rest, and never folds them. `merge` still joins both kinds.
+
 A `compact` that has fallen a year behind holds that whole year in memory, unfolded. That took about 500 MB with 20,000 lines a night.
 
 ## Files
@@ -93,6 +95,7 @@ A manifest that was copied during a change is the one from before or after it, s
 - A range's numbers of builds, samples and folded samples are those of the builds that were read.
 - If a change is marked `sure`, it goes the same way for any counts within the two bounds.
 - The date that ages are counted to is no later than the newest build, or than the date that's passed in as today.
+- No group that's chosen for `compact` to merge has both a segment with a build folded above 0.1% and one without.
 - An unlisted segment is judged to be replaced only if each build that was read from it is listed, with the same date and total, in a segment whose file was found. Reading those builds, and finding the files and drafts, are only tested.
 
 It's also proved that the program writes files only in `init` or in the one function that makes a change, and that a change writes no segment after it has saved its manifest.
@@ -101,7 +104,7 @@ It's also proved that the program writes files only in `init` or in the one func
 
 **Only tested:**
 - What joins the proved parts: that segments read back as they were written, including from the first version's files, and that each command passes on the right builds and threshold. Random histories of adds, merges, folds and compacts are compared with the profiles as they were given, at sizes where each of `compact`'s thresholds folds something.
-- Splitting a line into its names and count, choosing segments by age, that `compact` merges before it folds, and that `compact` is given today's date.
+- Splitting a line into its names and count, choosing segments by age, that `compact` merges and folds all that's due, that it merges before it folds, and that `compact` is given today's date.
 - Which rows are listed and in what order, and all printing, including the division by builds, the rounding, and the lines that say how many folded samples could hide something.
 - That a change is all or nothing, under simulated kills, power cuts and failing disks, and with two commands at once.
 - That an older manifest is reported and costs no build, and that a run that's cut off never looks like one. Random histories put back every earlier manifest.

@@ -57,6 +57,16 @@ test "a refused build changes nothing" with scenarios {
   })
 }
 
+test "a function can't have the name that callers gives to no caller" with scenarios {
+  with_empty_store(() => {
+    expect run_command("db add 2016-03-01", input: "f 2\n[no caller];f 3\n") == failure(
+      1,
+      "line 2: [no caller] stands for a stack's start, and can't be a function's name",
+    )
+    expect output("verify") == "no damage: 0 builds in 0 segments\n"
+  })
+}
+
 test "init keeps a store that exists, and refuses any other folder that has files" with scenarios {
   with_two_builds(() => {
     expect output("init") == "" and output("show 2015-03-02") == monday

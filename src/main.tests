@@ -67,6 +67,35 @@ test "a function can't have the name that callers gives to no caller" with scena
   })
 }
 
+test "add refuses every name that a report makes up, wherever it is in a line" with scenarios {
+  with_empty_store(() => {
+    _ = output("add 2015-03-02", input: "a 50\na;b 48\na;b;c 1\nc 1")
+    _ = output("add 2015-03-03", input: "b;a 7")
+    _ = output("fold .. --below 5%")
+
+    var stacks = output("show 2015-03-02").lines().map(line => Text(line.cut(' ').0))
+    for (command, heading_lines) in [
+      ("callers a 2015-03-02", 2),
+      ("compare 2015-03-02 2015-03-03", 6),
+      ("compare 2015-03-02 2015-03-03 --by stack", 6),
+    ] {
+      text = output(command)
+      rows = text.lines()[heading_lines..].filter(line => not line.contains("could hide"))
+      stacks.append(rows.filter_map(row => row.words().last().map(name => Text(name))))
+    }
+
+    names = stacks.flat_map(stack => stack.split(';').map(name => Text(name)))
+    made_up = Set.of(names.filter(name => name is not "a" | "b" | "c"))
+    expect made_up.size >= 2
+    for name in made_up {
+      for line in ["{name} 1", "{name};a 1", "a; {name} ;b 1", "a;{name} 0"] {
+        result = run_command("db add 2015-03-04", input: "a 1\n{line}")
+        expect result.exit_code == 1 and result.stderr.starts_with("profiles: line 2: {name} ")
+      }
+    }
+  })
+}
+
 test "init keeps a store that exists, and refuses any other folder that has files" with scenarios {
   with_two_builds(() => {
     expect output("init") == "" and output("show 2015-03-02") == monday

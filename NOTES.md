@@ -23,6 +23,7 @@
 - A profile with no samples is refused. Blank lines and lines with a count of 0 are ignored, and spaces around a name are dropped.
 - A build's samples have to add up to at most 2^63 - 1. Sums over builds may be larger.
 - `[folded]` can't be a function's name, so what `show` prints for a folded build can't be added as if it were exact.
+- `add` refuses the name `[no caller]` too. In a store that has it already, `callers` can still list two rows with that name.
 - A build may be added late. It has its own segment until a merge or `compact` takes it in.
 - `compact` folds a segment only after all the merging that's due, so one that has fallen behind may keep more than nightly ones would have.
 - `merge` and `fold` refuse a range that takes only some of a segment's builds.

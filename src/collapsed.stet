@@ -9,11 +9,15 @@ import ./tree { Builder, NodeId, Tree, root }
 // The last frame of a printed line that stands for folded samples.
 const folded_frame = "[folded]"
 
+// What `callers` lists for a function that begins its stack.
+pub const no_caller = "[no caller]"
+
 pub table Problem  | message: Str {
   not_utf8         | "the line isn't UTF-8"
   bad_count        | "expected a stack, a space and a sample count, as in `main;parse 12`"
   empty_name       | "a function's name is empty"
   reserved_name    | "[folded] stands for folded samples, and can't be a function's name"
+  no_caller_name   | "[no caller] stands for a stack's start, and can't be a function's name"
   too_many_samples | "the samples add up to more than 2^63 - 1"
 }
 
@@ -107,6 +111,7 @@ fn parse_line(line: [u8]) -> (List<Str>, Samples) {
     name = frame.trim()
     if name.is_empty() { fail Problem.empty_name }
     if name == folded_frame { fail Problem.reserved_name }
+    if name == no_caller { fail Problem.no_caller_name }
     frames.push(name)
   }
 

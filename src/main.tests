@@ -81,7 +81,9 @@ test "add refuses every name that a report makes up, wherever it is in a line" w
     ] {
       text = output(command)
       rows = text.lines()[heading_lines..].filter(line => not line.contains("could hide"))
-      stacks.append(rows.filter_map(row => row.words().last().map(name => Text(name))))
+      stacks.append(
+        rows.filter_map(row => row.split_text("  ").last().map(name => Text(name.trim())))
+      )
     }
 
     names = stacks.flat_map(stack => stack.split(';').map(name => Text(name)))
@@ -426,6 +428,28 @@ test "a store that the first version wrote can be read and added to" with scenar
     expect output("show 2015-03-02") == "main;[folded] 4\nmain;check 300\nmain;parse 696\n"
     expect output("show 2015-03-03") == "main;[folded] 5\nmain;check 500\nmain;parse 495\n"
     expect output("builds 2015-03-03").ends_with("2015-03-03    1,000       5         1%\n")
+  })
+}
+
+// An earlier version wrote these for the lines `[no caller];f 3` and `f 2`.
+const no_caller_manifest = """
+  820b3cee8102a105ea1f5e59d85d0f83ffa20283ad4287abfcfa001b2b03763b182301a1052b08f5266e562d9679e819
+  6f400083ad4287abfcfa18231b6d6368fc181c05e0037f09c8dd
+  """
+const no_caller_segment = """
+  826a9714c163404b5b6e6f2063616c6c65725d4166a4023016df300000000101020002842b082d967ae279e8196f4005
+  a203aa0af526ccff030002020003e0
+  """
+
+test "a store that already has a function named [no caller] still works" with scenarios {
+  with_empty_store(() => {
+    write_file("db/manifest", from_hex(no_caller_manifest))
+    write_file("db/segment-000001", from_hex(no_caller_segment))
+    add_nights(["2015-03-02", "2017-01-01"])
+    _ = output("compact")
+    expect output("verify") == "no damage: 3 builds in 2 segments\n"
+    expect output("show 2015-03-01") == "[no caller];f 3\nf 2\n"
+    expect output("callers f 2015-03-01").starts_with("seen in 5 of 5 samples")
   })
 }
 

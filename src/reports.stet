@@ -1,5 +1,6 @@
 // Lays out the tables that the commands print.
 import unicode { Align }
+import ./collapsed { no_caller }
 import ./comparison { BuildCounts, Comparison, Difference }
 import ./manifest { BuildEntry, SegmentEntry }
 import ./profile { Profile }
@@ -42,7 +43,7 @@ pub fn callers(profile: Profile, callee: Str, top: Int) -> Text {
     .sorted_by(((name, seen)) => (-seen, name[..]))
   rows = heaviest.first_items(top).map(((name, seen)) => {
     share = tenths(seen * 100, samples, :half_even)
-    row([whole(seen), "{share}%", if name.is_empty() { "[no caller]" } else { name }])
+    row([whole(seen), "{share}%", if name.is_empty() { no_caller } else { name }])
   })
 
   if not rows.is_empty() {

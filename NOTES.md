@@ -1,12 +1,7 @@
 # Notes
 
 ## Open questions about the spec
-- **Does "in every build in that segment" still bind after a later merge?** We apply it when a branch is folded. A branch that was folded in January can be heavy in June, and merging the two can't bring January's detail back. Queries count those samples as hidden.
-- **Can a build be taken back?** We assume not, so a mistyped date stays, and so does a profile whose pipe was cut short, which looks like a whole one. A command to remove a build would need an exception to rule 5.
-- **Is the threshold a number of samples or a share?** We take it as a share of each build's own total, so that a short profile counts as much as a long one.
-- **What makes two ranges of different lengths comparable?** We compare samples per build, and not shares, so a compiler that got slower everywhere shows as slower. That assumes a steady workload and sampling rate.
-- **Can a night have two builds?** We assume not. A build is named by its date, and a second one for that date is refused.
-- **When is a segment sealed?** At once: each new build is a sealed segment of its own until it's merged.
+- **Should a night folded by hand above 0.01%, but not above 0.1%, be kept apart too?** It isn't, since `compact` knows just two kinds of segment. It's merged with its month, which then misses its fold at 0.01%, and is folded when its year is due.
 
 ## Rules that must always hold
 1. A build's total sample count never changes, whatever is merged or folded.
@@ -20,6 +15,12 @@
 9. A segment folded by hand never keeps `compact` from folding another at 0.1% when that's due.
 
 ## Other rules that a user would notice
+- The threshold binds when a branch is folded, and not after a later merge. A branch that was folded in January may share a segment with a June in which it's heavy, and queries count January's samples as hidden.
+- A threshold is a share of each build's own total.
+- Ranges are compared by samples per build, and not by shares.
+- A date has one build, and a second is refused.
+- A new build is sealed at once, as a segment of its own.
+- For now, a build can't be taken back, even if its date was mistyped or its pipe was cut short.
 - A profile with no samples is refused. Blank lines and lines with a count of 0 are ignored, and spaces around a name are dropped.
 - A build's samples have to add up to at most 2^63 - 1. Sums over builds may be larger.
 - `[folded]` can't be a function's name, so what `show` prints for a folded build can't be added as if it were exact.
@@ -28,7 +29,6 @@
 - `compact` folds a segment only after all the merging that's due, so one that has fallen behind may keep more than nightly ones would have.
 - `merge` and `fold` refuse a range that takes only some of a segment's builds.
 - A segment isn't folded at a threshold lower than one already used on any of its builds, since the earlier fold hides how heavy its branches were. `fold` says that it skipped the segment.
-- A night folded by hand above 0.01%, but not above 0.1%, is merged with its month. `compact` then doesn't fold that month until its year is due.
 - `compact` treats a segment as being as young as its newest build.
 - A range with no builds is refused, except by `builds`, which lists nothing. A function that's never seen isn't an error, since it may have been folded.
 - Compared ranges may overlap. A build in both counts in both averages, but once in the number of folded samples that could hide a difference.

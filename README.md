@@ -4,7 +4,7 @@ Keeps years of nightly compiler profiles in one folder. Builds share their call 
 
 ## Try it
 
-A profile is in the "collapsed stacks" form that flame graph tools use: a line for each stack, with its sample count.
+A profile is in the "collapsed stacks" form that flame graph tools use: a line for each stack, with its sample count. A semicolon always separates frames, so `[u8; 4]::hash` is read as `[u8` calling `4]::hash`. `[folded]` and `[no caller]` are refused as names.
 
 ```sh
 stet build -o tmp/profiles && cd tmp
@@ -51,7 +51,7 @@ Each begins with `profiles STORE`. A RANGE is a day, a month or a year, or runs 
 | `fold RANGE --below PERCENT` | Folds each segment in the range. This can't be undone. |
 | `verify` | Reads the whole store, and reports the first damage that it finds. |
 
-The exit code is 1 for a refused request, 2 for a bad command line or a failed read or write, and 3 for a damaged store.
+The exit code is 1 for a refused request, 2 for a bad command line or a failed read or write, and 3 for a damaged store. Exit 2 can follow a change that was saved, as when only the output fails, so look at `builds` or `segments` to see whether it was.
 
 `compact` counts ages up to the newest build, or up to today if that's earlier:
 

@@ -11,6 +11,10 @@ test "a name may have spaces in it, but those around it are dropped" {
   expect normalized(" main ; operator new(size_t, 8)  7 \r\n") == "main;operator new(size_t, 8) 7\n"
 }
 
+test "a semicolon always separates frames" {
+  expect normalized("[u8; 4]::hash 1") == "[u8;4]::hash 1\n"
+}
+
 test "a stack with no samples leaves no trace" {
   expect sealed("2020-01-01", "a 1\nb;c 0") == sealed("2020-01-01", "a 1")
   expect normalized(each("", "\n", "a 0")) fails NoSamples {}

@@ -28,5 +28,19 @@ expect_exit 1 "$PROGRAM" db add 2015-03-02 monday
 expect_exit 2 "$PROGRAM" db add 2015-03-03 missing
 expect_text err 'no such file or folder'
 
+# The build is saved, though the output fails.
+expect_exit 2 sh -c '"$PROGRAM" db add 2015-03-03 monday > /dev/full'
+expect_exit 0 "$PROGRAM" db show 2015-03-03
+
+# A change keeps the manifest's permissions.
+chmod 640 db/manifest
+expect_exit 0 "$PROGRAM" db merge 2015
+ls -l db/manifest > out
+expect_text out -rw-r-----
+
+echo 'a later night' > db/segment-000099
+expect_exit 3 "$PROGRAM" db verify
+expect_text err 'db/manifest is older than segment-000099'
+
 expect_exit 0 "$PROGRAM" --help
 expect_text out usage

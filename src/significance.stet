@@ -58,8 +58,10 @@ fn branch_weights(tree: Tree, counts: [Count]) -> List<Samples> {
   for count in counts { weights[count.node] += count.own + count.folded }
 
   for child in reverse 1..tree.size() {
-    // The nodes that have been passed have their final weights, and the rest are still gathering.
+    // The nodes that haven't been passed are still gathering.
     invariant every id in 0..child { weights[id] == gathered(tree, counts, child, id) }
+
+    // The rest have their final weights.
     invariant every id in child..weights.size { weights[id] == weight(tree, counts, id) }
 
     proof has_gathered_its_branch(tree, counts, child)

@@ -195,7 +195,7 @@ proof fn hides_what_it_took(cut: Cut, before: Stored, after: Stored, stack: Stac
       parent_gains_branch(cut, before, after, stack, outer)
 
       // This is a whole branch that the fold chose, so it's below the threshold.
-      prove before.samples(:branch(stack)) <= after.limit() by { unfold cut.leads(before, after) }
+      prove before.samples(:branch(stack)) <= after.limit()
     }
   }
 }

@@ -77,12 +77,12 @@ Five years of made-up profiles with 20,000 lines a night (17 GB of text) took 35
 
 A segment that isn't listed, wasn't replaced and isn't named by a draft means that the store is damaged. Every command but `init` then alters nothing, exits with 3 and names the lowest one, as in `profiles: db/manifest is older than segment-000002`. There are two ways to recover:
 - **Put the right manifest back.** Everything is then as it was.
-- **Move that segment out of the folder,** and each one that's named after it. The store is then what the older manifest describes, without the later builds. Keep those files, and run `verify`: if a merge or a fold came after that manifest, segments that it lists will be missing, and have to come from a backup.
+- **Move that segment out of the folder,** and do the same for each one that's reported next. The store is then what the older manifest describes, without the later builds. Keep those files, and run `verify`: if a merge or a fold came after that manifest, segments that it lists will be missing, and have to come from a backup.
 
 Earlier versions wrote no drafts, so a segment from one of their killed runs may be reported in the same way. Move it out, and run the killed command again.
 
 A manifest that was copied during a change is the one from before or after it, so it's caught like any other. These are the limits:
-- A draft is trusted. Don't remove one by hand, or copy one into a store, where it could get an unlisted segment removed.
+- A draft is trusted: an unlisted segment that it names is removed, whatever it holds. So don't copy a draft into a store, and if there's one there, run a change before you move a segment back in. Removing a draft by hand makes its segments look like damage.
 - A store that carries on from an older manifest uses segment numbers again, so take care not to overwrite a file when you move one back in. An unlisted segment whose number the manifest has already used counts as replaced, unless a build can be read from it whose date and total the manifest doesn't have.
 
 ## What's proved, checked and tested

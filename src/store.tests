@@ -167,6 +167,20 @@ type Mishaps = List<Mishap> where it.size <= 20
 test "however files are put back, no build in the folder is deleted or overlooked" (
   mishaps: Mishaps,
 ) {
+  expect_no_loss(mishaps)
+}
+
+test "a change that meets a moved-out segment halfway loses no build" {
+  expect_no_loss([
+    :change(:merge),
+    :change(:add),
+    :go_back_to(3),
+    :go_back_to(5),
+    :change(:rewrite),
+  ])
+}
+
+fn expect_no_loss(mishaps: Mishaps) {
   create("db")
   var copies: List<Manifest> = [load_manifest("db")]
   var moved_out = Map<Text, List<u8>>(), builds_by_file = Map<List<u8>, List<Date>>()
@@ -176,7 +190,10 @@ test "however files are put back, no build in the folder is deleted or overlooke
       :change(action) => {
         had = builds_in_folder(builds_by_file)
         earlier = load_manifest("db")
-        perform(action, index + 1) catch _ {}
+        perform(action, index + 1) catch _ {
+          // Any new files are an unfinished change's, which hold no build that was saved.
+          for (_, contents) in files() { _ = builds_by_file.get_or_insert(contents, []) }
+        }
 
         later = load_manifest("db")
         for entry in later.segments.filter(entry => not earlier.segments.has(entry)) {

@@ -123,12 +123,27 @@ fn listed_files(listing: Manifest) -> List<Text> {
 type Runs = List<(Edit, Fault)> where it.size <= 8
 
 test "no run that's cut off looks like damage, and every older manifest does" (runs: Runs) {
+  expect_only_older_is_damage(runs)
+}
+
+test "a power cut may undo a manifest whose sync failed, and that leaves no damage" {
+  expect_only_older_is_damage([(:rewrite, :one_error(each(0..20))), (:rewrite, :power_cut(0, 0))])
+}
+
+fn expect_only_older_is_damage(runs: Runs) {
   create("db")
   var copies: List<Manifest> = [load_manifest("db")]
+  var undone = List<Manifest>()
   for index, (action, fault) in [(Edit.add, Fault.no_fault)] + runs {
     perform_with(fault, action, index + 1)
     _ = commands.verify(open("db"))
-    copies.push(load_manifest("db"))
+    current = load_manifest("db")
+    if fault is :power_cut(_, _) {
+      undone.append(copies.filter(earlier => earlier.next_id > current.next_id))
+      copies.retain(earlier => earlier.next_id <= current.next_id)
+    }
+
+    copies.push(current)
   }
 
   right = load_manifest("db")
@@ -138,6 +153,13 @@ test "no run that's cut off looks like damage, and every older manifest does" (r
     expect open("db") fails _
     expect perform(:add, 31) fails _
     expect files() == found
+  }
+
+  // One that a power cut undid needn't be older, but it mustn't hide a build.
+  for other in undone {
+    save_manifest("db", other)
+    _ = commands.verify(open("db")) catch _ { continue }
+    expect other.keeps_builds_of(right)
   }
 
   save_manifest("db", right)

@@ -300,13 +300,15 @@ test "once the newer segments are moved out, the older manifest describes the st
   })
 }
 
-test "a replaced segment stays while the one that replaced it is lost" with scenarios {
+test "a replaced segment stays while the one that replaced it is lost or damaged" with scenarios {
+  is_lost = each(true, false)
   with_two_builds(() => {
     replaced = stored("segment-000001")
     _ = output("merge ..")
     merged = stored("segment-000003")
     write_file("db/segment-000001", replaced)
-    remove_file("db/segment-000003")
+    write_file("db/segment-000003", merged[..merged.size / 2])
+    if is_lost { remove_file("db/segment-000003") }
     add_nights(["2015-03-04"])
     expect store_files() == ["segment-000001", "segment-000004"]
 

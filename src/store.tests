@@ -202,6 +202,21 @@ test "a change that meets a moved-out segment halfway loses no build" {
   ])
 }
 
+test "a replaced segment stays if another file has taken its replacement's name" {
+  expect_no_loss([
+    :change(:add),
+    :go_back_to(0),
+    :go_back_to(4),
+    :move_back_in,
+    :change(:rewrite),
+    :go_back_to(4),
+    :change(:add),
+    :put_back(5),
+    :move_back_in,
+    :change(:rewrite),
+  ])
+}
+
 fn expect_no_loss(mishaps: Mishaps) {
   create("db")
   var copies: List<Manifest> = [load_manifest("db")]

@@ -35,7 +35,7 @@
 - Rows that tie are in order of their names. `compare` leaves out rows whose visible count per build hasn't changed.
 - A damaged or missing segment stops the commands that have to read it, and no others. Nothing repairs or removes it.
 - Each change, even a refused one, first removes half-written files, and the segments that were replaced or that an unfinished change wrote. If it can't, it says so and carries on.
-- A replaced segment that a killed run left is kept while the segment that has its builds is missing.
+- A replaced segment that a killed run left is kept while the segment that has its builds is missing or damaged.
 - An older manifest is reported before a missing segment, and before anything that's wrong with `add`'s input.
 - The numbers of an unfinished change's segments may be skipped.
 - Only `verify` reports extra bytes at the end of a segment's file, since its counts can still be read.

@@ -96,7 +96,7 @@ A manifest that was copied during a change is the one from before or after it, s
 - If a change is marked `sure`, it goes the same way for any counts within the two bounds.
 - The date that ages are counted to is no later than the newest build, or than the date that's passed in as today.
 - No group that's chosen for `compact` to merge has both a segment with a build folded above 0.1% and one without.
-- An unlisted segment is judged to be replaced only if each build that was read from it is listed, with the same date and total, in a segment whose file was found. Reading those builds, and finding the files and drafts, are only tested.
+- An unlisted segment is judged to be replaced only if each build that was read from it is listed, with the same date and total, in a segment that was found to be sound. Reading those builds, checking that segment and finding the drafts are only tested.
 
 It's also proved that the program writes files only in `init` or in the one function that makes a change, and that a change writes no segment after it has saved its manifest.
 

@@ -310,7 +310,8 @@ test "a replaced segment stays while the one that replaced it is lost or damaged
     write_file("db/segment-000003", merged[..merged.size / 2])
     if is_lost { remove_file("db/segment-000003") }
     add_nights(["2015-03-04"])
-    expect store_files() == ["segment-000001", "segment-000004"]
+    damaged = if is_lost { "" } else { "segment-000003 " }
+    expect store_files().join(" ") == "segment-000001 {damaged}segment-000004"
 
     write_file("db/segment-000003", merged)
     expect output("compact") == "nothing to do\n"

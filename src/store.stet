@@ -39,7 +39,7 @@ pub type Store {
   folder: Path,
   lock: io.Lock,
   pub readonly manifest: Manifest,
-  leftovers: Leftovers,
+  leftovers: Leftovers = Leftovers {},
   draft: Draft? = none,
 }
 
@@ -202,24 +202,24 @@ fn Store.sweep(edit self) {
 }
 
 // Accounts for each segment that the manifest doesn't list, or fails.
-fn find_leftovers(folder: Path, listing: Manifest) -> Leftovers {
-  names = io.list_names(folder)
+fn Store.find_leftovers(self) -> Leftovers {
+  names = io.list_names(@folder)
   drafts = names.filter_map(name => parse_draft(name))
-  on_disk = names.filter_map(name => segment_id(name)).sorted()
-  live = Set.of(listing.segments.map(segment => segment.id))
+  live = Set.of(@manifest.segments.map(segment => segment.id))
 
   var segment_ids = List<Int>()
-  for id in on_disk {
+  for id in names.filter_map(name => segment_id(name)).sorted() {
     if live.has(id) { continue }
     if drafts.any(draft => draft.first <= id <= draft.last) {
       segment_ids.push(id)
       continue
     }
 
-    if not 1 <= id < listing.next_id { fail OlderManifest { file: file_name(id) } }
+    if not 1 <= id < @manifest.next_id { fail OlderManifest { file: file_name(id) } }
 
     // Its id isn't enough, since a store that carries on from an older manifest uses ids again.
-    match unlisted.judge(builds_in_file(folder, id), listing, on_disk) {
+    held = builds_in_file(@folder, id)
+    match unlisted.judge(held, @manifest, @sound_holders(held)) {
       :replaced => segment_ids.push(id)
       :last_copy => {}
       :newer => fail OlderManifest { file: file_name(id) }
@@ -227,6 +227,26 @@ fn find_leftovers(folder: Path, listing: Manifest) -> Leftovers {
   }
 
   Leftovers { segment_ids, drafts }
+}
+
+// Returns the ids of the listed segments that have some of these builds, with no damage to them.
+fn Store.sound_holders(self, held: [Held]) -> List<Int> {
+  nights = Set.of(held.map(build => build.date))
+  var ids = List<Int>()
+  for segment in @manifest.segments {
+    builds = segment.builds.filter(build => nights.has(build.date))
+    if builds.is_empty() { continue }
+    {
+      _ = @read_block(segment, segment.tree)
+      for build in builds { _ = @read_block(segment, build.block) }
+    } catch Damaged(_) {
+      continue
+    }
+
+    ids.push(segment.id)
+  }
+
+  ids
 }
 
 // Reads a segment without the manifest's help, as far as its blocks make sense.
@@ -274,8 +294,9 @@ fn open_locked(folder: Path, is_shared: Bool) -> Store {
     fail NotAStore {}
   }
 
-  listing = load_manifest(folder)
-  Store { folder, lock, leftovers: find_leftovers(folder, listing), manifest: listing }
+  var store = Store { folder, lock, manifest: load_manifest(folder) }
+  store.leftovers = store.find_leftovers()
+  store
 }
 
 fn load_manifest(folder: Path) -> Manifest {

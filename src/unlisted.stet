@@ -8,16 +8,16 @@ pub data Held { date: Date, total: Total }
 
 pub type Verdict =
   | replaced   // Its builds are in other files, so it can go.
-  | last_copy  // It was replaced, but by a segment that has since been lost.
+  | last_copy  // It was replaced, but by a segment that is missing or damaged.
   | newer      // The manifest knows nothing of one of its builds.
 
-// `on_disk` has the ids of the segments in the folder.
-pub fn judge(held: [Held], manifest: Manifest, on_disk: [Int]) -> Verdict {
+// `sound` has the ids of the listed segments in which these builds are undamaged.
+pub fn judge(held: [Held], manifest: Manifest, sound: [Int]) -> Verdict {
   // Removing the file loses no build.
   claim if result is :replaced {
     every build in held {
       any segment in manifest.segments {
-        on_disk.has(segment.id)
+        sound.has(segment.id)
           and any kept in segment.builds { kept.date == build.date and kept.total == build.total }
       }
     }
@@ -31,8 +31,8 @@ pub fn judge(held: [Held], manifest: Manifest, on_disk: [Int]) -> Verdict {
   }
 
   if not have_all(manifest.segments, held) { return :newer }
-  present = manifest.segments.filter(segment => on_disk.has(segment.id))
-  if have_all(present, held) { :replaced } else { :last_copy }
+  readable = manifest.segments.filter(segment => sound.has(segment.id))
+  if have_all(readable, held) { :replaced } else { :last_copy }
 }
 
 fn have_all(segments: [SegmentEntry], held: [Held]) -> Bool {

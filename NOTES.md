@@ -1,18 +1,21 @@
 # Notes
 
 ## Open questions about the spec
-- **Should a night folded by hand above 0.01%, but not above 0.1%, be kept apart too?** It isn't, since `compact` knows just two kinds of segment. It's merged with its month, which then misses its fold at 0.01%, and is folded when its year is due.
+None.
 
 ## Rules that must always hold
 1. A build's total sample count never changes, whatever is merged or folded.
 2. Merging changes no answer: every stack keeps its function names and its counts.
 3. A branch is folded only if it's below the threshold in every build in its segment, and its samples go to its parent.
-4. A query never passes a folded count off as exact: the true count is at least what's shown, and at most that plus what's said to be hidden.
+4. A query never passes a folded count off as exact: the true count is at least what's shown, and at most that plus what's said to be hidden. That holds after any merges and folds, by this version or an earlier one.
 5. A command changes the store completely or not at all, even if the power fails or another command runs beside it, and a build that was accepted is never lost.
 6. A damaged file is reported, and never read as different counts.
 7. Whichever manifest from between two earlier changes is put back, no command deletes a later build or calls the store sound without it.
 8. A killed command never leaves a store that's reported as damaged.
 9. A segment folded by hand never keeps `compact` from folding another at 0.1% when that's due.
+10. If a function's count reaches the threshold in any build of a segment, a fold leaves its count and what's hidden as they were in every build there. A merge changes neither.
+11. Unless an earlier version folded the build, what's hidden for a function is below that build's threshold.
+12. `history` and `compare` give the same figures for the same builds.
 
 ## Other rules that a user would notice
 - The threshold binds when a branch is folded, and not after a later merge. A branch that was folded in January may share a segment with a June in which it's heavy, and queries count January's samples as hidden.
@@ -29,9 +32,14 @@
 - `compact` folds a segment only after all the merging that's due, so one that has fallen behind may keep more than nightly ones would have.
 - `merge` and `fold` refuse a range that takes only some of a segment's builds.
 - A segment isn't folded at a threshold lower than one already used on any of its builds, since the earlier fold hides how heavy its branches were. `fold` says that it skipped the segment.
+- A night folded by hand above 0.01%, but not above 0.1%, isn't kept apart. It's merged with its month, which then misses its fold at 0.01%, and is folded when its year is due.
+- A function that's below the threshold in every build of a segment takes no space after the fold. Each later fold judges afresh, so it may drop figures that an earlier one kept.
+- A build that an earlier version folded never gets the cap on what's hidden, even if that fold took none of its samples.
+- `segments` counts only the functions that are in a segment's stacks, and not those of which just the figures are left.
 - `compact` treats a segment as being as young as its newest build.
 - A range with no builds is refused, except by `builds`, which lists nothing. A function that's never seen isn't an error, since it may have been folded.
 - Compared ranges may overlap. A build in both counts in both averages, but once in the number of folded samples that could hide a difference.
+- `history` has no row for a period without builds, and finds its largest step among single builds, whatever `--by` is. The earliest of equal steps wins, and a range with one build has no change.
 - Rows that tie are in order of their names. `compare` leaves out rows whose visible count per build hasn't changed.
 - A damaged or missing segment stops the commands that have to read it, and no others. Nothing repairs or removes it.
 - Each change, even a refused one, first removes half-written files, and the segments that were replaced or that an unfinished change wrote. If it can't, it says so and carries on.

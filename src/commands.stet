@@ -4,6 +4,9 @@ import time { Date }
 import ./collapsed
 import ./comparison { Subject }
 import ./dates { Range, all_time }
+import ./figures { Finder }
+import ./history { Night, Period }
+import ./manifest { SegmentEntry }
 import ./profile { Collector, Profile }
 import ./reports
 import ./segment { Segment }
@@ -71,15 +74,38 @@ pub fn compare(open: Store, earlier: Range, later: Range, subject: Subject, top:
   reports.comparison(before, after, folded, compared, subject.name)
 }
 
-fn read_profile(open: Store, range: Range) -> Profile {
+pub fn follow(open: Store, function: Str, range: Range, period: Period) -> Text {
+  nights = read_nights(open, function, range)
+  reports.periods(history.rows(nights, period))
+}
+
+fn segments_to_read(open: Store, range: Range) -> List<SegmentEntry> {
   segments = open.manifest.segments_in(range)
   if segments.is_empty() { fail Refusal.no_builds(range) }
+  segments
+}
 
+fn read_profile(open: Store, range: Range) -> Profile {
   var collector = Collector()
-  for segment in segments {
+  for segment in segments_to_read(open, range) {
     collector.begin_segment(open.read_tree(segment))
     open.each_build(segment, range, build => collector.add(build))
   }
 
   collector.finish()
+}
+
+// Returns the function's figures in each build, oldest first.
+fn read_nights(open: Store, function: Str, range: Range) -> List<Night> {
+  var nights = List<Night>()
+  for segment in segments_to_read(open, range) {
+    finder = Finder(open.read_tree(segment), function)
+    open.each_build(segment, range, build => {
+      nights.push(Night { date: build.date, total: build.total, figures: finder.figures_in(build) })
+    })
+  }
+
+  // A build that was added late may be in the middle of another segment's.
+  nights.sort_by(night => night.date)
+  nights
 }

@@ -13,8 +13,8 @@ const night_dates: [Str; 6] = [
   "2014-01-01", "2014-01-31", "2014-02-01", "2015-06-01", "2015-06-02", "2016-01-01",
 ]
 
-type Night = Int where 0 <= it < 6
-data Span { a: Night, b: Night }
+type NightIndex = Int where 0 <= it < 6
+data Span { a: NightIndex, b: NightIndex }
 type Step = merge(Span) | fold(Span, Level) | compact
 type Steps = List<Step> where it.size <= 6
 

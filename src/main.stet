@@ -7,6 +7,7 @@ import ./collapsed
 import ./commands
 import ./comparison { Subject }
 import ./dates { Range, all_time }
+import ./history { Period }
 import ./maintenance
 import ./reports
 import ./store
@@ -22,6 +23,7 @@ type Command =
   | show(date: Date)  // print a build's collapsed stacks
   | callers(function: Text, range: Range?, Callers)  // list a function's heaviest callers
   | compare(before: Range, after: Range, Compare)  // list what changed between two ranges
+  | history(function: Text, range: Range?, History)  // follow a function, and find its largest step
   | builds(range: Range?)  // list builds, with their totals
   | segments  // list segments, with their sizes
   | compact  // merge and fold whatever is old enough
@@ -40,12 +42,17 @@ data Compare {
   top: RowCount = 20,            // how many changes to list
 }
 
+data History {
+  period: Period = :day,  // how long each row is
+}
+
 data Fold {
   below: Threshold,  // a share of a build's samples, such as 0.1%
 }
 
 Options is cli.Cli { store as "STORE", command as "COMMAND" }
 Compare is cli.Cli { subject as "--by" }
+History is cli.Cli { period as "--by" }
 Fold is cli.Cli { below as "--below PERCENT" }
 
 // The tests of kills and power cuts cover `create` and `change`, so no command may write around
@@ -73,6 +80,9 @@ fn run(folder: Path, command: Command) -> Text {
     }
     :compare(before, after, options) => {
       commands.compare(store.open(folder), before, after, options.subject, options.top)
+    }
+    :history(function, range, options) => {
+      commands.follow(store.open(folder), function, range else all_time, options.period)
     }
     :builds(range) => reports.builds(store.open(folder).manifest.builds_in(range else all_time))
     :segments => reports.segments(store.open(folder).manifest.segments)

@@ -177,6 +177,7 @@ const readers: List<Text> = [
   "show 2015-03-03",
   "callers check",
   "compare 2015-03-02 2015-03-03",
+  "history check",
   "merge ..",
   "fold .. --below 1%",
   "compact",
@@ -850,5 +851,47 @@ test "a stack that wasn't folded is exact, and one that was is below the thresho
         76.0     0.0   77.0     0.0    +1.0  yes   main;check
 
       """)
+  })
+}
+
+test "history has a row for each period with builds in the range, oldest first" with scenarios {
+  with_empty_store(() => {
+    _ = output("add 2014-12-31", input: "main;walk;walk 1000\nmain 15000")
+    _ = output("add 2015-03-01", input: "main;walk 1\nmain 399")
+    _ = output("add 2015-04-01", input: "main 400")
+    _ = output("merge ..")
+    _ = output("add 2015-03-31", input: "walk 1\nmain;walk;emit 2\nmain 397")
+    expect output("history walk").starts_with("""
+      period      builds  samples  hidden  share
+      2014-12-31       1  1,000.0     0.0   6.2%
+      2015-03-01       1      1.0     0.0   0.2%
+      2015-03-31       1      3.0     0.0   0.8%
+      2015-04-01       1      0.0     0.0   0.0%
+
+      """)
+    expect output("history walk 2015 --by month").starts_with("""
+      period   builds  samples  hidden  share
+      2015-03       2      2.0     0.0   0.5%
+      2015-04       1      0.0     0.0   0.0%
+
+      """)
+    expect output("history walk --by year 2015-03-02..").starts_with(
+      "period  builds  samples  hidden  share\n2015         2      1.5     0.0   0.4%\n"
+    )
+    expect run_command("db history walk 2016-01-01") == failure(1, "there's no build in 2016-01-01")
+    expect run_command("db history walk --by week").exit_code == 2
+  })
+}
+
+test "history rounds up what may hide a function that's never seen" with scenarios {
+  with_empty_store(() => {
+    for day in 1..=3 {
+      _ = output("add 0987-03-0{day}", input: "a 100\nb {Int(day == 1)}")
+    }
+
+    _ = output("fold .. --below 2%")
+    expect output("history typo --by year").starts_with(
+      "period  builds  samples  hidden  share\n0987         3      0.0     0.4   0.0%\n"
+    )
   })
 }

@@ -2,8 +2,9 @@
 import unicode { Align }
 import ./collapsed { no_caller }
 import ./comparison { BuildCounts, Comparison, Difference }
+import ./history { Row }
 import ./manifest { BuildEntry, SegmentEntry }
-import ./profile { Profile }
+import ./profile { Estimate, Profile }
 
 pub fn builds(entries: [BuildEntry]) -> Text {
   rows = entries.map(build => {
@@ -42,8 +43,7 @@ pub fn callers(profile: Profile, callee: Str, top: Int) -> Text {
     .map((name, estimate) => (Text(name), estimate.seen))
     .sorted_by(((name, seen)) => (-seen, name[..]))
   rows = heaviest.first_items(top).map(((name, seen)) => {
-    share = tenths(seen * 100, samples, :half_even)
-    row([whole(seen), "{share}%", if name.is_empty() { no_caller } else { name }])
+    row([whole(seen), share(seen, samples), if name.is_empty() { no_caller } else { name }])
   })
 
   if not rows.is_empty() {
@@ -102,20 +102,50 @@ fn summary(profile: Profile) -> Text {
   "{build_count}, {counted(profile.total, "sample")}, {whole(profile.folded)} folded"
 }
 
-// What's hidden is rounded up, so that it's 0.0 only for an exact count.
 fn difference_row(builds: BuildCounts, difference: Difference) -> List<Text> {
   Difference { name, before, after } = difference
   change = builds.change(before.seen, after.seen)
   [
-    tenths(before.seen, builds.before, :half_even),
-    tenths(before.hidden, builds.before, :ceiling),
-    tenths(after.seen, builds.after, :half_even),
-    tenths(after.hidden, builds.after, :ceiling),
+    seen_per_build(before, builds.before),
+    hidden_per_build(before, builds.before),
+    seen_per_build(after, builds.after),
+    hidden_per_build(after, builds.after),
     "{if change < 0 { "-" } else { "+" }}{tenths(change.abs(), builds.scale(), :half_even)}",
     if builds.is_certain(before, after) { "yes" } else { "no" },
     name,
   ]
 }
+
+// Lists one function's samples per build in each period, and its share of the period's samples.
+pub fn periods(rows: [Row]) -> Text {
+  layout(
+    [
+      ("period", :left),
+      ("builds", :right),
+      ("samples", :right),
+      ("hidden", :right),
+      ("share", :right),
+    ],
+    rows.map(sums => row([
+      sums.period,
+      whole(sums.build_count),
+      seen_per_build(sums.figures, sums.build_count),
+      hidden_per_build(sums.figures, sums.build_count),
+      share(sums.figures.seen, sums.total),
+    ])),
+  )
+}
+
+fn seen_per_build(sums: Estimate, build_count: Int) -> Text {
+  tenths(sums.seen, build_count, :half_even)
+}
+
+// What's hidden is rounded up, so that it's 0.0 only for an exact count.
+fn hidden_per_build(sums: Estimate, build_count: Int) -> Text {
+  tenths(sums.hidden, build_count, :ceiling)
+}
+
+fn share(samples: i128, total: i128) -> Text { "{tenths(samples * 100, total, :half_even)}%" }
 
 fn left_out(row_count: Int) -> Text {
   if row_count > 0 { "and {row_count.with_commas()} more\n" } else { "" }

@@ -10,6 +10,7 @@ import ./manifest { SegmentEntry }
 import ./profile { Collector, Profile }
 import ./reports
 import ./segment { Segment }
+import ./step
 import ./store { Store }
 
 // A request that doesn't suit what's in the store.
@@ -76,7 +77,7 @@ pub fn compare(open: Store, earlier: Range, later: Range, subject: Subject, top:
 
 pub fn follow(open: Store, function: Str, range: Range, period: Period) -> Text {
   nights = read_nights(open, function, range)
-  reports.periods(history.rows(nights, period))
+  reports.periods(history.rows(nights, period)) + reports.largest_step(step.largest(nights))
 }
 
 fn segments_to_read(open: Store, range: Range) -> List<SegmentEntry> {

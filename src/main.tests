@@ -835,6 +835,12 @@ test "sums over many builds can exceed 63 bits" with scenarios {
     expect output("callers b").contains("27,670,116,110,564,327,421  100.0%  a\n")
     expect output("compare ..2015-03-03 2015-03-04")
       .contains("-9,223,372,036,854,775,807.0  yes   b")
+    expect output("history b --by year") == """
+      period  builds                      samples  hidden   share
+      2015         4  6,917,529,027,641,081,855.2     0.0  100.0%
+      largest step: 9,223,372,036,854,775,807.0 to 0.0 samples per build, between 2015-03-03 and 2015-03-04
+
+      """
   })
 }
 
@@ -893,5 +899,36 @@ test "history rounds up what may hide a function that's never seen" with scenari
     expect output("history typo --by year").starts_with(
       "period  builds  samples  hidden  share\n0987         3      0.0     0.4   0.0%\n"
     )
+  })
+}
+
+test "the largest step is between two nights, whatever the rows are" with scenarios {
+  by = each("day", "month", "year")
+  with_empty_store(() => {
+    for (date, samples) in [("03-01", 2000), ("03-02", 2001), ("04-01", 7), ("05-01", 7)] {
+      _ = output("add 2015-{date}", input: "a 1\nwalk {samples}")
+    }
+
+    // This one comes late, and is in the middle of the others' segment.
+    _ = output("merge ..")
+    _ = output("add 2015-03-20", input: "walk 8")
+
+    expect output("history walk --by {by}").ends_with(
+      "%\nlargest step: 2,000.5 to 7.3 samples per build, between 2015-03-02 and 2015-03-20\n"
+    )
+    for same in ["walk 2015-04..", "walk 2015-03-01", "typo"] {
+      expect output("history {same} --by {by}").ends_with("%\nno change is seen\n")
+    }
+  })
+}
+
+test "a step that folding could account for is not sure" with scenarios {
+  (samples, ending) = each((4, ", not sure\n"), (5, "\n"))
+  with_empty_store(() => {
+    _ = output("add 2015-03-02 monday")
+    _ = output("fold .. --below 1%")
+    _ = output("add 2015-03-03", input: "lint {samples}")
+    expect output("history lint")
+      .ends_with("0.0 to {samples}.0 samples per build, between 2015-03-02 and 2015-03-03{ending}")
   })
 }

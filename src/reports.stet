@@ -5,6 +5,9 @@ import ./comparison { BuildCounts, Comparison, Difference }
 import ./history { Row }
 import ./manifest { BuildEntry, SegmentEntry }
 import ./profile { Estimate, Profile }
+import ./step { Step }
+
+const no_change = "no change is seen\n"
 
 pub fn builds(entries: [BuildEntry]) -> Text {
   rows = entries.map(build => {
@@ -76,7 +79,7 @@ pub fn comparison(
     }
   )
 
-  if compared.largest.is_empty() { return text + "no change is seen\n" }
+  if compared.largest.is_empty() { return text + no_change }
 
   text.add("samples per build:\n")
   text.add(
@@ -134,6 +137,15 @@ pub fn periods(rows: [Row]) -> Text {
       share(sums.figures.seen, sums.total),
     ])),
   )
+}
+
+pub fn largest_step(found: Step?) -> Text {
+  step = found else return no_change
+  before = seen_per_build(step.before, step.builds.before)
+  after = seen_per_build(step.after, step.builds.after)
+  nights = "between {step.last_before} and {step.first_after}"
+  doubt = if step.builds.is_certain(step.before, step.after) { "" } else { ", not sure" }
+  "largest step: {before} to {after} samples per build, {nights}{doubt}\n"
 }
 
 fn seen_per_build(sums: Estimate, build_count: Int) -> Text {

@@ -3,7 +3,7 @@ import bytes { Bytes }
 import time { Date }
 import ./stacks { Query }
 import ./threshold { Threshold }
-import ./tree { NodeId, Tree }
+import ./tree { NameId, NodeId, Tree }
 
 pub type Samples = Int where it >= 0
 
@@ -36,13 +36,31 @@ pub spec fn reads_same(tree: Tree, counts: [Count], other_tree: Tree, others: [C
   }
 }
 
+// `count` has the samples that are known to have the function in their stack, and `hidden` says how
+// many more there may be.
+pub data Figure { name: NameId, count: Samples, hidden: Samples }
+
+// The functions' figures, as a fold left them. One that isn't listed has a count of 0, with
+// `others_hidden`. That's below the threshold if `is_capped`, which it is unless an earlier version
+// folded the build.
+pub data Figures { listed: List<Figure>, others_hidden: Samples, is_capped: Bool }
+
+fn Figures.renumbered(self, new_names: [NameId]) -> Figures {
+  Figures {
+    ..self,
+    listed: @listed.map(figure => Figure { ..figure, name: new_names[figure.name] }),
+  }
+}
+
 // There's one count for each node that has samples, in the order of the nodes. Each branch that was
-// ever folded had less than `folded_below` of this build's samples.
+// ever folded had less than `folded_below` of this build's samples. Until this version folds a
+// build, it has no `figures`, and they're worked out from its stacks.
 pub type Build {
   pub readonly date: Date,
   pub readonly total: Total,
   pub readonly counts: List<Count>,
   pub readonly folded_below: Threshold? = none,
+  pub readonly figures: Figures? = none,
 }
   // The counts always add up to the total.
   claim @total == samples_in(@counts)
@@ -50,6 +68,12 @@ pub type Build {
 pub Build is Bytes { is_saved = true }
 
 pub fn Build.folded_samples(self) -> Samples { @counts.sum(count => count.folded) }
+
+pub fn Build.was_folded_by_earlier_version(self) -> Bool {
+  if @figures is some(figures) { not figures.is_capped } else { @folded_below is not none }
+}
+
+pub fn Build.with_figures(take self, take figures: Figures) -> Build { Build { ..self, figures } }
 
 // The counts may be in any order, and may repeat a node.
 pub fn Build.new(date: Date, total: Total, take counts: List<Count>) -> Build {
@@ -60,8 +84,9 @@ pub fn Build.new(date: Date, total: Total, take counts: List<Count>) -> Build {
   Build { date, total, counts: combined(counts) }
 }
 
-// Returns the same samples for another tree, in which each node has the id `new_ids[node]`.
-pub fn Build.renumbered(self, new_ids: [NodeId]) -> Build {
+// Returns the same samples for another tree, in which each node has the id `new_ids[node]`, and
+// each name has the id `new_names[name]`.
+pub fn Build.renumbered(self, new_ids: [NodeId], new_names: [NameId]) -> Build {
   claim result.date == @date and result.total == @total
   claim result.folded_below == @folded_below
   claim every from: Tree, to: Tree {
@@ -69,7 +94,7 @@ pub fn Build.renumbered(self, new_ids: [NodeId]) -> Build {
   }
 
   counts = @counts.map(count => Count { ..count, node: new_ids[count.node] })
-  Build { ..self, counts: combined(counts) }
+  Build { ..self, counts: combined(counts), figures: @figures?.renumbered(new_names) }
 }
 
 // In `after`, the samples of each marked branch are folded samples of that branch's parent, and all
@@ -105,7 +130,7 @@ pub spec fn folded_into(tree: Tree, counts: [Count], is_folded: [Bool], query: Q
 }
 
 // Like `renumbered`, for a tree that lacks the nodes marked in `is_folded`. Their `new_ids` are
-// those of the ancestors that take their samples.
+// those of the ancestors that take their samples. The result has no figures yet.
 pub fn Build.folded(self, threshold: Threshold, is_folded: [Bool], new_ids: [NodeId]) -> Build {
   claim result.date == @date and result.total == @total
   claim own_samples_in(result.counts)
@@ -129,7 +154,7 @@ pub fn Build.folded(self, threshold: Threshold, is_folded: [Bool], new_ids: [Nod
     }
   })
 
-  Build { ..self, counts: combined(counts), folded_below: threshold }
+  Build { ..self, counts: combined(counts), folded_below: threshold, figures: none }
 }
 
 // Sorts the counts by node, and adds up those of the same node.

@@ -4,6 +4,7 @@ import ./build { Total }
 import ./collapsed
 import ./manifest { Block, BuildEntry, Manifest, SegmentEntry }
 import ./segment { Segment }
+import ./significance { insignificant_branches }
 import ./threshold { Threshold }
 
 pub fn date_of(text: Str) -> Date { Date.parse(text) else panic("a test's date is valid") }
@@ -46,6 +47,13 @@ pub fn sealed_nights(nights: Nights) -> List<Segment> {
 
 pub fn threshold_of(text: Str) -> Threshold {
   Threshold.read(text) else panic("a test's threshold is valid")
+}
+
+// Folds as the versions did that kept no figures.
+pub fn folded_by_earlier_version(segment: Segment, threshold: Threshold) -> Segment {
+  is_folded = insignificant_branches(segment, threshold)
+  (tree, new_ids) = segment.tree.pruned(is_folded)
+  Segment { tree, builds: segment.builds.map(build => build.folded(threshold, is_folded, new_ids)) }
 }
 
 // These are high, so that small profiles have something to fold.

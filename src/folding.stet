@@ -1,6 +1,7 @@
 // Folds a segment's insignificant branches into their parents.
 import ./bounds { Stored, empty_branch_has_all, parent_holds_branch }
 import ./build { Build, folded_into, is_folded_into_parents, own_left, own_samples_in }
+import ./keeping { figures_after, significant_functions }
 import ./segment { Segment }
 import ./significance { insignificant_branches, is_below_in_every_build, weight }
 import ./stacks { Query, Stack }
@@ -51,8 +52,16 @@ pub fn fold(segment: Segment, threshold: Threshold) -> Segment {
 
   is_folded = insignificant_branches(segment, threshold)
   prove is_folded == small_branches(segment, threshold)
-  (tree, new_ids) = segment.tree.pruned(is_folded)
-  builds = segment.builds.map(build => build.folded(threshold, is_folded, new_ids))
+  kept = significant_functions(segment, threshold)
+  kept_names = kept.map(name => segment.tree.names[name])
+  (tree, new_ids) = segment.tree.pruned(is_folded, kept_names)
+  new_names = tree.name_ids(kept_names)
+  builds = segment.builds.map(build => {
+    after = build.folded(threshold, is_folded, new_ids)
+    figures = figures_after(segment.tree, build, kept, new_names, after.folded_samples(), threshold)
+    after.with_figures(figures)
+  })
+
   prove every index, build in segment.builds {
     Stored { tree, build: builds[index] }.covers(Stored { tree: segment.tree, build })
   } by {

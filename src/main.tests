@@ -135,12 +135,12 @@ test "builds and segments are listed in order of their dates" with scenarios {
       """
     expect output("segments") == """
       segment     builds  functions  nodes  bytes
-      2014-12-31       1          1      1     47
-      2015-03-02       1          5      5     90
-      2015-03-03       1          5      5     90
+      2014-12-31       1          1      1     50
+      2015-03-02       1          5      5     93
+      2015-03-03       1          5      5     93
 
       """
-    expect read_file_bytes("db/segment-000003")?.size == 47
+    expect read_file_bytes("db/segment-000003")?.size == 50
     expect output("builds 2016") == "build  samples  folded  threshold\n"
   })
 }

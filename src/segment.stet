@@ -1,7 +1,7 @@
 // A segment: some builds, and the tree that their counts refer to.
 import time { Date }
 import ./build { Build, reads_same }
-import ./tree { NodeId, Tree, union }
+import ./tree { NameId, NodeId, Tree, union }
 
 // The builds are in order of their dates.
 pub data Segment { tree: Tree, builds: List<Build> }
@@ -49,14 +49,14 @@ pub fn merge(segments: [Segment]) -> Segment {
       total_on(date, builds) == segments[..index].sum(done => total_on(date, done.builds))
     }
 
-    builds.append(renumbered(segment.builds, new_ids[index]))
+    builds.append(renumbered(segment.builds, new_ids[index], tree.name_ids(segment.tree.names)))
   }
 
   builds.sort_by(build => build.date)
   Segment { tree, builds }
 }
 
-fn renumbered(builds: [Build], new_ids: [NodeId]) -> List<Build> {
+fn renumbered(builds: [Build], new_ids: [NodeId], new_names: [NameId]) -> List<Build> {
   claim result.size == builds.size
   claim every date: Date { total_on(date, result) == total_on(date, builds) }
   claim every from: Tree, to: Tree {
@@ -65,5 +65,5 @@ fn renumbered(builds: [Build], new_ids: [NodeId]) -> List<Build> {
     }
   }
 
-  builds.map(build => build.renumbered(new_ids))
+  builds.map(build => build.renumbered(new_ids, new_names))
 }

@@ -107,8 +107,8 @@ pub fn Store.put(edit self, segment: Segment, replaced: [SegmentEntry] = []) -> 
   @add_to_draft(id)
   io.save("{@folder}/{file_name(id)}", contents)
 
-  // The root and its empty name aren't counted.
-  function_count = segment.tree.names.size - 1
+  // The root isn't counted.
+  function_count = segment.tree.function_count()
   entry = SegmentEntry { id, function_count, node_count: segment.tree.size() - 1, tree, builds }
   @manifest.next_id += 1
   @manifest.segments.retain(live => not replaced.any(gone => gone.id == live.id))

@@ -10,11 +10,14 @@ pub type NodeId = Size
 // The empty stack. It's its own parent, and its name is empty.
 pub const root = 0
 
-// `name` is a position in the tree's names.
-pub data Node { parent: NodeId, name: Size }
+// A function's position in its tree's names.
+pub type NameId = Size
+
+pub data Node { parent: NodeId, name: NameId }
 
 // A Builder numbers a tree in one way, whatever order the stacks came in: the names are sorted, and
-// the nodes are in depth-first order, with siblings sorted by name.
+// the nodes are in depth-first order, with siblings sorted by name. A name may have no node, if a
+// fold took the function's branches and kept its figures.
 pub type Tree { pub readonly names: List<Text>, pub readonly nodes: List<Node> }
   where nodes.size > 0
     and every id in 1..nodes.size { nodes[id].parent < id }
@@ -83,6 +86,22 @@ pub fn Tree.size(self) -> Size { @nodes.size }
 pub fn Tree.parent(self, id: NodeId) -> NodeId { @nodes[id].parent }
 
 pub fn Tree.name(self, id: NodeId) -> Str { @names[@nodes[id].name] }
+
+// Counts the functions that are in some stack.
+pub fn Tree.function_count(self) -> Size {
+  var is_used = List.filled(@names.size, false)
+  for node in @nodes[1..] { is_used[node.name] = true }
+
+  is_used.count(used => used)
+}
+
+// Returns the ids of these names, which the tree has to have.
+pub fn Tree.name_ids(self, names: [Text]) -> List<NameId> {
+  var ids = Map<Str, NameId>()
+  for id, name in @names { ids[name] = id }
+
+  names.map(name => ids[name])
+}
 
 // Returns the function names of a node's stack, outermost first.
 pub fn Tree.frames(self, id: NodeId) -> List<Str> {
@@ -244,6 +263,14 @@ pub fn Builder.child(edit self, parent: NodeId, name: Str) -> NodeId {
   id
 }
 
+// Adds names that needn't have a node.
+fn Builder.add_names(edit self, names: [Text]) {
+  for name in names {
+    unused_name_id = @name_ids.size
+    _ = @name_ids.get_or_insert(name, unused_name_id)
+  }
+}
+
 // Adds all of another tree's stacks, and returns the provisional id for each of its nodes.
 pub fn Builder.add_tree(edit self, tree: Tree) -> List<NodeId> {
   claim @extends(old self)
@@ -307,7 +334,7 @@ fn moved(nodes: [Node], new_ids: [NodeId]) -> List<Node> {
   placed
 }
 
-// Returns a tree with the stacks of all these trees, and for each of them, its nodes' new ids.
+// Returns a tree with the stacks and names of all these trees, and each one's new node ids.
 pub fn union(trees: [read Tree]) -> (Tree, List<List<NodeId>>) {
   claim result.0.is_canonical() and result.1.size == trees.size
   claim every index, tree in trees { tree.maps_to(result.0, result.1[index]) }
@@ -319,6 +346,7 @@ pub fn union(trees: [read Tree]) -> (Tree, List<List<NodeId>>) {
       ids.size == trees[done].nodes.size and builder.holds(trees[done], ids)
     }
 
+    builder.add_names(tree.names)
     provisional_ids.push(builder.add_tree(tree))
   }
 
@@ -344,14 +372,15 @@ pub spec fn Tree.survivor(self, is_removed: [Bool], id: Int) -> Int {
   }
 }
 
-// Returns the tree without the marked branches or the names that only they used, and each node's
-// new id. A node that's removed gets the id of its nearest remaining ancestor.
-pub fn Tree.pruned(self, is_removed: [Bool]) -> (Tree, List<NodeId>) {
+// Returns the tree without the marked branches, and each node's new id. A node that's removed gets
+// the id of its nearest remaining ancestor. A name with no node left goes, unless it's to be kept.
+pub fn Tree.pruned(self, is_removed: [Bool], kept_names: [Text] = []) -> (Tree, List<NodeId>) {
   proved require @marks_whole_branches(is_removed)
   claim result.0.is_canonical() and result.1.size == @nodes.size
   claim every id, new_id in result.1 { result.0.stack(new_id) == @stack(@survivor(is_removed, id)) }
 
   var builder = Builder(), ids: List<NodeId> = [root]
+  builder.add_names(kept_names)
   for id in 1..@size() {
     invariant ids.size == id
     invariant every done, at in ids {

@@ -2,9 +2,10 @@
 import io
 import time { Date }
 import ./collapsed
-import ./comparison { Subject }
+import ./comparison { Comparison, Subject }
 import ./dates { Range, all_time }
 import ./figures { Finder }
+import ./functions { Adder, Functions }
 import ./history { Night, Period }
 import ./manifest { SegmentEntry }
 import ./profile { Collector, Profile }
@@ -61,18 +62,41 @@ pub fn verify(open: Store) -> Text {
 }
 
 pub fn callers(open: Store, function: Str, range: Range, top: Int) -> Text {
-  reports.callers(read_profile(open, range), function, top)
+  var collector = Collector(), samples: i128 = 0
+  for segment in segments_to_read(open, range) {
+    tree = open.read_tree(segment)
+    finder = Finder(tree, function)
+    collector.begin_segment(tree)
+    open.each_build(segment, range, build => {
+      collector.add(build)
+      samples += finder.figures_in(build).seen
+    })
+  }
+
+  reports.callers(collector.finish(), function, samples, top)
 }
 
 pub fn compare(open: Store, earlier: Range, later: Range, subject: Subject, top: Int) -> Text {
-  before = read_profile(open, earlier)
-  after = read_profile(open, later)
-  compared = comparison.compare(before, after, subject, top)
+  compared = read_comparison(open, earlier, later, subject, top)
 
   // The ranges may overlap, as when a night is compared with its year.
   in_both = open.manifest.builds_in(earlier).filter(build => later.has(build.date))
-  folded = before.folded + after.folded - in_both.sum(build => i128(build.folded))
-  reports.comparison(before, after, folded, compared, subject.name)
+  folded = compared.before.folded + compared.after.folded - in_both.sum(build => i128(build.folded))
+  reports.comparison(compared, folded, subject.name)
+}
+
+fn read_comparison(
+  open: Store,
+  earlier: Range,
+  later: Range,
+  subject: Subject,
+  top: Int,
+) -> Comparison {
+  match subject {
+    :function =>
+      comparison.by_function(read_functions(open, earlier), read_functions(open, later), top)
+    :stack => comparison.by_stack(read_profile(open, earlier), read_profile(open, later), top)
+  }
 }
 
 pub fn follow(open: Store, function: Str, range: Range, period: Period) -> Text {
@@ -94,6 +118,16 @@ fn read_profile(open: Store, range: Range) -> Profile {
   }
 
   collector.finish()
+}
+
+fn read_functions(open: Store, range: Range) -> Functions {
+  var adder = Adder()
+  for segment in segments_to_read(open, range) {
+    adder.begin_segment(open.read_tree(segment))
+    open.each_build(segment, range, build => adder.add(build))
+  }
+
+  adder.finish()
 }
 
 // Returns the function's figures in each build, oldest first.

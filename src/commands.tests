@@ -237,8 +237,9 @@ test "the truth is within every estimate" (arrivals: [Arrival; 6], first: Span, 
     }
 
     for subject in Subject.all {
-      compared = comparison.compare(before, after, subject, 1000)
-      expect compared.builds == builds
+      compared = read_comparison(open, first.range(), second.range(), subject, 1000)
+      expect compared.before == before.summary() and compared.after == after.summary()
+      expect before.build_count == builds.before and after.build_count == builds.after
       for line in earlier + later {
         for name in if subject is :stack {
           List.filled(1, line.frames.join(";"))

@@ -1,6 +1,7 @@
 // Compares two ranges of builds by their samples per build.
-import ./profile { Estimate, Profile }
-import ./stacks { Query, Stack }
+import ./functions { Functions }
+import ./profile { Estimate, Profile, Summary }
+import ./stacks { Stack }
 import ./tree { NodeId, Tree, union }
 
 pub type Subject = function | stack
@@ -11,7 +12,7 @@ pub data Difference { name: Text, before: Estimate, after: Estimate }
 pub data BuildCounts { before: Int, after: Int }
 
 // `largest` has the differences with the largest changes, in that order.
-pub data Comparison { builds: BuildCounts, largest: List<Difference>, left_out: Int }
+pub data Comparison { before: Summary, after: Summary, largest: List<Difference>, left_out: Int }
 
 // Multiplying a change in samples per build by this makes it a whole number.
 pub fn BuildCounts.scale(self) -> i128 { i128(@before) * @after }
@@ -36,55 +37,33 @@ pub fn BuildCounts.is_certain(self, before: Estimate, after: Estimate) -> Bool {
     or @change(before.seen, after.seen + after.hidden) < 0
 }
 
-spec fn Difference.answers(self, query: Query, before: Profile, after: Profile) -> Bool {
-  @before.answers(query, before.builds) and @after.answers(query, after.builds)
-}
-
-// The row has each range's bounds for the function or the stack that it names.
-spec fn Difference.is_right(self, subject: Subject, before: Profile, after: Profile) -> Bool {
-  match subject {
-    :function => @answers(:function(@name), before, after)
-    :stack => any stack: Stack {
-      spells(@name, stack) and @answers(:stack(stack), before, after)
-    }
-  }
-}
-
 spec fn spells(name: Text, stack: Stack) -> Bool {
   any frames: List<Str> { name == frames.join(";") and Stack.of(frames) == stack }
 }
 
-pub fn compare(before: Profile, after: Profile, subject: Subject, top: Int) -> Comparison {
-  claim result.builds.before == before.builds.size and result.builds.after == after.builds.size
-  claim every row in result.largest { row.is_right(subject, before, after) }
-
-  match subject {
-    :function => by_function(before, after, top)
-    :stack => by_stack(before, after, top)
-  }
-}
-
 // Compares the samples that have each function anywhere in their stack.
-fn by_function(before: Profile, after: Profile, top: Int) -> Comparison {
-  claim every row in result.largest { row.is_right(:function, before, after) }
-
-  earlier = before.functions()
-  later = after.functions()
-  names = Set.of(earlier.keys() + later.keys()).keys().sorted()
-  estimates =
-    names.map(name => (earlier.get(name) else before.unseen(), later.get(name) else after.unseen()))
-  rank(before, after, estimates, top, index => names[index])
+pub fn by_function(before: Functions, after: Functions, top: Int) -> Comparison {
+  names = Set.of(before.names() + after.names()).keys().sorted()
+  estimates = names.map(name => (before.estimate(name), after.estimate(name)))
+  rank(before.summary, after.summary, estimates, top, index => names[index])
 }
 
 // Compares the samples of each whole stack.
-fn by_stack(before: Profile, after: Profile, top: Int) -> Comparison {
-  claim every row in result.largest { row.is_right(:stack, before, after) }
+pub fn by_stack(before: Profile, after: Profile, top: Int) -> Comparison {
+  // Each row has each range's bounds for the stack that it names.
+  claim every row in result.largest {
+    any stack: Stack {
+      spells(row.name, stack)
+        and row.before.answers(:stack(stack), before.builds)
+        and row.after.answers(:stack(stack), after.builds)
+    }
+  }
 
   (tree, new_ids) = union([before.tree, after.tree])
   earlier = before.stacks(tree, new_ids[0])
   later = after.stacks(tree, new_ids[1])
   estimates = List.filled_by(tree.size(), id => (earlier[id], later[id]))
-  rank(before, after, estimates, top, id => stack_name(tree, id))
+  rank(before.summary(), after.summary(), estimates, top, id => stack_name(tree, id))
 }
 
 fn stack_name(tree: Tree, id: NodeId) -> Text {
@@ -95,8 +74,8 @@ fn stack_name(tree: Tree, id: NodeId) -> Text {
 
 // Leaves out what hasn't changed, and keeps ties in order. Only the rows that are kept get a name.
 fn rank(
-  before: Profile,
-  after: Profile,
+  before: Summary,
+  after: Summary,
   estimates: [(Estimate, Estimate)],
   top: Int,
   name_at: fn(Size) -> Text,
@@ -117,5 +96,5 @@ fn rank(
     Difference { name: name_at(index), before: estimates[index].0, after: estimates[index].1 }
   })
 
-  Comparison { builds, largest, left_out: changes.size - largest.size }
+  Comparison { before, after, largest, left_out: changes.size - largest.size }
 }

@@ -1,5 +1,6 @@
 import ./fixtures { Level, Nights, sealed_nights, shown }
 import ./folding
+import ./functions { Adder }
 import ./profile { Collector }
 import ./segment { Segment }
 
@@ -13,22 +14,40 @@ fn profile_of(segments: [Segment]) -> Profile {
   collector.finish()
 }
 
-// Works out what's visible from the text that `show` prints.
-fn seen_by_hand(segments: [Segment], subject: Subject) -> Map<Text, Int> {
+fn functions_of(segments: [Segment]) -> Functions {
+  var adder = Adder()
+  for segment in segments {
+    adder.begin_segment(segment.tree)
+    for build in segment.builds { adder.add(build) }
+  }
+
+  adder.finish()
+}
+
+// A function keeps its whole count on each night that it reaches the threshold.
+fn counts_by_hand(nights: Nights, level: Level) -> Map<Text, Int> {
+  var seen = Map<Text, Int>()
+  for lines in nights {
+    total = lines.sum(line => Int(line.samples))
+    for function in fixtures.Function.all {
+      count = lines.sum(line => if line.stack.has(function) { Int(line.samples) } else { 0 })
+      if count * 1_000_000 >= total * level.threshold().per_million {
+        seen.get_or_insert(function.name, 0) += count
+      }
+    }
+  }
+
+  seen
+}
+
+// Works out which stacks are visible from the text that `show` prints.
+fn stacks_by_hand(segments: [Segment]) -> Map<Text, Int> {
   var seen = Map<Text, Int>()
   text = segments.flat_map(segment => shown(segment)).join("")
   for line in text.lines() {
     (stack, digits) = line.cut_last(' ')
     samples = digits?.to_int() else panic("a line has a count")
-    names = if subject is :stack {
-      List.filled(1, Text(stack))
-    } else {
-      stack.split(';').map(name => Text(name))
-    }
-
-    for name in Set.of(names) {
-      if not name.ends_with("[folded]") { seen.get_or_insert(name, 0) += samples }
-    }
+    if not stack.ends_with("[folded]") { seen.get_or_insert(stack, 0) += samples }
   }
 
   seen
@@ -43,8 +62,11 @@ test "the rows are the largest visible changes, with ties in order" (
   top = each(2, 1000)
   before = sealed_nights(earlier).map(segment => folding.fold(segment, level.threshold()))
   after = sealed_nights(later).map(segment => folding.fold(segment, Level.low.threshold()))
-  was = seen_by_hand(before, subject)
-  now = seen_by_hand(after, subject)
+  (was, now) = match subject {
+    :function => (counts_by_hand(earlier, level), counts_by_hand(later, :low))
+    :stack => (stacks_by_hand(before), stacks_by_hand(after))
+  }
+
   expected = Set.of(was.keys() + now.keys())
     .map(name => {
       change = (now.get(name) else 0) * before.size - (was.get(name) else 0) * after.size
@@ -54,7 +76,11 @@ test "the rows are the largest visible changes, with ties in order" (
     .sorted()
     .map(((_, name)) => Text(name))
 
-  compared = compare(profile_of(before), profile_of(after), subject, top)
+  compared = match subject {
+    :function => by_function(functions_of(before), functions_of(after), top)
+    :stack => by_stack(profile_of(before), profile_of(after), top)
+  }
+
   expect compared.largest.map(row => Text(row.name)) == expected.first_items(top)
   expect compared.left_out == max(expected.size - top, 0)
 }

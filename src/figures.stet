@@ -1,5 +1,5 @@
 // A function's figures in one build: its count, and how many more samples folding may hide.
-import ./build { Build, Figures }
+import ./build { Build, Figure, Figures }
 import ./profile { Estimate }
 import ./tree { Tree, root }
 
@@ -8,12 +8,15 @@ pub fn by_name(tree: Tree, build: Build) -> List<Estimate> {
   if build.figures is some(figures) { from_list(tree, figures) } else { from_stacks(tree, build) }
 }
 
+// How a listed function's figures differ from those that every other name has.
+pub fn difference(figures: Figures, figure: Figure) -> Estimate {
+  Estimate { seen: figure.count, hidden: figure.hidden - figures.others_hidden }
+}
+
 fn from_list(tree: Tree, figures: Figures) -> List<Estimate> {
   var estimates = List.filled(tree.names.size, Estimate { hidden: figures.others_hidden })
   for figure in figures.listed {
-    edit estimate = estimates[figure.name]
-    estimate.seen += figure.count
-    estimate.hidden += figure.hidden - figures.others_hidden
+    estimates[figure.name] = estimates[figure.name].plus(difference(figures, figure))
   }
 
   estimates
@@ -41,20 +44,30 @@ fn from_stacks(tree: Tree, build: Build) -> List<Estimate> {
   estimates
 }
 
-// Finds one function's figures in a segment's builds. `in_stack` says for each node whether its
-// stack has the function.
-pub type Finder { in_stack: List<Bool> }
+// Finds one function's figures in a segment's builds. `is_named` says for each name whether it's
+// that function's, and `in_stack` says for each node whether its stack has it.
+pub type Finder { is_named: List<Bool>, in_stack: List<Bool> }
 
 pub fn Finder.new(tree: Tree, function: Str) -> Finder {
+  is_named = tree.names.map(name => name == function)
   var in_stack: List<Bool> = [false]
   for id in 1..tree.size() {
-    in_stack.push(in_stack[tree.parent(id)] or tree.name(id) == function)
+    in_stack.push(in_stack[tree.parent(id)] or is_named[tree.nodes[id].name])
   }
 
-  Finder { in_stack }
+  Finder { is_named, in_stack }
 }
 
 pub fn Finder.figures_in(self, build: Build) -> Estimate {
+  if build.figures is some(figures) {
+    var estimate = Estimate { hidden: figures.others_hidden }
+    for figure in figures.listed {
+      if @is_named[figure.name] { estimate = estimate.plus(difference(figures, figure)) }
+    }
+
+    return estimate
+  }
+
   Estimate {
     seen: build.counts.sum(count => if @in_stack[count.node] {
       count.own + count.folded

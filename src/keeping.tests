@@ -1,3 +1,4 @@
+import ./figures { Finder }
 import ./fixtures { folded_by_earlier_version, sealed, threshold_of }
 import ./folding
 import ./segment { merge }
@@ -6,17 +7,9 @@ fn fold(segment: Segment, below: Str) -> Segment { folding.fold(segment, thresho
 
 // Returns the function's count and what's hidden in each build, as in "17+0 0+9".
 fn figures_of(segment: Segment, function: Str) -> Text {
-  name = segment.tree.names.find_where(other => other == function)
-  segment.builds
-    .map(build => {
-      if name is some(id) {
-        estimate = by_name(segment.tree, build)[id]
-        "{estimate.seen}+{estimate.hidden}"
-      } else {
-        "0+{build.figures?.others_hidden else build.folded_samples()}"
-      }
-    })
-    .join(" ")
+  finder = Finder(segment.tree, function)
+  estimates = segment.builds.map(build => finder.figures_in(build))
+  estimates.map(estimate => "{estimate.seen}+{estimate.hidden}").join(" ")
 }
 
 // Of 100 samples, f has 12 in branches of 6, and g has 9.

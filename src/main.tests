@@ -704,9 +704,9 @@ test "callers are listed by weight, and a recursive stack counts once" with scen
 
     _ = output("fold 2015-03-02 --below 5%")
     expect output("callers walk 2015-03-02 --top 1") == """
-      seen in 30 of 90 samples, over 1 build
-      samples   share  caller
-           30  100.0%  check
+      seen in 32 of 90 samples, over 1 build
+      samples  share  caller
+           30  93.8%  check
       and 1 more
       2 folded samples could hide more calls
 
@@ -749,8 +749,8 @@ test "a comparison says which changes folded samples could account for" with sce
 
       samples per build:
       before  hidden  after  hidden  change  sure  function
-       696.0     4.0  495.0     0.0  -201.0  yes   parse
-       300.0     4.0  500.0     0.0  +200.0  yes   check
+       696.0     0.0  495.0     0.0  -201.0  yes   parse
+       300.0     0.0  500.0     0.0  +200.0  yes   check
          0.0     4.0    5.0     0.0    +5.0  yes   lint
       and 1 more
 
@@ -805,11 +805,11 @@ test "a comparison that sees no change still says what could hide one" with scen
 test "what's hidden is shared among its own range's builds, and rounded up" with scenarios {
   with_empty_store(() => {
     for day in 1..=3 {
-      _ = output("add 2015-03-0{day}", input: "a 100\nb {Int(day == 1)}")
+      _ = output("add 2015-03-0{day}", input: if day == 1 { "a 1\nb 99" } else { "a 150" })
     }
 
     for day in 1..=7 {
-      _ = output("add 2015-04-0{day}", input: "a 200\nb {Int(day == 1)}")
+      _ = output("add 2015-04-0{day}", input: if day == 1 { "a 1\nb 99" } else { "a 280" })
     }
 
     _ = output("fold .. --below 2%")
@@ -817,7 +817,8 @@ test "what's hidden is shared among its own range's builds, and rounded up" with
     // Each month has one folded sample, which is 0.33 a build in March and 0.14 in April.
     expect output("compare 2015-03 2015-04").ends_with("""
       before  hidden  after  hidden  change  sure  function
-       100.0     0.4  200.0     0.2  +100.0  yes   a
+       100.0     0.4  240.0     0.2  +140.0  yes   a
+        33.0     0.0   14.1     0.0   -18.9  yes   b
 
       """)
   })
@@ -930,5 +931,106 @@ test "a step that folding could account for is not sure" with scenarios {
     _ = output("add 2015-03-03", input: "lint {samples}")
     expect output("history lint")
       .ends_with("0.0 to {samples}.0 samples per build, between 2015-03-02 and 2015-03-03{ending}")
+  })
+}
+
+// intern reaches 0.1% on the first night, in two branches that don't. lint and tidy never do.
+fn with_scattered_calls(scene: fn()) {
+  with_empty_store(() => {
+    for (date, stacks) in [
+      ("2014-03-01", "parse 4985,check 4990,parse;intern 8,check;intern 9,lint 4,check;tidy 4"),
+      ("2014-03-02", "parse 4990,check 4995,parse;intern 3,check;intern 4,lint 8"),
+      ("2016-03-01", "parse 4980,check 6964,parse;intern 20,check;intern 30,lint 6"),
+    ] {
+      _ = output("add {date}", input: "main;" + stacks.replace(",", "\nmain;"))
+    }
+
+    expect output("compact") == """
+      merged 2 segments into 2014-03-01..2014-03-02
+      folded 2014-03-01..2014-03-02 below 0.1%, keeping 3 of 7 nodes
+
+      """
+    scene()
+  })
+}
+
+test "history is exact for a function whose branches all went, and capped for a tiny one"
+    with scenarios {
+  with_scattered_calls(() => {
+    expect output("history intern") == """
+      period      builds  samples  hidden  share
+      2014-03-01       1     17.0     0.0   0.2%
+      2014-03-02       1      7.0     0.0   0.1%
+      2016-03-01       1     50.0     0.0   0.4%
+      largest step: 12.0 to 50.0 samples per build, between 2014-03-02 and 2016-03-01
+
+      """
+    expect output("history lint .. --by year") == """
+      period  builds  samples  hidden  share
+      2014         2      0.0     9.0   0.0%
+      2016         1      6.0     0.0   0.0%
+      largest step: 0.0 to 6.0 samples per build, between 2014-03-02 and 2016-03-01, not sure
+
+      """
+  })
+}
+
+test "compare goes by the figures that outlast a fold" with scenarios {
+  with_scattered_calls(() => {
+    expect output("compare 2014 2016") == """
+      before: 2 builds, 20,000 samples, 40 folded
+      after:  1 build, 12,000 samples, 0 folded
+      40 folded samples could hide a difference
+
+      samples per build:
+        before  hidden     after  hidden    change  sure  function
+      10,000.0     0.0  12,000.0     0.0  +2,000.0  yes   main
+       5,001.0     0.0   6,994.0     0.0  +1,993.0  yes   check
+          12.0     0.0      50.0     0.0     +38.0  yes   intern
+       4,993.0     0.0   5,000.0     0.0      +7.0  yes   parse
+           0.0     9.0       6.0     0.0      +6.0  no    lint
+
+      """
+  })
+}
+
+test "a caller's share is of the function's count, and segments counts only what's in stacks"
+    with scenarios {
+  with_scattered_calls(() => {
+    expect output("callers intern") == """
+      seen in 74 of 32,000 samples, over 3 builds
+      samples  share  caller
+           30  40.5%  check
+           20  27.0%  parse
+      40 folded samples could hide more calls
+
+      """
+    expect output("segments").contains("\n2014-03-01..2014-03-02       2          3      3  ")
+  })
+}
+
+test "the first version's folded builds keep their figures, and never get the cap" with scenarios {
+  with_empty_store(() => {
+    write_file("db/manifest", from_hex(first_manifest))
+    write_file("db/segment-000004", from_hex(first_segment))
+    _ = output("add 2015-03-04 monday")
+    _ = output("merge ..")
+    _ = output("fold .. --below 60%")
+    expect output("history parse").starts_with("""
+      period      builds  samples  hidden  share
+      2015-03-02       1    696.0     4.0  69.6%
+      2015-03-03       1    495.0     5.0  49.5%
+      2015-03-04       1    696.0     0.0  69.6%
+
+      """)
+
+    _ = output("fold .. --below 70%")
+    expect output("history parse").starts_with("""
+      period      builds  samples   hidden  share
+      2015-03-02       1      0.0  1,000.0   0.0%
+      2015-03-03       1      0.0  1,000.0   0.0%
+      2015-03-04       1      0.0    699.0   0.0%
+
+      """)
   })
 }

@@ -12,6 +12,10 @@ pub data Estimate { seen: i128 = 0, hidden: i128 = 0 }
 
 pub spec fn Estimate.allows(self, count: Int) -> Bool { @seen <= count <= @seen + @hidden }
 
+pub fn Estimate.plus(self, other: Estimate) -> Estimate {
+  Estimate { seen: @seen + other.seen, hidden: @hidden + other.hidden }
+}
+
 // The estimate is just what these builds' own bounds add up to.
 pub spec fn Estimate.answers(self, query: Query, builds: [Stored]) -> Bool {
   @seen == builds.sum(stored => stored.seen(query))
@@ -32,6 +36,9 @@ pub proof fn truth_is_within_estimate(
 
   sums_cover(added, stored, query)
 }
+
+// A range's numbers of builds, samples and folded samples.
+pub data Summary { build_count: Int, total: i128, folded: i128 }
 
 // One node's counts, over all the builds.
 // - `hideable`: the most that any one branch folded into this node can have had.
@@ -236,7 +243,11 @@ fn moved(tallies: [Tally], new_ids: [NodeId], node_count: Size) -> List<Tally> {
   placed
 }
 
-// Returns the samples that have each function anywhere in their stack.
+pub fn Profile.summary(self) -> Summary {
+  Summary { build_count: @build_count, total: @total, folded: @folded }
+}
+
+// Returns the samples that have each function anywhere in their stack, going by the stacks alone.
 pub fn Profile.functions(self) -> Map<Text, Estimate> {
   claim every name: Text {
     (result.get(name) else @unseen()).answers(:function(name), @builds)

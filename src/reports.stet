@@ -4,7 +4,7 @@ import ./collapsed { no_caller }
 import ./comparison { BuildCounts, Comparison, Difference }
 import ./history { Row }
 import ./manifest { BuildEntry, SegmentEntry }
-import ./profile { Estimate, Profile }
+import ./profile { Estimate, Profile, Summary }
 import ./step { Step }
 
 const no_change = "no change is seen\n"
@@ -36,9 +36,8 @@ pub fn segments(entries: [SegmentEntry]) -> Text {
   )
 }
 
-// Lists the heaviest callers of a function, each with its share of that function's samples.
-pub fn callers(profile: Profile, callee: Str, top: Int) -> Text {
-  samples = (profile.functions().get(callee) else profile.unseen()).seen
+// Lists the heaviest callers of a function, each with its share of `samples`, the function's count.
+pub fn callers(profile: Profile, callee: Str, samples: i128, top: Int) -> Text {
   build_count = counted(profile.build_count, "build")
   var text = "seen in {whole(samples)} of {counted(profile.total, "sample")}, over {build_count}\n"
 
@@ -63,14 +62,9 @@ pub fn callers(profile: Profile, callee: Str, top: Int) -> Text {
 
 // Lists the largest changes. `folded` counts the folded samples that are in either range, and
 // `subject` is the heading for the changes' names.
-pub fn comparison(
-  before: Profile,
-  after: Profile,
-  folded: i128,
-  compared: Comparison,
-  subject: Str,
-) -> Text {
-  var text = "before: {summary(before)}\nafter:  {summary(after)}\n"
+pub fn comparison(compared: Comparison, folded: i128, subject: Str) -> Text {
+  builds = BuildCounts { before: compared.before.build_count, after: compared.after.build_count }
+  var text = "before: {summary(compared.before)}\nafter:  {summary(compared.after)}\n"
   text.add(
     if folded == 0 {
       "no folded samples could hide a difference\n\n"
@@ -93,16 +87,16 @@ pub fn comparison(
         ("sure", :left),
         (subject, :left),
       ],
-      compared.largest.map(difference => difference_row(compared.builds, difference)),
+      compared.largest.map(difference => difference_row(builds, difference)),
     )
   )
 
   text + left_out(compared.left_out)
 }
 
-fn summary(profile: Profile) -> Text {
-  build_count = counted(profile.build_count, "build")
-  "{build_count}, {counted(profile.total, "sample")}, {whole(profile.folded)} folded"
+fn summary(range: Summary) -> Text {
+  build_count = counted(range.build_count, "build")
+  "{build_count}, {counted(range.total, "sample")}, {whole(range.folded)} folded"
 }
 
 fn difference_row(builds: BuildCounts, difference: Difference) -> List<Text> {

@@ -1,7 +1,8 @@
 // Runs random histories on a real store, and checks it against the profiles as they were given.
 import system { FakeDisk }
 import ./comparison { BuildCounts }
-import ./fixtures { Level, Lines, date_of }
+import ./fixtures { Level, Lines, date_of, folded_by_earlier_version }
+import ./folding { can_judge }
 import ./maintenance
 import ./profile { Estimate }
 import ./threshold { Threshold }
@@ -15,7 +16,7 @@ const night_dates: [Str; 6] = [
 
 type NightIndex = Int where 0 <= it < 6
 data Span { a: NightIndex, b: NightIndex }
-type Step = merge(Span) | fold(Span, Level) | compact
+type Step = merge(Span) | fold(Span, Level) | earlier_fold(Span, Level) | compact
 type Steps = List<Step> where it.size <= 6
 
 // Every night has a build, and they come in any order, with steps between them.
@@ -53,14 +54,33 @@ fn perform(step: Step, scale: Scale) {
   _ = match step {
     :merge(span) => maintenance.merge("db", span.range())
     :fold(span, level) => maintenance.fold("db", span.range(), scale.threshold(level))
+    :earlier_fold(span, level) => fold_as_earlier_version(span.range(), scale.threshold(level))
     :compact => maintenance.compact("db", date_of("2020-01-01"))
   } catch Refusal(_) {
     ""
   }
 }
 
+fn fold_as_earlier_version(range: Range, threshold: Threshold) -> Text {
+  store.change("db", (edit open) => {
+    for entry in open.manifest.segments_in(range) {
+      if entry.builds.all(build => can_judge(build.folded_below, threshold)) {
+        _ = open.put(folded_by_earlier_version(open.read_segment(entry), threshold), replaced: [
+          entry,
+        ])
+      }
+    }
+  })
+
+  ""
+}
+
 // Calls `check` after each step, with the builds so far.
 fn play(arrivals: [Arrival], scale: Scale, check: fn(Given)) {
+  play_steps(arrivals, scale, (given, _) => check(given))
+}
+
+fn play_steps(arrivals: [Arrival], scale: Scale, check: fn(Given, Step)) {
   store.create("db")
   var given = Given()
   for night in List
@@ -73,7 +93,7 @@ fn play(arrivals: [Arrival], scale: Scale, check: fn(Given)) {
     given[date] = lines
     for step in arrivals[night].steps {
       perform(step, scale)
-      check(given)
+      check(given, step)
     }
   }
 }
@@ -284,4 +304,107 @@ test "a comparison counts each folded sample of its builds once" (
   text = compare(open, first.range(), second.range(), :function, 1)
   number = if folded == 0 { "no" } else { folded.with_commas() }
   expect text.lines()[2].starts_with("{number} folded sample")
+}
+
+// No profile has the last of these.
+const function_names: [Str; 4] = ["a", "b", "c", "typo"]
+
+// What the ticket's rules say of one build. The figures are in the order of `function_names`.
+data Expected { figures: List<Estimate>, below: Threshold? = none, gets_cap: Bool = true }
+
+fn figures_from_stacks(stacks: [(List<Text>, Int)], function: Str) -> Estimate {
+  var estimate = Estimate {}
+  for (stack, samples) in stacks {
+    if stack.has(function) {
+      estimate.seen += samples
+    } else if stack.last() == "[folded]" {
+      estimate.hidden += samples
+    }
+  }
+
+  estimate
+}
+
+fn reaches(samples: i128, below: Threshold, total: Int) -> Bool {
+  samples * 1_000_000 >= total * below.per_million
+}
+
+// Applies the ticket's two rules to a segment that has just been folded.
+fn judge_afresh(edit model: Map<Date, Expected>, open: Store, segment: SegmentEntry) {
+  below = segment.builds[0].folded_below else panic("it was folded")
+  for index, function in function_names {
+    if segment.builds.any(
+      build => reaches(model[build.date].figures[index].seen, below, build.total)
+    ) {
+      continue
+    }
+
+    for build in segment.builds {
+      var left = figures_from_stacks(shown_stacks(open, build.date), function)
+      while model[build.date].gets_cap and reaches(left.seen + left.hidden, below, build.total) {
+        left.hidden -= 1
+      }
+
+      model[build.date].figures[index] = left
+    }
+  }
+}
+
+fn update(edit model: Map<Date, Expected>, open: Store, given: Given, step: Step) {
+  for date, lines in given {
+    stacks = lines.map(line => (copy line.frames, line.samples))
+    figures = function_names.map(function => figures_from_stacks(stacks, function))
+    _ = model.get_or_insert(date, Expected { figures })
+  }
+
+  for segment in open.manifest.segments {
+    if step is :earlier_fold(span, _) {
+      if open.read_segment(segment).builds.any(build => build.figures is not none) { continue }
+      if not segment.builds.any(build => span.range().has(build.date)) { continue }
+      for build in segment.builds.filter(build => build.folded_below is not none) {
+        stacks = shown_stacks(open, build.date)
+        figures = function_names.map(function => figures_from_stacks(stacks, function))
+        model[build.date] = Expected { figures, gets_cap: false }
+      }
+    } else if segment.builds.any(build => build.folded_below != model[build.date].below) {
+      judge_afresh(edit model, open, segment)
+    }
+
+    for build in segment.builds { model[build.date].below = build.folded_below }
+  }
+}
+
+test "history, compare and callers give the figures that the ticket's rules do" (
+  arrivals: [Arrival; 6],
+  span: Span,
+) {
+  set_time_limit(120s)
+  var model = Map<Date, Expected>()
+  play_steps(arrivals, each(Scale.all), (given, step) => {
+    open = store.open("db")
+    update(edit model, open, given, step)
+    for range in [all_time, span.range()] {
+      dates_in_range = given.keys().filter(date => range.has(date)).sorted()
+      if dates_in_range.is_empty() { continue }
+
+      sums = read_functions(open, range)
+      for index, function in function_names {
+        nights = read_nights(open, function, range)
+        expect nights.map(night => (night.date, night.figures))
+          == dates_in_range.map(date => (date, model[date].figures[index]))
+        expect sums.estimate(function) == history.added_up(nights)
+        expect callers(open, function, range, 1)
+          .starts_with("seen in {sums.estimate(function).seen.text().with_commas()} of ")
+
+        // These two must hold, whatever the rules are.
+        for night in nights {
+          Estimate { seen, hidden } = night.figures
+          expect seen <= samples_named(given[night.date], :function, function) <= seen + hidden
+          if model[night.date].gets_cap and model[night.date].below is some(below) {
+            expect not reaches(hidden, below, night.total)
+          }
+        }
+      }
+    }
+  })
 }

@@ -1,10 +1,12 @@
 // What a stored build says about the profile that it came from. Only claims use this.
 //
 // A new build's bounds are its exact counts. A merge keeps them and a fold only widens them, so the
-// true count stays between them, and a query adds them up over its builds.
-import ./build { Build, folded_matching, own_matching }
+// true count stays between them, and a query adds them up over its builds. The same goes for a
+// function's figures, which a fold keeps tighter than the stacks' bounds.
+import ./build { Build, count_in, folded_matching, hidden_in, own_matching }
 import ./segment { is_same_build }
 import ./stacks { Query, Stack, is_in_outer_branch, starts_with_empty }
+import ./threshold { is_below }
 import ./tree { Tree }
 
 pub spec data Stored { tree: Tree, build: Build }
@@ -73,6 +75,80 @@ pub spec fn Stored.covers(self, earlier: Stored) -> Bool {
 pub proof fn covering_is_transitive(first: Stored, second: Stored, third: Stored) {
   require second.covers(first), third.covers(second)
   claim third.covers(first)
+}
+
+// A function's count, as `compare`, `callers` and `history` give it.
+pub spec fn Stored.count(self, function: Text) -> Int {
+  figures = @build.figures else return @seen(:function(function))
+  count_in(figures.listed, @tree.names, function)
+}
+
+// How many more samples may have had the function.
+pub spec fn Stored.uncounted(self, function: Text) -> Int {
+  figures = @build.figures else return @hidden(:function(function))
+  hidden_in(figures.listed, figures.others_hidden, @tree.names, function)
+}
+
+pub spec fn Stored.top(self, function: Text) -> Int { @count(function) + @uncounted(function) }
+
+// No earlier version has folded the build.
+pub spec fn Stored.gets_cap(self) -> Bool {
+  if @build.figures is some(figures) { figures.is_capped } else { @build.folded_below is none }
+}
+
+// The figures are within the stacks' bounds. With the cap, they're exact or below the threshold.
+pub spec fn Stored.is_tight_for(self, function: Text) -> Bool {
+  @seen(:function(function)) <= @count(function) <= @top(function) <= @most(:function(function))
+    and (not @gets_cap() or @uncounted(function) == 0 or @top(function) <= @limit())
+}
+
+// Every stored build is tight: it starts that way, and each merge and fold keeps it so.
+pub spec fn Stored.is_tight(self) -> Bool {
+  every function: Text { @is_tight_for(function) }
+}
+
+// Whatever count `earlier`'s figures allow a function, these allow too.
+pub spec fn Stored.covers_figures(self, earlier: Stored) -> Bool {
+  every function: Text {
+    @count(function) <= earlier.count(function) and earlier.top(function) <= @top(function)
+  }
+}
+
+// This is a build that was just added, or that only earlier versions have folded.
+pub proof fn starts_tight(added: Stored, stored: Stored) {
+  require added.build.figures is none, stored.build.figures is none, stored.covers(added)
+  require stored.build.folded_below is not none or stored.folded(:branch(:empty)) == 0
+  claim stored.is_tight() and stored.covers_figures(added)
+
+  empty_branch_has_all(stored)
+  prove every function: Text { stored.folded(:function(function)) <= stored.all_folded() }
+}
+
+pub proof fn covering_figures_is_transitive(first: Stored, second: Stored, third: Stored) {
+  require second.covers_figures(first), third.covers_figures(second)
+  claim third.covers_figures(first)
+}
+
+// Rule 11: unless an earlier version folded the build, what's hidden is below its threshold.
+pub proof fn hidden_is_below_threshold(stored: Stored, function: Text) {
+  require stored.is_tight(), stored.gets_cap()
+  claim if stored.build.folded_below is some(threshold) {
+    is_below(stored.uncounted(function), threshold, stored.build.total)
+  } else {
+    stored.uncounted(function) == 0
+  }
+
+  prove stored.is_tight_for(function)
+}
+
+// A merged build has the same figures as before.
+pub proof fn same_build_has_same_figures(a: Stored, b: Stored, function: Text) {
+  require is_same_build(a.tree, a.build, b.tree, b.build)
+  claim a.count(function) == b.count(function) and a.uncounted(function) == b.uncounted(function)
+  claim a.gets_cap() == b.gets_cap() and a.is_tight_for(function) == b.is_tight_for(function)
+
+  empty_branch_has_all(a)
+  empty_branch_has_all(b)
 }
 
 // A merged build has the same bounds as before.

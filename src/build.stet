@@ -45,6 +45,29 @@ pub data Figure { name: NameId, count: Samples, hidden: Samples }
 // folded the build.
 pub data Figures { listed: List<Figure>, others_hidden: Samples, is_capped: Bool }
 
+pub spec fn count_in(listed: [Figure], names: [Text], function: Text) -> Int {
+  listed.sum(figure => if names.get(figure.name) == function { figure.count } else { 0 })
+}
+
+pub spec fn hidden_in(listed: [Figure], others: Int, names: [Text], function: Text) -> Int {
+  others + listed.sum(figure => if names.get(figure.name) == function {
+    figure.hidden - others
+  } else {
+    0
+  })
+}
+
+// Each function has the same figures in both, whatever its id is.
+pub spec fn has_same_figures(tree: Tree, build: Build, other_tree: Tree, other: Build) -> Bool {
+  a = build.figures else return other.figures is none
+  b = other.figures else return false
+  a.is_capped == b.is_capped and every function: Text {
+    count_in(a.listed, tree.names, function) == count_in(b.listed, other_tree.names, function)
+      and hidden_in(a.listed, a.others_hidden, tree.names, function)
+        == hidden_in(b.listed, b.others_hidden, other_tree.names, function)
+  }
+}
+
 fn Figures.renumbered(self, new_names: [NameId]) -> Figures {
   Figures {
     ..self,
@@ -79,6 +102,7 @@ pub fn Build.with_figures(take self, take figures: Figures) -> Build { Build { .
 pub fn Build.new(date: Date, total: Total, take counts: List<Count>) -> Build {
   proved require total == samples_in(counts)
   claim result.date == date and result.total == total
+  claim result.folded_below is none and result.figures is none
   claim every tree: Tree { reads_same(tree, result.counts, tree, old counts) }
 
   Build { date, total, counts: combined(counts) }
@@ -91,6 +115,10 @@ pub fn Build.renumbered(self, new_ids: [NodeId], new_names: [NameId]) -> Build {
   claim result.folded_below == @folded_below
   claim every from: Tree, to: Tree {
     if from.maps_to(to, new_ids) { reads_same(to, result.counts, from, @counts) }
+  }
+
+  claim every from: Tree, to: Tree {
+    if to.has_names(from.names, new_names) { has_same_figures(to, result, from, self) }
   }
 
   counts = @counts.map(count => Count { ..count, node: new_ids[count.node] })

@@ -92,6 +92,10 @@ pub fn Parser.finish(self, date: Date) -> Segment {
     }
   }
 
+  claim if succeeds {
+    result.builds[0].folded_below is none and result.builds[0].figures is none
+  }
+
   total = Total.of(@total) else fail NoSamples {}
   (tree, final_ids) = @builder.finish()
   counts = @counts.map(count => Count { ..count, node: final_ids[count.node] })

@@ -43,6 +43,14 @@ spec fn spells(name: Text, stack: Stack) -> Bool {
 
 // Compares the samples that have each function anywhere in their stack.
 pub fn by_function(before: Functions, after: Functions, top: Int) -> Comparison {
+  claim result.before.describes(before.builds) and result.after.describes(after.builds)
+
+  // Each row has each range's figures for the function that it names.
+  claim every row in result.largest {
+    row.before.sums_figures(row.name, before.builds)
+      and row.after.sums_figures(row.name, after.builds)
+  }
+
   names = Set.of(before.names() + after.names()).keys().sorted()
   estimates = names.map(name => (before.estimate(name), after.estimate(name)))
   rank(before.summary, after.summary, estimates, top, index => names[index])
@@ -50,6 +58,8 @@ pub fn by_function(before: Functions, after: Functions, top: Int) -> Comparison 
 
 // Compares the samples of each whole stack.
 pub fn by_stack(before: Profile, after: Profile, top: Int) -> Comparison {
+  claim result.before.describes(before.builds) and result.after.describes(after.builds)
+
   // Each row has each range's bounds for the stack that it names.
   claim every row in result.largest {
     any stack: Stack {

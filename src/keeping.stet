@@ -1,14 +1,38 @@
 // Decides which functions' figures outlast a fold.
-import ./build { Build, Figure, Figures, Samples }
+import ./bounds { Stored }
+import ./build { Build, Figure, Figures, Samples, count_in, hidden_in }
 import ./figures { by_name }
 import ./segment { Segment }
-import ./threshold { Threshold }
+import ./threshold { Threshold, is_below }
 import ./tree { NameId, Tree }
+
+pub spec fn reaches_in_any(
+  tree: Tree,
+  builds: [Build],
+  threshold: Threshold,
+  function: Text,
+) -> Bool {
+  any build in builds {
+    not is_below(Stored { tree, build }.count(function), threshold, build.total)
+  }
+}
 
 // Returns the functions whose counts reach the threshold in some build.
 pub fn significant_functions(segment: Segment, threshold: Threshold) -> List<NameId> {
+  proved require segment.tree.names.all_distinct(name => name)
+  claim result.all_distinct(name => name)
+    and every name in result { name < segment.tree.names.size }
+  claim every name, function in segment.tree.names {
+    result.has(name) == reaches_in_any(segment.tree, segment.builds, threshold, function)
+  }
+
   var reaches = List.filled(segment.tree.names.size, false)
-  for build in segment.builds {
+  for index, build in segment.builds {
+    invariant reaches.size == segment.tree.names.size
+    invariant every name, function in segment.tree.names {
+      reaches[name] == reaches_in_any(segment.tree, segment.builds[..index], threshold, function)
+    }
+
     limit = threshold.most_below(build.total)
     figures = by_name(segment.tree, build)
     reaches = List.filled_by(figures.size, name => reaches[name] or figures[name].seen > limit)
@@ -16,6 +40,9 @@ pub fn significant_functions(segment: Segment, threshold: Threshold) -> List<Nam
 
   var names = List<NameId>()
   for name, is_significant in reaches {
+    invariant names.all_distinct(done => done) and every done in names { done < name }
+    invariant every done in 0..name { names.has(done) == reaches[done] }
+
     if is_significant { names.push(name) }
   }
 
@@ -35,6 +62,24 @@ pub fn figures_after(
   folded: Samples,
   threshold: Threshold,
 ) -> Figures {
+  proved require tree.names.all_distinct(name => name) and kept.all_distinct(name => name)
+  proved require every name in kept { name < tree.names.size }
+
+  spec stored = Stored { tree, build: before }
+  claim result.is_capped == stored.gets_cap()
+  claim result.others_hidden
+    == if stored.gets_cap() {
+      min(folded, (before.total * threshold.per_million - 1) / 1_000_000)
+    } else {
+      folded
+    }
+
+  claim every pruned: Tree, function: Text {
+    if is_renamed(tree, kept, pruned, new_names) {
+      lists(result.listed, result.others_hidden, pruned, function, stored, kept)
+    }
+  }
+
   // An earlier version's fold may have hidden any amount of a function that now seems small.
   is_capped = not before.was_folded_by_earlier_version()
   others_hidden = if is_capped { min(folded, threshold.most_below(before.total)) } else { folded }
@@ -42,6 +87,12 @@ pub fn figures_after(
   earlier = by_name(tree, before)
   var listed = List<Figure>()
   for index, name in kept {
+    invariant every pruned: Tree, function: Text {
+      if is_renamed(tree, kept, pruned, new_names) {
+        lists(listed, others_hidden, pruned, function, stored, kept[..index])
+      }
+    }
+
     count = Samples(earlier[name].seen)
     hidden = Samples(earlier[name].hidden)
     if count > 0 or hidden != others_hidden {
@@ -50,4 +101,29 @@ pub fn figures_after(
   }
 
   Figures { listed, others_hidden, is_capped }
+}
+
+pub spec fn is_renamed(tree: Tree, kept: [NameId], pruned: Tree, new_names: [NameId]) -> Bool {
+  new_names.size == kept.size and every index, name in kept {
+    name < tree.names.size and pruned.names.get(new_names[index]) == tree.names[name]
+  }
+}
+
+pub spec fn is_among(tree: Tree, kept: [NameId], function: Text) -> Bool {
+  any name in kept { tree.names.get(name) == function }
+}
+
+// The list gives a kept function the figures that it had before, and says nothing of any other.
+pub spec fn lists(
+  listed: [Figure],
+  others: Int,
+  pruned: Tree,
+  function: Text,
+  before: Stored,
+  kept: [NameId],
+) -> Bool {
+  is_kept = is_among(before.tree, kept, function)
+  count_in(listed, pruned.names, function) == (if is_kept { before.count(function) } else { 0 })
+    and hidden_in(listed, others, pruned.names, function)
+      == (if is_kept { before.uncounted(function) } else { others })
 }

@@ -22,6 +22,12 @@ pub spec fn Estimate.answers(self, query: Query, builds: [Stored]) -> Bool {
     and @hidden == builds.sum(stored => stored.hidden(query))
 }
 
+// The estimate is just what these builds' figures for the function add up to.
+pub spec fn Estimate.sums_figures(self, function: Text, builds: [Stored]) -> Bool {
+  @seen == builds.sum(stored => stored.count(function))
+    and @hidden == builds.sum(stored => stored.uncounted(function))
+}
+
 // Rule 4: if each stored build covers the one that was added, as it does after any merges and
 // folds, then an estimate allows the count that those builds really had.
 pub proof fn truth_is_within_estimate(
@@ -37,8 +43,30 @@ pub proof fn truth_is_within_estimate(
   sums_cover(added, stored, query)
 }
 
+// Rule 4 again, for a function's figures.
+pub proof fn truth_is_within_figures(
+  added: [Stored],
+  stored: [Stored],
+  function: Text,
+  estimate: Estimate,
+) {
+  require stored.size == added.size,
+    every index, build in stored { build.covers_figures(added[index]) }
+  require every build in added { build.build.figures is none }
+  require estimate.sums_figures(function, stored)
+  claim estimate.allows(added.sum(build => build.seen(:function(function))))
+
+  figure_sums_cover(added, stored, function)
+}
+
 // A range's numbers of builds, samples and folded samples.
 pub data Summary { build_count: Int, total: i128, folded: i128 }
+
+pub spec fn Summary.describes(self, builds: [Stored]) -> Bool {
+  @build_count == builds.size
+    and @total == builds.sum(stored => stored.build.total)
+    and @folded == builds.sum(stored => stored.all_folded())
+}
 
 // One node's counts, over all the builds.
 // - `hideable`: the most that any one branch folded into this node can have had.
@@ -72,7 +100,7 @@ pub type Collector {
   claim is_tallied(@builder.stacks, @tallies, @builds)
 
 pub fn Collector.new() -> Collector {
-  claim result.builds.size == 0
+  claim result.builds.size == 0 and identical(result.tree, Tree.empty())
 
   Collector { builder: Builder(), ids: [], tallies: [Tally {}], build_count: 0 }
 }

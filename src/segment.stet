@@ -1,6 +1,6 @@
 // A segment: some builds, and the tree that their counts refer to.
 import time { Date }
-import ./build { Build, reads_same }
+import ./build { Build, has_same_figures, reads_same }
 import ./tree { NameId, NodeId, Tree, union }
 
 // The builds are in order of their dates.
@@ -12,11 +12,13 @@ spec fn total_on(date: Date, builds: [Build]) -> Int {
 }
 
 // It's the same build, and each stack has the same function names and counts, whatever its id is.
+// Each function has the same figures too.
 pub spec fn is_same_build(tree: Tree, build: Build, other_tree: Tree, other: Build) -> Bool {
   build.date == other.date
     and build.total == other.total
     and build.folded_below == other.folded_below
     and reads_same(tree, build.counts, other_tree, other.counts)
+    and has_same_figures(tree, build, other_tree, other)
 }
 
 spec fn has_builds_of(tree: Tree, builds: [Build], source: Segment) -> Bool {
@@ -60,7 +62,7 @@ fn renumbered(builds: [Build], new_ids: [NodeId], new_names: [NameId]) -> List<B
   claim result.size == builds.size
   claim every date: Date { total_on(date, result) == total_on(date, builds) }
   claim every from: Tree, to: Tree {
-    if from.maps_to(to, new_ids) {
+    if from.maps_to(to, new_ids) and to.has_names(from.names, new_names) {
       every index, build in builds { is_same_build(to, result[index], from, build) }
     }
   }

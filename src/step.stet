@@ -39,15 +39,98 @@ fn Score.beats(self, other: Score) -> Bool {
   @numerator.mul(other.denominator).compare(other.numerator.mul(@denominator)) > 0
 }
 
+// The difference between the two parts' averages, times both of their sizes.
+spec fn gap(counts: [i128], cut: Int) -> Int {
+  require 0 <= cut <= counts.size
+
+  counts[cut..].sum() * cut - counts[..cut].sum() * (counts.size - cut)
+}
+
+// A cut's score is this, divided by `pairs`.
+spec fn squared_gap(counts: [i128], cut: Int) -> Int {
+  require 0 <= cut <= counts.size
+  claim result >= 0 and (result == 0) == (gap(counts, cut) == 0)
+
+  gap(counts, cut) * gap(counts, cut)
+}
+
+spec fn pairs(counts: [i128], cut: Int) -> Int {
+  claim if 0 < cut < counts.size { result > 0 }
+
+  cut * (counts.size - cut)
+}
+
+spec fn scores_higher(counts: [i128], a: Int, b: Int) -> Bool {
+  require 0 < a < counts.size and 0 < b < counts.size
+
+  squared_gap(counts, a) * pairs(counts, b) > squared_gap(counts, b) * pairs(counts, a)
+}
+
+spec fn Score.is_for(self, counts: [i128], cut: Int) -> Bool {
+  0 < cut < counts.size
+    and @numerator.value() == squared_gap(counts, cut)
+    and @denominator.value() == pairs(counts, cut)
+}
+
+proof fn fractions_are_ordered(a: Int, a_over: Int, b: Int, b_over: Int, c: Int, c_over: Int) {
+  require a_over > 0, b_over > 0, c_over > 0, a * b_over > b * a_over, b * c_over >= c * b_over
+  claim a * c_over > c * a_over
+
+  prove a * b_over * c_over > b * a_over * c_over
+  prove b * c_over * a_over >= c * b_over * a_over
+}
+
+proof fn higher_than_best(counts: [i128], cut: Int, best: Int, other: Int) {
+  require 0 < cut < counts.size, 0 < best < counts.size, 0 < other < counts.size
+  require scores_higher(counts, cut, best), not scores_higher(counts, other, best)
+  claim scores_higher(counts, cut, other)
+
+  fractions_are_ordered(
+    squared_gap(counts, cut),
+    pairs(counts, cut),
+    squared_gap(counts, best),
+    pairs(counts, best),
+    squared_gap(counts, other),
+    pairs(counts, other),
+  )
+}
+
 // Returns how many counts come before the earliest cut with the highest score, if that's above 0.
 fn best_cut(counts: [i128]) -> Size? {
+  claim if result is some(cut) {
+    0 < cut < counts.size
+      and every earlier in 1..cut { scores_higher(counts, cut, earlier) }
+      and every other in 1..counts.size { not scores_higher(counts, other, cut) }
+  }
+
+  claim (result is none) == every cut in 1..counts.size { gap(counts, cut) == 0 }
+
   total = counts.sum()
   var best: Size? = none, before: i128 = 0
   var highest = Score { numerator: Integer.from_int(0), denominator: Integer.from_int(1) }
   for cut in 1..counts.size {
+    invariant before == counts[..cut - 1].sum()
+    invariant if best is some(at) {
+      at < cut
+        and highest.is_for(counts, at)
+        and gap(counts, at) != 0
+        and every earlier in 1..at { scores_higher(counts, at, earlier) }
+        and every other in 1..cut { not scores_higher(counts, other, at) }
+    } else {
+      highest.numerator.value() == 0
+        and highest.denominator.value() == 1
+        and every other in 1..cut { gap(counts, other) == 0 }
+    }
+
     before += counts[cut - 1]
     here = score(BuildCounts { before: cut, after: counts.size - cut }, before, total - before)
+    prove before == counts[..cut].sum() and total - before == counts[cut..].sum()
+    prove here.is_for(counts, cut)
     if here.beats(highest) {
+      prove every other in 1..cut { scores_higher(counts, cut, other) } by {
+        if best is some(at) { higher_than_best(counts, cut, at, other) }
+      }
+
       best = cut
       highest = here
     }

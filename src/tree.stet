@@ -81,6 +81,12 @@ pub spec fn Tree.maps_to(self, other: Tree, new_ids: [NodeId]) -> Bool {
   }
 }
 
+// Each of these names is here, at its place in `ids`.
+pub spec fn Tree.has_names(self, names: [Text], ids: [NameId]) -> Bool {
+  ids.size == names.size
+    and every index, id in ids { id < @names.size and @names[id] == names[index] }
+}
+
 pub fn Tree.size(self) -> Size { @nodes.size }
 
 pub fn Tree.parent(self, id: NodeId) -> NodeId { @nodes[id].parent }
@@ -97,8 +103,14 @@ pub fn Tree.function_count(self) -> Size {
 
 // Returns the ids of these names, which the tree has to have.
 pub fn Tree.name_ids(self, names: [Text]) -> List<NameId> {
+  claim @has_names(names, result)
+
   var ids = Map<Str, NameId>()
-  for id, name in @names { ids[name] = id }
+  for id, name in @names {
+    invariant every known, at in ids { at < @names.size and @names[at] == known }
+
+    ids[name] = id
+  }
 
   names.map(name => ids[name])
 }
@@ -265,7 +277,11 @@ pub fn Builder.child(edit self, parent: NodeId, name: Str) -> NodeId {
 
 // Adds names that needn't have a node.
 fn Builder.add_names(edit self, names: [Text]) {
+  claim identical(@stacks, old @stacks)
+
   for name in names {
+    invariant numbers_names(@name_ids) and spells_stacks(@name_ids, @nodes, @stacks)
+
     unused_name_id = @name_ids.size
     _ = @name_ids.get_or_insert(name, unused_name_id)
   }

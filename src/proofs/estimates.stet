@@ -214,3 +214,22 @@ proof fn sums_cover(added: [Stored], stored: [Stored], query: Query) {
     sums_cover(added[..last], stored[..last], query)
   }
 }
+
+proof fn figure_sums_cover(added: [Stored], stored: [Stored], function: Text) {
+  require stored.size == added.size,
+    every index, build in stored { build.covers_figures(added[index]) }
+  require every build in added { build.build.figures is none }
+
+  spec seen = stored.sum(build => build.count(function))
+  claim seen
+    <= added.sum(build => build.seen(:function(function)))
+    <= seen + stored.sum(build => build.uncounted(function))
+
+  if added.size > 0 {
+    last = added.size - 1
+    prove added[last].folded(:function(function)) <= added[last].all_folded()
+    prove stored[last].count(function) <= added[last].count(function)
+      and added[last].top(function) <= stored[last].top(function)
+    figure_sums_cover(added[..last], stored[..last], function)
+  }
+}

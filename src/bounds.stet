@@ -121,7 +121,6 @@ pub proof fn starts_tight(added: Stored, stored: Stored) {
   claim stored.is_tight() and stored.covers_figures(added)
 
   empty_branch_has_all(stored)
-  prove every function: Text { stored.folded(:function(function)) <= stored.all_folded() }
 }
 
 pub proof fn covering_figures_is_transitive(first: Stored, second: Stored, third: Stored) {
@@ -137,8 +136,6 @@ pub proof fn hidden_is_below_threshold(stored: Stored, function: Text) {
   } else {
     stored.uncounted(function) == 0
   }
-
-  prove stored.is_tight_for(function)
 }
 
 // A merged build has the same figures as before.

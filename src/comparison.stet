@@ -93,10 +93,6 @@ fn rank(
   builds = BuildCounts { before: before.build_count, after: after.build_count }
   var changes = List<(Size, i128)>()
   for index, (earlier, later) in estimates {
-    invariant every (at, _) in changes {
-      at < estimates.size and (estimates[at].0.seen != 0 or estimates[at].1.seen != 0)
-    }
-
     change = builds.change(earlier.seen, later.seen)
     if change != 0 { changes.push((index, change.abs())) }
   }

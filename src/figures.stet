@@ -48,17 +48,8 @@ fn from_list(tree: Tree, figures: Figures) -> List<Estimate> {
   }
 
   var estimates = List.filled(tree.names.size, Estimate { hidden: figures.others_hidden })
-  for index, figure in figures.listed {
+  for figure in figures.listed {
     invariant estimates.size == tree.names.size
-    invariant every name, estimate in estimates {
-      is_listed(
-        estimate,
-        figures.listed[..index],
-        figures.others_hidden,
-        tree.names,
-        tree.names[name],
-      )
-    }
 
     estimates[figure.name] = estimates[figure.name].plus(difference(figures, figure))
   }
@@ -79,8 +70,6 @@ fn from_stacks(tree: Tree, build: Build) -> List<Estimate> {
   var estimates = List.filled(tree.names.size, Estimate { hidden: build.folded_samples() })
   var last_credit = List.filled(tree.names.size, -1)
   for index, count in build.counts {
-    invariant estimates.size == tree.names.size and last_credit.size == tree.names.size
-    invariant every credit in last_credit { credit < index }
     invariant every name, estimate in estimates {
       estimate.seen
           == own_matching(tree, build.counts[..index], :function(tree.names[name]))
@@ -120,8 +109,6 @@ fn credit_stack(
 
   var id = count.node
   while id != root {
-    invariant estimates.size == tree.names.size and last_credit.size == tree.names.size
-    invariant every credit in last_credit { credit <= index }
     invariant every name, estimate in estimates {
       has_credit(estimate, (old estimates)[name], count, last_credit[name] == index)
     }
@@ -165,9 +152,6 @@ pub fn Finder.new(tree: Tree, function: Str) -> Finder {
   is_named = tree.names.map(name => name == function)
   var in_stack: List<Bool> = [false]
   for id in 1..tree.size() {
-    invariant in_stack.size == id
-    invariant every done, has_it in in_stack { has_it == has_function(tree, done, function) }
-
     in_stack.push(in_stack[tree.parent(id)] or is_named[tree.nodes[id].name])
   }
 

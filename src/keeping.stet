@@ -41,7 +41,6 @@ pub fn significant_functions(segment: Segment, threshold: Threshold) -> List<Nam
   var names = List<NameId>()
   for name, is_significant in reaches {
     invariant names.all_distinct(done => done) and every done in names { done < name }
-    invariant every done in 0..name { names.has(done) == reaches[done] }
 
     if is_significant { names.push(name) }
   }

@@ -47,6 +47,8 @@ pub fn merge(segments: [Segment]) -> Segment {
   var builds = List<Build>()
   for index, segment in segments {
     invariant every done in 0..index { has_builds_of(tree, builds, segments[done]) }
+
+    // No build so far was lost or invented.
     invariant every date: Date {
       total_on(date, builds) == segments[..index].sum(done => total_on(date, done.builds))
     }

@@ -72,27 +72,10 @@ spec fn Score.is_for(self, counts: [i128], cut: Int) -> Bool {
     and @denominator.value() == pairs(counts, cut)
 }
 
-proof fn fractions_are_ordered(a: Int, a_over: Int, b: Int, b_over: Int, c: Int, c_over: Int) {
-  require a_over > 0, b_over > 0, c_over > 0, a * b_over > b * a_over, b * c_over >= c * b_over
-  claim a * c_over > c * a_over
-
-  prove a * b_over * c_over > b * a_over * c_over
-  prove b * c_over * a_over >= c * b_over * a_over
-}
-
 proof fn higher_than_best(counts: [i128], cut: Int, best: Int, other: Int) {
   require 0 < cut < counts.size, 0 < best < counts.size, 0 < other < counts.size
   require scores_higher(counts, cut, best), not scores_higher(counts, other, best)
   claim scores_higher(counts, cut, other)
-
-  fractions_are_ordered(
-    squared_gap(counts, cut),
-    pairs(counts, cut),
-    squared_gap(counts, best),
-    pairs(counts, best),
-    squared_gap(counts, other),
-    pairs(counts, other),
-  )
 }
 
 // Returns how many counts come before the earliest cut with the highest score, if that's above 0.
@@ -109,7 +92,6 @@ fn best_cut(counts: [i128]) -> Size? {
   var best: Size? = none, before: i128 = 0
   var highest = Score { numerator: Integer.from_int(0), denominator: Integer.from_int(1) }
   for cut in 1..counts.size {
-    invariant before == counts[..cut - 1].sum()
     invariant if best is some(at) {
       at < cut
         and highest.is_for(counts, at)

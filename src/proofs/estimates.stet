@@ -228,8 +228,6 @@ proof fn figure_sums_cover(added: [Stored], stored: [Stored], function: Text) {
   if added.size > 0 {
     last = added.size - 1
     prove added[last].folded(:function(function)) <= added[last].all_folded()
-    prove stored[last].count(function) <= added[last].count(function)
-      and added[last].top(function) <= stored[last].top(function)
     figure_sums_cover(added[..last], stored[..last], function)
   }
 }

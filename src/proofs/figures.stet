@@ -89,7 +89,6 @@ proof fn small_function_is_in_no_survivor(
         is_below(weight(segment.tree, build.counts, id), threshold, build.total)
       } by {
         function_outweighs_branch(Stored { tree: segment.tree, build }, id, function)
-        prove Stored { tree: segment.tree, build }.is_tight_for(function)
       }
     }
   }
@@ -119,9 +118,6 @@ proof fn small_function_is_all_folded(
   } by {
     small_function_is_in_no_survivor(segment, threshold, count.node, function)
   }
-
-  prove own_left(segment.tree, build.counts, is_folded, :function(function)) == 0
-  prove folded_into(segment.tree, build.counts, is_folded, :function(function)) == 0
 }
 
 proof fn fold_covers_figures(segment: Segment, threshold: Threshold, index: Int, after: Stored) {
@@ -151,12 +147,8 @@ proof fn fold_covers_figures(segment: Segment, threshold: Threshold, index: Int,
       and after.count(function) <= before.count(function)
       and before.top(function) <= after.top(function)
   } by {
-    prove before.is_tight_for(function) and is_judged(segment, threshold, before, after, function)
-    prove after.seen(:function(function)) <= before.seen(:function(function))
-      and before.most(:function(function)) <= after.most(:function(function))
     if not reaches_in_any(segment.tree, segment.builds, threshold, function) {
       small_function_is_all_folded(segment, threshold, before.build, after, function)
-      prove before.count(function) <= after.limit()
     }
   }
 }

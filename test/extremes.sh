@@ -21,4 +21,15 @@ grep -q '^and 499,981 more$' changes
 "$PROGRAM" db fold 2015 --below 0.1%
 "$PROGRAM" db show 2015-03-02 | cmp - deep
 test "$("$PROGRAM" db show 2015-03-03 | grep -c '^main;f[0-9]*;\[folded\] 500$')" = 1000
+"$PROGRAM" db history f1 | grep -q '^largest step: 1,000,000.0 to 500.0 samples per build'
+"$PROGRAM" db history g7 | grep -q '^2015-03-03       1      0.0   499.0   0.0%$'
 "$PROGRAM" db verify
+
+# Every one of the wide profile's functions reaches this threshold, so all of their figures are kept.
+"$PROGRAM" db add 2016-03-02 deep
+"$PROGRAM" db add 2016-03-03 wide
+"$PROGRAM" db merge 2016
+"$PROGRAM" db fold 2016 --below 0.0001%
+"$PROGRAM" db compare 2015-03-03 2016-03-03 > changes
+grep -q '^and 499,980 more$' changes
+"$PROGRAM" db history g7 2016 | grep -q '^2016-03-03       1      1.0     0.0   0.0%$'

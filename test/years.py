@@ -73,6 +73,13 @@ assert top[5:] == ["yes", REGRESSION], top
 assert [number(cell) for cell in top[:4]] == [STACKS * 2, 0, STACKS * 12, 0], top
 assert "solve_traits" in run("compare", "2020", "2021..")
 assert run("callers", "solve_traits").splitlines()[2].endswith("100.0%  typeck")
+
+# Its night is found too, and every year's figures are exact.
+*rows, step = run("history", "solve_traits", "--by", "year").splitlines()[1:]
+for year, _, samples, hidden, _ in map(str.split, rows):
+    assert (number(samples), number(hidden)) == (STACKS * (2 if year == "2020" else 12), 0), rows
+assert step.endswith(" samples per build, between 2020-12-31 and 2021-01-01"), step
+assert len(run("history", "main").splitlines()) == NIGHTS + 2
 assert run("verify").startswith(f"no damage: {NIGHTS:,} builds")
 
 stored_bytes = sum(entry.stat().st_size for entry in os.scandir("db"))

@@ -33,13 +33,13 @@ None.
 - `merge` and `fold` refuse a range that takes only some of a segment's builds.
 - A segment isn't folded at a threshold lower than one already used on any of its builds, since the earlier fold hides how heavy its branches were. `fold` says that it skipped the segment.
 - A night folded by hand above 0.01%, but not above 0.1%, isn't kept apart. It's merged with its month, which then misses its fold at 0.01%, and is folded when its year is due.
-- A function that's below the threshold in every build of a segment takes no space after the fold. Each later fold judges afresh, so it may drop figures that an earlier one kept.
 - A build that an earlier version folded never gets the cap on what's hidden, even if that fold took none of its samples.
 - `segments` counts only the functions that are in a segment's stacks, and not those of which just the figures are left.
+- A fold at the threshold that all of a segment's builds already have does nothing, so it gives no figures to a segment that an earlier version folded.
 - `compact` treats a segment as being as young as its newest build.
 - A range with no builds is refused, except by `builds`, which lists nothing. A function that's never seen isn't an error, since it may have been folded.
 - Compared ranges may overlap. A build in both counts in both averages, but once in the number of folded samples that could hide a difference.
-- `history` has no row for a period without builds, and finds its largest step among single builds, whatever `--by` is. The earliest of equal steps wins, and a range with one build has no change.
+- `history` has no row for a period without builds. The earliest of equal steps wins, and a range with one build has no change.
 - Rows that tie are in order of their names. `compare` leaves out rows whose visible count per build hasn't changed.
 - A damaged or missing segment stops the commands that have to read it, and no others. Nothing repairs or removes it.
 - Each change, even a refused one, first removes half-written files, and the segments that were replaced or that an unfinished change wrote. If it can't, it says so and carries on.

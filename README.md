@@ -15,9 +15,10 @@ printf 'main;check 500\nmain;lint;style 4\nmain;parse 696\n' | ./profiles db add
 ./profiles db fold 2024 --below 1%
 ./profiles db callers check
 ./profiles db compare 2024 2026
+./profiles db history check --by year
 ```
 
-The last command prints:
+`compare` prints:
 
 ```
 before: 1 build, 1,000 samples, 4 folded
@@ -26,13 +27,24 @@ after:  1 build, 1,200 samples, 0 folded
 
 samples per build:
  before  hidden    after  hidden  change  sure  function
-  300.0     4.0    500.0     0.0  +200.0  yes   check
+  300.0     0.0    500.0     0.0  +200.0  yes   check
 1,000.0     0.0  1,200.0     0.0  +200.0  yes   main
     0.0     4.0      4.0     0.0    +4.0  no    lint
     0.0     4.0      4.0     0.0    +4.0  no    style
 ```
 
 Each true count is at least the one shown, and at most that plus `hidden`, give or take rounding to a tenth. `sure` says that folding can't account for the change. It says nothing about sampling noise.
+
+`history` prints:
+
+```
+period  builds  samples  hidden  share
+2024         1    300.0     0.0  30.0%
+2026         1    500.0     0.0  41.7%
+largest step: 300.0 to 500.0 samples per build, between 2024-03-01 and 2026-03-01
+```
+
+`samples` and `hidden` are per build, and `share` is the function's part of all the row's samples. The last line finds the night of a change, whatever `--by` is. It cuts the range's builds in two where earlier builds × later builds × the square of the difference between their average counts is greatest. It ends in `, not sure` if folding could account for that change, and is `no change is seen` if every build has the same count.
 
 ## Commands
 
@@ -43,8 +55,9 @@ Each begins with `profiles STORE`. A RANGE is a day, a month or a year, or runs 
 | `init` | Makes an empty store. |
 | `add DATE [FILE]` | Seals a build as a new segment, from FILE or standard input. |
 | `show DATE` | Prints a build's stacks. Folded samples end in `[folded]`. |
-| `callers FUNCTION [RANGE] [--top N]` | Lists the heaviest direct callers. A recursive sample counts once for each caller, so shares can add up to more than 100%. |
-| `compare RANGE RANGE [--by function\|stack] [--top N]` | Lists the largest changes in samples per build. A function includes all that it calls. Whole stacks have much tighter bounds on old data. |
+| `callers FUNCTION [RANGE] [--top N]` | Lists the heaviest direct callers. Shares are of the function's count. A recursive sample counts once for each caller, so they can add up to more than 100%, and they add up to less if some calls were folded. |
+| `compare RANGE RANGE [--by function\|stack] [--top N]` | Lists the largest changes in samples per build. A function includes all that it calls. |
+| `history FUNCTION [RANGE] [--by day\|month\|year]` | Lists a function's samples per build in each period, by day unless you choose, and finds its largest step. |
 | `builds [RANGE]`, `segments` | List what's stored. |
 | `compact` | Merges and folds by age. Run it after each night's `add`. |
 | `merge RANGE` | Merges the range's segments into one, holding them all in memory. |
@@ -65,13 +78,25 @@ Segments that have a build folded by hand above 0.1% are kept apart. `compact` m
 
 A `compact` that has fallen a year behind holds that whole year in memory, unfolded. That took about 500 MB with 20,000 lines a night.
 
+## Function figures outlast a fold
+
+A function's figures in a build are its count, which is the samples that have it anywhere in their stack, and what's hidden. `compare` by function and `history` use both, and `callers` uses the count.
+- If its count reaches the threshold in any build of the segment, a fold leaves its figures as they were in every build there, even if all its branches go. So an exact count stays exact.
+- Any other function loses all its stacks, and takes no space. Its count is 0, and what's hidden is the build's folded samples, capped to be below the threshold.
+- Each later fold judges afresh, and a merge changes no figure.
+- A build that an earlier version folded starts from the figures that its stacks give, and never gets the cap.
+
+A kept function takes about 7 bytes in every build of its segment, so names should stay the same from night to night. Strip any hash from them. With 300 heavy names that were all new every night, a year took 220 MB, and 1.7 GB of memory to fold.
+
 ## Files
 
-A `segment-N` file is written once. It has a block for its function names and tree, and one for each build's counts, so a query reads only the builds that it needs. The `manifest` lists the live segments, with each block's place and checksum. A change writes new segments, replaces the manifest, and then removes the old ones. Until it replaces the manifest, a file `draft-FIRST-LAST` names its new segments, so after a kill, a power cut or a full disk, the next change can remove them. Changes take turns, and queries wait for them.
+A `segment-N` file is written once. It has a block for its function names and tree, and one for each build's counts and figures, so a query reads only the builds that it needs. The `manifest` lists the live segments, with each block's place and checksum. A change writes new segments, replaces the manifest, and then removes the old ones. Until it replaces the manifest, a file `draft-FIRST-LAST` names its new segments, so after a kill, a power cut or a full disk, the next change can remove them. Changes take turns, and queries wait for them.
+
+This version reads what earlier ones wrote, but they can't read its segments. They report them as damaged, and leave them as they are.
 
 To back a store up, copy it under its lock, as in `flock -s db cp -r db backup`. Restore the whole folder, in place of the store and not on top of it.
 
-Five years of made-up profiles with 20,000 lines a night (17 GB of text) took 35 MB, and no command took over half a second. To repeat that, run `test/years.py 1827 20000` in an empty folder, with the program's path in PROGRAM.
+Five years of made-up profiles with 20,000 lines a night (17 GB of text) took 41 MB, and no command took over half a second. Over all five, `history` took 0.05 s and 13 MB of memory, and `callers` 0.17 s and 29 MB. To repeat that, run `test/years.py 1827 20000` in an empty folder, with the program's path in PROGRAM.
 
 ### If the manifest is older than a segment
 
@@ -89,9 +114,13 @@ A manifest that was copied during a change is the one from before or after it, s
 
 **Proved,** for the functions that work on segments in memory. The proofs cover the calls that return, and don't rule out a panic.
 - A new build has each parsed line's samples at that line's stack, and nothing else. A build's counts always add up to its total.
-- A merge keeps every build, with the same total, and with the same samples at every stack. Stacks are compared by their function names, so this covers the renumbering.
+- A merge keeps every build, with the same total, and with the same samples at every stack. Stacks are compared by their function names, so this covers the renumbering. It keeps every function's figures too.
 - A fold keeps every build, with the same total. It takes exactly the branches that are below the threshold in every build in the segment, going by the counts that it holds. Their samples go to their parents, and all other samples stay where they were.
-- Each row that `compare` works out has, for the function or stack that it names, the sum of its builds' bounds, as src/bounds.stet defines them. So does each caller's count. A merge keeps a build's bounds and a fold only widens them, so after any number of those, the true count is at least what's seen, and at most that plus what's hidden.
+- Each row that `compare --by stack` works out has, for the stack that it names, the sum of its builds' bounds, as src/bounds.stet defines them. So does each caller's count. A merge keeps a build's bounds and a fold only widens them, so after any number of those, the true count is at least what's seen, and at most that plus what's hidden.
+- A fold keeps the figures of each function whose count reaches the threshold in some build. Any other gets a count of 0, and has the build's folded samples as hidden, with the cap unless an earlier version folded the build.
+- From a new build, or one that an earlier version folded, any number of merges and folds leave a function's true count within its figures. Unless an earlier version folded the build, what's hidden is below the build's threshold.
+- Each row that `compare` works out for a function has the sum of its builds' figures. What `history` and `callers` find in each build are those same figures. Adding those up is only tested.
+- The cut that's chosen for the largest step has the highest score, exactly, and no earlier cut ties with it. There's no step just when every cut has the same average on both sides.
 - A range's numbers of builds, samples and folded samples are those of the builds that were read.
 - If a change is marked `sure`, it goes the same way for any counts within the two bounds.
 - The date that ages are counted to is no later than the newest build, or than the date that's passed in as today.
@@ -103,9 +132,9 @@ It's also proved that the program writes files only in `init` or in the one func
 **Checked at run time:** every read checks its block's checksum, and that the build's counts add up to the manifest's total. Every change checks that no build is lost, repeated or given another total before it saves. Every fold checks that none of its builds was folded at a higher threshold.
 
 **Only tested:**
-- What joins the proved parts: that segments read back as they were written, including from the first version's files, and that each command passes on the right builds and threshold. Random histories of adds, merges, folds and compacts are compared with the profiles as they were given, at sizes where each of `compact`'s thresholds folds something.
+- What joins the proved parts: that segments read back as they were written, including from the first version's files, and that each command passes on the right builds and threshold. Random histories of adds, merges, compacts and folds, including folds that keep no figures as earlier versions' did, are compared with the profiles as they were given, at sizes where each of `compact`'s thresholds folds something.
 - Splitting a line into its names and count, choosing segments by age, that `compact` merges and folds all that's due, that it merges before it folds, and that `compact` is given today's date.
-- Which rows are listed and in what order, and all printing, including the division by builds, the rounding, and the lines that say how many folded samples could hide something.
+- Which rows are listed and in what order, `history`'s periods, the dates and averages of its step, and all printing, including the division by builds, the rounding, and the lines that say how many folded samples could hide something.
 - That a change is all or nothing, under simulated kills, power cuts and failing disks, and with two commands at once.
 - That an older manifest is reported and costs no build, and that a run that's cut off never looks like one. Random histories put back every earlier manifest.
 - That damaged and missing files are reported, that a killed run's files are removed, and that very deep stacks and very wide profiles work.

@@ -86,7 +86,7 @@ A function's figures in a build are its count, which is the samples that have it
 - Each later fold judges afresh, and a merge changes no figure.
 - A build that an earlier version folded starts from the figures that its stacks give, and never gets the cap.
 
-A kept function takes about 7 bytes in every build of its segment, so names should stay the same from night to night. Strip any hash from them. With 300 heavy names that were all new every night, a year took 220 MB, and 1.7 GB of memory to fold.
+A kept function takes about 6 bytes in every build of its segment, so names should stay the same from night to night. Strip any hash from them. With 300 heavy names that were all new every night, a year took 220 MB, and 1.7 GB of memory to fold.
 
 ## Files
 

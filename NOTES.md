@@ -1,7 +1,7 @@
 # Notes
 
 ## Open questions about the spec
-None.
+- **Is a range good enough for `history --also` on a folded build?** A fold keeps each name's figures, but not how many folded samples had two of the names, and the store isn't to change. So the exact count can't always be known, and rule 4 decides: the count is the fewest samples that can have had any of the names, and `hidden` reaches to the most. That may be at or above the threshold, so rules 10 to 12 are taken to be about one name at a time.
 
 ## Rules that must always hold
 1. A build's total sample count never changes, whatever is merged or folded.
@@ -16,6 +16,8 @@ None.
 10. If a function's count reaches the threshold in any build of a segment, a fold leaves its count and what's hidden as they were in every build there. A merge changes neither.
 11. Unless an earlier version folded the build, what's hidden for a function is below that build's threshold.
 12. `history` and `compare` give the same figures for the same builds.
+13. The order of the names never changes `history`'s answer, whichever of them is FUNCTION, and nor does giving one twice.
+14. With one name, `history` gives that function's own figures, as it did before there was `--also`.
 
 ## Other rules that a user would notice
 - The threshold binds when a branch is folded, and not after a later merge. A branch that was folded in January may share a segment with a June in which it's heavy, and queries count January's samples as hidden.
@@ -40,6 +42,8 @@ None.
 - A range with no builds is refused, except by `builds`, which lists nothing. A function that's never seen isn't an error, since it may have been folded.
 - Compared ranges may overlap. A build in both counts in both averages, but once in the number of folded samples that could hide a difference.
 - `history` has no row for a period without builds. The earliest of equal steps wins, and a range with one build has no change.
+- With `--also`, a build's count is the samples that have any of the names in their stack, once each. Rule 4 holds for that count.
+- A name that's never seen can still add to `hidden` in a folded build, since it may have been folded there.
 - Rows that tie are in order of their names. `compare` leaves out rows whose visible count per build hasn't changed.
 - A damaged or missing segment stops the commands that have to read it, and no others. Nothing repairs or removes it.
 - Each change, even a refused one, first removes half-written files, and the segments that were replaced or that an unfinished change wrote. If it can't, it says so and carries on.

@@ -138,7 +138,7 @@ spec fn has_credit(later: Estimate, earlier: Estimate, count: Count, is_due: Boo
 // that function's, and `in_stack` says for each node whether its stack has it.
 pub type Finder {
   is_named: List<Bool>,
-  in_stack: List<Bool>,
+  pub readonly in_stack: List<Bool>,
   pub readonly tree: ProofOnly<Tree>,
   pub readonly function: ProofOnly<Text>,
 }

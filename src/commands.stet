@@ -1,6 +1,7 @@
 // What each command does. Those that have something to say return it as text.
 import io
 import time { Date }
+import ./aliases { Aliases }
 import ./collapsed
 import ./comparison { Comparison, Subject }
 import ./dates { Range, all_time }
@@ -99,8 +100,8 @@ fn read_comparison(
   }
 }
 
-pub fn follow(open: Store, function: Str, range: Range, period: Period) -> Text {
-  nights = read_nights(open, function, range)
+pub fn follow(open: Store, names: [Text], range: Range, period: Period) -> Text {
+  nights = read_nights(open, names, range)
   reports.periods(history.rows(nights, period)) + reports.largest_step(step.largest(nights))
 }
 
@@ -130,13 +131,17 @@ fn read_functions(open: Store, range: Range) -> Functions {
   adder.finish()
 }
 
-// Returns the function's figures in each build, oldest first.
-fn read_nights(open: Store, function: Str, range: Range) -> List<Night> {
+// Returns the figures in each build, oldest first, of the function that goes by these names.
+fn read_nights(open: Store, names: [Text], range: Range) -> List<Night> {
   var nights = List<Night>()
   for segment in segments_to_read(open, range) {
-    finder = Finder(open.read_tree(segment), function)
+    aliases = Aliases(open.read_tree(segment), names)
     open.each_build(segment, range, build => {
-      nights.push(Night { date: build.date, total: build.total, figures: finder.figures_in(build) })
+      nights.push(Night {
+        date: build.date,
+        total: build.total,
+        figures: aliases.figures_in(build),
+      })
     })
   }
 

@@ -389,7 +389,7 @@ test "history, compare and callers give the figures that the ticket's rules do" 
 
       sums = read_functions(open, range)
       for index, function in function_names {
-        nights = read_nights(open, function, range)
+        nights = read_nights(open, [Text(function)], range)
         expect nights.map(night => (night.date, night.figures))
           == dates_in_range.map(date => (date, model[date].figures[index]))
         expect sums.estimate(function) == history.added_up(nights)

@@ -44,6 +44,7 @@ data Compare {
 
 data History {
   period: Period = :day,  // how long each row is
+  also: List<Text>,       // another name to follow as the same function
 }
 
 data Fold {
@@ -52,7 +53,7 @@ data Fold {
 
 Options is cli.Cli { store as "STORE", command as "COMMAND" }
 Compare is cli.Cli { subject as "--by" }
-History is cli.Cli { period as "--by" }
+History is cli.Cli { period as "--by", also as "--also NAME" }
 Fold is cli.Cli { below as "--below PERCENT" }
 
 // The tests of kills and power cuts cover `create` and `change`, so no command may write around
@@ -82,7 +83,12 @@ fn run(folder: Path, command: Command) -> Text {
       commands.compare(store.open(folder), before, after, options.subject, options.top)
     }
     :history(function, range, options) => {
-      commands.follow(store.open(folder), function, range else all_time, options.period)
+      commands.follow(
+        store.open(folder),
+        [function] + options.also,
+        range else all_time,
+        options.period,
+      )
     }
     :builds(range) => reports.builds(store.open(folder).manifest.builds_in(range else all_time))
     :segments => reports.segments(store.open(folder).manifest.segments)

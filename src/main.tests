@@ -1034,3 +1034,100 @@ test "the first version's folded builds keep their figures, and never get the ca
       """)
   })
 }
+
+// unify becomes unify_types, which it calls for a night, and then infer::unify.
+fn with_renames(scene: fn()) {
+  with_empty_store(() => {
+    for (date, stacks, total) in [
+      ("2026-01-30", "typeck;unify 300,typeck;unify;occurs 100,parse 600", "1,000"),
+      (
+        "2026-01-31",
+        "typeck;unify 10,typeck;unify;unify_types 250,typeck;unify_types;occurs 145,parse 595",
+        "1,000",
+      ),
+      ("2026-02-01", "typeck;infer::unify 700,typeck;unify_types_fast 50,parse 500", "1,250"),
+    ] {
+      expect output("add {date}", input: "main;" + stacks.replace(",", "\nmain;"))
+        == "added {date}: {total} samples\n"
+    }
+
+    scene()
+  })
+}
+
+test "history follows several names as one function, in any order" with scenarios {
+  names = each(
+    "unify --also unify_types --also infer::unify",
+    "infer::unify --also unify --also unify_types",
+    "--also infer::unify unify_types --also=unify --also unify_types",
+  )
+
+  with_renames(() => {
+    expect output("history {names}") == """
+      period      builds  samples  hidden  share
+      2026-01-30       1    400.0     0.0  40.0%
+      2026-01-31       1    405.0     0.0  40.5%
+      2026-02-01       1    700.0     0.0  56.0%
+      largest step: 402.5 to 700.0 samples per build, between 2026-01-31 and 2026-02-01
+
+      """
+  })
+}
+
+test "--also goes with a range and --by, and with names that are repeated or never seen"
+    with scenarios {
+  with_renames(() => {
+    expect output(
+      "history unify_types 2026-01-31.. --also unify --by month --also absent --also unify"
+    ) == """
+      period   builds  samples  hidden  share
+      2026-01       1    405.0     0.0  40.5%
+      2026-02       1      0.0     0.0   0.0%
+      largest step: 405.0 to 0.0 samples per build, between 2026-01-31 and 2026-02-01
+
+      """
+  })
+}
+
+test "history follows only the names that it's given, exactly as they're written" with scenarios {
+  others = each("", " --also unify", " --also Unify_types", " --also unify_types,infer::unify")
+  with_renames(() => {
+    expect output("history unify{others}") == """
+      period      builds  samples  hidden  share
+      2026-01-30       1    400.0     0.0  40.0%
+      2026-01-31       1    260.0     0.0  26.0%
+      2026-02-01       1      0.0     0.0   0.0%
+      largest step: 330.0 to 0.0 samples per build, between 2026-01-31 and 2026-02-01
+
+      """
+  })
+}
+
+test "--also needs a name, and only history takes it" with scenarios {
+  command = each(
+    "history check --also",
+    "history check --also --by month",
+    "callers check --also lint",
+    "compare 2015 2015 --also lint",
+  )
+
+  with_two_builds(() => {
+    result = run_command("db {command}")
+    expect result.exit_code == 2 and result.stdout == "" and result.stderr.contains("--also")
+  })
+}
+
+test "a step isn't sure if folded names may have been in different samples" with scenarios {
+  with_empty_store(() => {
+    _ = output("add 2015-03-02", input: "a 35\nb 35\na;f 6\nb;f 6\nc;g 6\nd;g 6\ne 6")
+    _ = output("fold .. --below 10%")
+    _ = output("add 2015-03-03", input: "a 76\ng 24")
+    expect output("history f --also g") == """
+      period      builds  samples  hidden  share
+      2015-03-02       1     12.0    12.0  12.0%
+      2015-03-03       1     24.0     0.0  24.0%
+      largest step: 12.0 to 24.0 samples per build, between 2015-03-02 and 2015-03-03, not sure
+
+      """
+  })
+}

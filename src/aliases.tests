@@ -1,4 +1,4 @@
-import ./fixtures { folded_by_earlier_version, sealed, threshold_of }
+import ./fixtures { Level, Nights, folded_by_earlier_version, sealed, sealed_nights, threshold_of }
 import ./folding
 import ./segment { Segment, merge }
 
@@ -66,4 +66,67 @@ test "a build that an earlier version folded may hide the names in any other fol
 test "the names' counts may add up to more than 63 bits" {
   folded = fold(night("f;g;h {Int.max_value() - 1}\nc 1"))
   expect figures_of(folded, "f g h c") == "{Int.max_value() - 1}+1"
+}
+
+// The samples that have each of the names, and those that have any of them.
+data World { counts: List<Int>, with_any: Int }
+
+// Tries every way in which a build's folded samples could have had the names.
+fn possible_worlds(tree: Tree, build: Build, names: [Text]) -> List<World> {
+  var worlds: List<World> = [World { counts: names.map(_ => 0), with_any: 0 }]
+  for count in build.counts {
+    frames = tree.frames(count.node)
+    for sample in 0..count.own + count.folded {
+      var next = Set<World>()
+      for world in worlds {
+        for lost in 0..if sample < count.own { 1 } else { 1 << names.size } {
+          var grown = copy world
+          for index, name in names {
+            if frames.has(name) or ((lost >> index) & 1) == 1 { grown.counts[index] += 1 }
+          }
+
+          if grown.counts != world.counts { grown.with_any += 1 }
+          _ = next.add(grown)
+        }
+      }
+
+      worlds = next.keys()
+    }
+  }
+
+  worlds
+}
+
+test "the range is the narrowest that the stacks and each name's figures allow" (
+  nights: Nights,
+  level: Level,
+  is_earlier_version_first: Bool,
+) {
+  set_time_limit(120s)
+  few_samples = nights.map(lines => {
+    lines.first_items(6).map(line => fixtures.Line { ..line, samples: 1 + line.samples % 2 })
+  })
+
+  var segment = merge(sealed_nights(few_samples.map(lines => fixtures.Lines(lines))))
+  if is_earlier_version_first {
+    segment = folded_by_earlier_version(segment, threshold_of("20%"))
+  }
+
+  if folding.can_judge(segment.builds[0].folded_below, level.threshold()) {
+    segment = folding.fold(segment, level.threshold())
+  }
+
+  names = each("a b", "a b c", "c typo b").words().map(name => Text(name))
+  aliases = Aliases(segment.tree, names)
+  for build in segment.builds {
+    var worlds = possible_worlds(segment.tree, build, names)
+    for index, name in names {
+      Estimate { seen, hidden } = Finder(segment.tree, name).figures_in(build)
+      worlds.retain(world => seen <= world.counts[index] <= seen + hidden)
+    }
+
+    possible = worlds.map(world => i128(world.with_any))
+    figures = aliases.figures_in(build)
+    expect possible.min() == figures.seen and possible.max() == figures.seen + figures.hidden
+  }
 }

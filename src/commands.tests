@@ -408,3 +408,34 @@ test "history, compare and callers give the figures that the ticket's rules do" 
     }
   })
 }
+
+// Every set of two or more of the profiles' names, and some that have one that's never seen.
+const name_lists: List<List<Text>> = [
+  ["a", "b"],
+  ["a", "c"],
+  ["b", "c"],
+  ["a", "b", "c"],
+  ["a", "typo"],
+  ["c", "typo", "b"],
+]
+
+test "the samples that have any of several names are within their figures, in any order" (
+  arrivals: [Arrival; 6],
+) {
+  set_time_limit(120s)
+  play(arrivals, each(Scale.all), given => {
+    open = store.open("db")
+    for names in name_lists {
+      nights = read_nights(open, names, all_time)
+      expect nights.map(night => night.date) == given.keys().sorted()
+      expect read_nights(open, names.reversed() + [names[0]], all_time) == nights
+
+      for night in nights {
+        Estimate { seen, hidden } = night.figures
+        truth = samples_where(given[night.date], stack => names.any(name => stack.has(name)))
+        expect seen <= truth <= seen + hidden
+        expect hidden <= open.manifest.builds_in(dates.day(night.date))[0].folded
+      }
+    }
+  })
+}

@@ -1,22 +1,56 @@
 // The figures of several names that are followed as one function.
-import ./build { Build, Count }
-import ./figures { Finder }
+import ./bounds { Stored }
+import ./build { Build, Count, folded_matching, own_matching }
+import ./figures { Finder, is_figure }
 import ./profile { Estimate }
+import ./stacks { Query, Stack, any_of_matches }
 import ./tree { Tree }
+
+part proofs/aliases
 
 // Finds the samples that have any of the names, in a segment's builds. There's a finder for each
 // different name, and `in_stack` says for each node whether its stack has one of them.
-pub type Aliases { finders: List<Finder>, in_stack: List<Bool> }
+pub type Aliases {
+  finders: List<Finder>,
+  in_stack: List<Bool>,
+  pub readonly tree: ProofOnly<Tree>,
+  pub readonly names: ProofOnly<List<Text>>,
+}
+  claim @names.all_distinct(name => name) and @finders.size == @names.size
+  claim every index, finder in @finders {
+    identical(finder.tree, @tree) and finder.function == @names[index]
+  }
+
+  claim marks(@in_stack, @tree, :any_of(@names))
+
+spec fn marks(in_stack: [Bool], tree: Tree, query: Query) -> Bool {
+  every id, has_it in in_stack { has_it == query.matches(tree.stack(id)) }
+}
 
 pub fn Aliases.new(tree: Tree, names: [Text]) -> Aliases {
-  finders = Set.of(names).keys().map(name => Finder(tree, name))
+  claim identical(result.tree, tree)
+  claim every name: Text { result.names.has(name) == names.has(name) }
+
+  different = Set.of(names).keys()
+  finders = different.map(name => Finder(tree, name))
   in_stack = List.filled_by(tree.size(), id => finders.any(finder => finder.in_stack[id]))
-  Aliases { finders, in_stack }
+  prove marks(in_stack, tree, :any_of(different)) by {
+    prove every id, has_it in in_stack {
+      has_it == Query.any_of(different).matches(tree.stack(id))
+    } by {
+      any_of_matches(different, tree.stack(id))
+    }
+  }
+
+  Aliases { finders, in_stack, tree: proof_only(tree), names: proof_only(different) }
 }
 
 // A fold keeps each name's figures, but not which of the folded samples they share. So the count is
 // the fewest samples that can have had any of the names, and what's hidden reaches to the most.
 pub fn Aliases.figures_in(self, build: Build) -> Estimate {
+  spec stored = Stored { tree: @tree, build }
+  claim is_joint_figure(result, stored, @names)
+
   if @finders is [only] { return only.figures_in(build) }
 
   together = sums_in(@in_stack, build.counts)
@@ -25,7 +59,10 @@ pub fn Aliases.figures_in(self, build: Build) -> Estimate {
   if build.figures is none { return Estimate { seen: in_stacks, hidden: elsewhere } }
 
   var fewest = in_stacks, most = in_stacks
-  for finder in @finders {
+  for index, finder in @finders {
+    invariant is_fewest(fewest, stored, @names, @names[..index])
+    invariant most == in_stacks + unshown(stored, @names[..index])
+
     figures = finder.figures_in(build)
     alone = sums_in(finder.in_stack, build.counts)
 
@@ -41,9 +78,21 @@ pub fn Aliases.figures_in(self, build: Build) -> Estimate {
 
 data Sums { own: i128 = 0, folded: i128 = 0 }
 
+spec fn Sums.are_for(self, tree: Tree, counts: [Count], query: Query) -> Bool {
+  @own == own_matching(tree, counts, query) and @folded == folded_matching(tree, counts, query)
+}
+
 fn sums_in(in_stack: [Bool], counts: [Count]) -> Sums {
+  claim every tree: Tree, query: Query {
+    if marks(in_stack, tree, query) { result.are_for(tree, counts, query) }
+  }
+
   var sums = Sums {}
-  for count in counts {
+  for index, count in counts {
+    invariant every tree: Tree, query: Query {
+      if marks(in_stack, tree, query) { sums.are_for(tree, counts[..index], query) }
+    }
+
     if in_stack[count.node] {
       sums.own += count.own
       sums.folded += count.folded

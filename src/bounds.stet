@@ -114,6 +114,30 @@ pub spec fn Stored.covers_figures(self, earlier: Stored) -> Bool {
   }
 }
 
+// How many samples the stacks count too often, if each name is counted by itself.
+pub spec fn Stored.overlap(self, names: List<Text>) -> Int {
+  names.sum(name => @samples(:function(name))) - @samples(:any_of(names))
+}
+
+// The unfolded samples that have some of the names, but not this one of them.
+pub spec fn Stored.own_without(self, names: List<Text>, name: Text) -> Int {
+  @own(:any_of(names)) - @own(:function(name))
+}
+
+// Where the stacks show names together or apart, they were so in `earlier` too.
+pub spec fn Stored.covers_overlaps(self, earlier: Stored) -> Bool {
+  every names: List<Text> {
+    @overlap(names) <= earlier.overlap(names) and every name in names {
+      @own_without(names, name) <= earlier.own_without(names, name)
+    }
+  }
+}
+
+pub proof fn covering_overlaps_is_transitive(first: Stored, second: Stored, third: Stored) {
+  require second.covers_overlaps(first), third.covers_overlaps(second)
+  claim third.covers_overlaps(first)
+}
+
 // This is a build that was just added, or that only earlier versions have folded.
 pub proof fn starts_tight(added: Stored, stored: Stored) {
   require added.build.figures is none, stored.build.figures is none, stored.covers(added)
@@ -159,6 +183,12 @@ pub proof fn same_build_covers(a: Stored, b: Stored) {
 
   empty_branch_has_all(a)
   empty_branch_has_all(b)
+}
+
+// A merged build has the same overlaps as before.
+pub proof fn same_build_covers_overlaps(a: Stored, b: Stored) {
+  require is_same_build(a.tree, a.build, b.tree, b.build)
+  claim a.covers_overlaps(b) and b.covers_overlaps(a)
 }
 
 proof fn hides_the_same(a: Stored, b: Stored, stack: Stack) {

@@ -5,7 +5,7 @@ import ./profile { Estimate }
 import ./stacks { Query }
 import ./tree { Tree, root }
 
-spec fn is_figure(estimate: Estimate, stored: Stored, function: Text) -> Bool {
+pub spec fn is_figure(estimate: Estimate, stored: Stored, function: Text) -> Bool {
   estimate.seen == stored.count(function) and estimate.hidden == stored.uncounted(function)
 }
 

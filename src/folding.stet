@@ -6,11 +6,11 @@ import ./keeping {
 }
 import ./segment { Segment }
 import ./significance { insignificant_branches, is_below_in_every_build, weight }
-import ./stacks { Query, Stack }
+import ./stacks { Query, Stack, any_of_matches }
 import ./threshold { Threshold, is_below }
 import ./tree { Tree, branch_is_prefix, is_within, root }
 
-part proofs/figures, proofs/folding
+part proofs/figures, proofs/folding, proofs/overlaps
 
 // Whether a build can take part in a fold at this threshold. After a fold at a higher one, a branch
 // that seems to be absent from the build may really be above this one, so nothing can be judged.
@@ -54,6 +54,11 @@ pub fn fold(segment: Segment, threshold: Threshold) -> Segment {
     })
   }
 
+  // No names come to look as if they shared a sample, or didn't, when that wasn't so.
+  claim every index in 0..segment.builds.size {
+    stored_at(result, index).covers_overlaps(stored_at(segment, index))
+  }
+
   // Each function's figures are as they were, or else it's below the threshold in every build.
   claim every index in 0..segment.builds.size {
     every function: Text {
@@ -85,6 +90,12 @@ pub fn fold(segment: Segment, threshold: Threshold) -> Segment {
 
   prove every index, build in segment.builds {
     Stored { tree, build: builds[index] }.covers(Stored { tree: segment.tree, build })
+  } by {
+    fold_covers(segment, threshold, index, is_folded, Stored { tree, build: builds[index] })
+  }
+
+  prove every index in 0..segment.builds.size {
+    Stored { tree, build: builds[index] }.covers_overlaps(stored_at(segment, index))
   } by {
     fold_covers(segment, threshold, index, is_folded, Stored { tree, build: builds[index] })
   }

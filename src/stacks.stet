@@ -21,6 +21,7 @@ pub spec type Query =
   | stack(Stack)                      // exactly this stack
   | branch(Stack)                     // the stacks that begin with this one
   | function(Text)                    // the stacks that have this function anywhere
+  | any_of(List<Text>)                // the stacks that have any of these functions
   | call(caller: Text, callee: Text)  // the stacks in which one calls the other directly
 
 // Whether the stack ends with what the query looks for.
@@ -28,6 +29,7 @@ pub spec fn Query.ends(self, stack: Stack) -> Bool {
   match self {
     :stack(wanted) | :branch(wanted) => stack == wanted
     :function(name) => stack is :call(_, function) and function == name
+    :any_of(names) => stack is :call(_, function) and names.has(function)
     :call(caller, callee) =>
       stack is :call(outer, function) and function == callee and outer.name() == caller
   }
@@ -40,6 +42,13 @@ pub spec fn Query.matches(self, stack: Stack) -> Bool {
 pub spec fn Stack.starts_with(self, branch: Stack) -> Bool { Query.branch(branch).matches(self) }
 
 pub proof fn starts_with_empty(stack: Stack) { claim stack.starts_with(:empty) }
+
+pub proof fn any_of_matches(names: List<Text>, stack: Stack) {
+  claim Query.any_of(names).matches(stack)
+    == any name in names { Query.function(name).matches(stack) }
+
+  if stack is :call(outer, _) { any_of_matches(names, outer) }
+}
 
 spec fn depth(stack: Stack) -> Int {
   if stack is :call(outer, _) { depth(outer) + 1 } else { 0 }

@@ -253,6 +253,7 @@ proof fn fold_covers(
   )
 
   claim after.covers(Stored { tree: segment.tree, build: given })
+  claim after.covers_overlaps(Stored { tree: segment.tree, build: given })
 
   before = Stored { tree: segment.tree, build: given }
   cut = Cut { tree: segment.tree, is_folded }
@@ -270,4 +271,6 @@ proof fn fold_covers(
   } by {
     widens(cut, before, after, query)
   }
+
+  keeps_overlaps(cut, before, after)
 }

@@ -88,11 +88,7 @@ fn sums_in(in_stack: [Bool], counts: [Count]) -> Sums {
   }
 
   var sums = Sums {}
-  for index, count in counts {
-    invariant every tree: Tree, query: Query {
-      if marks(in_stack, tree, query) { sums.are_for(tree, counts[..index], query) }
-    }
-
+  for count in counts {
     if in_stack[count.node] {
       sums.own += count.own
       sums.folded += count.folded

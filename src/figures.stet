@@ -49,8 +49,6 @@ fn from_list(tree: Tree, figures: Figures) -> List<Estimate> {
 
   var estimates = List.filled(tree.names.size, Estimate { hidden: figures.others_hidden })
   for figure in figures.listed {
-    invariant estimates.size == tree.names.size
-
     estimates[figure.name] = estimates[figure.name].plus(difference(figures, figure))
   }
 

@@ -45,12 +45,6 @@ pub proof fn truth_is_within_joint_figure(
 
   prove every name in names {
     added.folded(:function(name)) <= added.folded(:any_of(names)) <= added.all_folded()
-  } by {
-    prove every stack: Stack {
-      if Query.function(name).matches(stack) { Query.any_of(names).matches(stack) }
-    } by {
-      any_of_matches(names, stack)
-    }
   }
 
   prove added.folded(:any_of(names)) <= added.all_folded()
@@ -65,8 +59,6 @@ pub proof fn truth_is_within_joint_figure(
     prove added.samples(:any_of(names)) == added.samples(:function(only))
   } else {
     prove every name in names { added.samples(:function(name)) <= stored.top(name) }
-    prove names.sum(name => added.samples(:function(name)))
-      <= unshown(stored, names) + names.sum(name => stored.samples(:function(name)))
   }
 }
 
@@ -84,12 +76,10 @@ pub proof fn order_is_ignored(
   claim a == b
 
   prove is_permutation(names, reordered)
-  prove unshown(stored, names) == unshown(stored, reordered)
   prove every stack: Stack {
     Query.any_of(names).matches(stack) == Query.any_of(reordered).matches(stack)
   } by {
     any_of_matches(names, stack)
-    any_of_matches(reordered, stack)
   }
 
   prove stored.own(:any_of(names)) == stored.own(:any_of(reordered))

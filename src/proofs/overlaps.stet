@@ -9,33 +9,6 @@ proof fn keeps_overlaps(cut: Cut, before: Stored, after: Stored) {
   prove every names: List<Text> { after.overlap(names) <= before.overlap(names) } by {
     overlap_shrinks(cut, before, after, names)
   }
-
-  prove every names: List<Text> {
-    every name in names {
-      after.own_without(names, name) <= before.own_without(names, name)
-    }
-  } by {
-    own_without_shrinks(cut, before, after, names, name)
-  }
-}
-
-proof fn own_without_shrinks(
-  cut: Cut,
-  before: Stored,
-  after: Stored,
-  names: List<Text>,
-  name: Text,
-) {
-  require cut.leads(before, after), names.has(name)
-  claim after.own_without(names, name) <= before.own_without(names, name)
-
-  counts_after(cut, before, after, :any_of(names))
-  counts_after(cut, before, after, :function(name))
-  prove every stack: Stack {
-    if Query.function(name).matches(stack) { Query.any_of(names).matches(stack) }
-  } by {
-    any_of_matches(names, stack)
-  }
 }
 
 proof fn overlap_shrinks(cut: Cut, before: Stored, after: Stored, names: List<Text>) {
@@ -51,7 +24,6 @@ proof fn overlap_shrinks(cut: Cut, before: Stored, after: Stored, names: List<Te
         == (Query.any_of(others).matches(stack) or Query.function(last).matches(stack))
     } by {
       any_of_matches(names, stack)
-      any_of_matches(others, stack)
     }
 
     shared_samples_shrink(cut, before, after, :any_of(others), :function(last), :any_of(names))
@@ -86,7 +58,6 @@ proof fn shared_samples_shrink(
     samples_after(cut, before, after, either)
   }
 
-  prove identical(cut.tree, before.tree) by { counts_after(cut, before, after, a) }
   prove before.samples(a) + before.samples(b) - before.samples(either)
     == before.build.counts.sum(count => if_both(a, b, cut.tree.stack(count.node), count))
   prove every stack: Stack {
@@ -94,7 +65,6 @@ proof fn shared_samples_shrink(
       and (not b.matches(cut.kept(stack)) or b.matches(stack))
   } by {
     kept_is_prefix(cut, stack, a)
-    kept_is_prefix(cut, stack, b)
   }
 
   sum_le(

@@ -23,6 +23,9 @@ grep -q '^and 499,981 more$' changes
 test "$("$PROGRAM" db show 2015-03-03 | grep -c '^main;f[0-9]*;\[folded\] 500$')" = 1000
 "$PROGRAM" db history f1 | grep -q '^largest step: 1,000,000.0 to 500.0 samples per build'
 "$PROGRAM" db history g7 | grep -q '^2015-03-03       1      0.0   499.0   0.0%$'
+"$PROGRAM" db history f1 --also f2 --also leaf --also g7 > together
+grep -q '^2015-03-02       1  1,000,000.0     0.0  100.0%$' together
+grep -q '^2015-03-03       1      1,000.0   499.0    0.2%$' together
 "$PROGRAM" db verify
 
 # Every one of the wide profile's functions reaches this threshold, so all of their figures are kept.
@@ -33,3 +36,4 @@ test "$("$PROGRAM" db show 2015-03-03 | grep -c '^main;f[0-9]*;\[folded\] 500$')
 "$PROGRAM" db compare 2015-03-03 2016-03-03 > changes
 grep -q '^and 499,980 more$' changes
 "$PROGRAM" db history g7 2016 | grep -q '^2016-03-03       1      1.0     0.0   0.0%$'
+"$PROGRAM" db history g7 2016 --also f7 --also g8 | grep -q '^2016-03-03       1    501.0     0.0   0.1%$'

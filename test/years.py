@@ -55,6 +55,8 @@ for night in range(NIGHTS):
     ranks = rng.choices(range(len(stacks)), cum_weights=weights, k=STACKS)
     profile = "".join(f"{stacks[rank]} {1 + STACKS // (rank + 10)}\n" for rank in ranks)
     profile += f"{REGRESSION} {STACKS * (2 if date.year == 2020 else 12)}\n"
+    unify = "unify" if str(date) < "2020-07" else "unify_types"
+    profile += f"main;typeck;{unify} {STACKS * (3 if str(date) < '2020-10' else 4)}\n"
     totals[str(date)] = total_of(profile)
     input_bytes += len(profile)
     run("add", str(date), text=profile)
@@ -80,6 +82,14 @@ for year, _, samples, hidden, _ in map(str.split, rows):
     assert (number(samples), number(hidden)) == (STACKS * (2 if year == "2020" else 12), 0), rows
 assert step.endswith(" samples per build, between 2020-12-31 and 2021-01-01"), step
 assert len(run("history", "main").splitlines()) == NIGHTS + 2
+
+# A rename hides a slowdown from either name, but not from both together.
+assert "2020-06-30 and 2020-07-01" in run("history", "unify_types")
+step = run("history", "unify", "--also", "unify_types", "--also", "infer::unify").splitlines()[-1]
+assert step == (
+    f"largest step: {STACKS * 3:,}.0 to {STACKS * 4:,}.0 samples per build, "
+    "between 2020-09-30 and 2020-10-01"
+), step
 assert run("verify").startswith(f"no damage: {NIGHTS:,} builds")
 
 stored_bytes = sum(entry.stat().st_size for entry in os.scandir("db"))

@@ -46,6 +46,14 @@ largest step: 300.0 to 500.0 samples per build, between 2024-03-01 and 2026-03-0
 
 `samples` and `hidden` are per build, and `share` is the function's part of all the row's samples. The last line finds the night of a change, whatever `--by` is. It cuts the range's builds in two where earlier builds × later builds × the square of the difference between their average counts is greatest. It ends in `, not sure` if folding could account for that change, and is `no change is seen` if every build has the same count.
 
+To follow a function through a rename, give each of its other names with `--also`:
+
+```sh
+./profiles db history unify --also unify_types --also infer::unify
+```
+
+A build's count is then the samples that have any of the names in their stack, once each. All the names apply to every build, and their order doesn't matter.
+
 ## Commands
 
 Each begins with `profiles STORE`. A RANGE is a day, a month or a year, or runs between two of them: `2026-03-14`, `2026-03`, `2025-11..2026`, `..2024`, or `..` for everything.
@@ -57,7 +65,7 @@ Each begins with `profiles STORE`. A RANGE is a day, a month or a year, or runs 
 | `show DATE` | Prints a build's stacks. Folded samples end in `[folded]`. |
 | `callers FUNCTION [RANGE] [--top N]` | Lists the heaviest direct callers. Shares are of the function's count. A recursive sample counts once for each caller, so they can add up to more than 100%, and they add up to less if some calls were folded. |
 | `compare RANGE RANGE [--by function\|stack] [--top N]` | Lists the largest changes in samples per build. A function includes all that it calls. |
-| `history FUNCTION [RANGE] [--by day\|month\|year]` | Lists a function's samples per build in each period, by day unless you choose, and finds its largest step. |
+| `history FUNCTION [RANGE] [--by day\|month\|year] [--also NAME]...` | Lists a function's samples per build in each period, by day unless you choose, and finds its largest step. Each `--also` gives another name for it. |
 | `builds [RANGE]`, `segments` | List what's stored. |
 | `compact` | Merges and folds by age. Run it after each night's `add`. |
 | `merge RANGE` | Merges the range's segments into one, holding them all in memory. |
@@ -86,6 +94,8 @@ A function's figures in a build are its count, which is the samples that have it
 - Each later fold judges afresh, and a merge changes no figure.
 - A build that an earlier version folded starts from the figures that its stacks give, and never gets the cap.
 
+A fold doesn't record which of the folded samples had two names. So in a folded build, `history --also` shows the fewest samples that can have had any of its names, and `hidden` reaches to the most. That can be above the threshold, even if each name is exact by itself: two names with 12 folded samples each may have had anything from 12 to 24 together. A name that a segment never saw adds to `hidden` too, as any tiny function would.
+
 A kept function takes about 6 bytes in every build of its segment, so names should stay the same from night to night. Strip any hash from them. With 300 heavy names that were all new every night, a year took 220 MB, and 1.7 GB of memory to fold.
 
 ## Files
@@ -96,7 +106,7 @@ This version reads what earlier ones wrote, but they can't read its segments. Th
 
 To back a store up, copy it under its lock, as in `flock -s db cp -r db backup`. Restore the whole folder, in place of the store and not on top of it.
 
-Five years of made-up profiles with 20,000 lines a night (17 GB of text) took 41 MB, and no command took over half a second. Over all five, `history` took 0.05 s and 13 MB of memory, and `callers` 0.17 s and 29 MB. To repeat that, run `test/years.py 1827 20000` in an empty folder, with the program's path in PROGRAM.
+Five years of made-up profiles with 20,000 lines a night (17 GB of text) took 41 MB, and no command took over half a second. Over all five, `history` took 0.05 s and 13 MB of memory, and `callers` 0.17 s and 29 MB. With five names, `history` took about 15% longer than with one. To repeat that, run `test/years.py 1827 20000` in an empty folder, with the program's path in PROGRAM.
 
 ### If the manifest is older than a segment
 
@@ -119,7 +129,8 @@ A manifest that was copied during a change is the one from before or after it, s
 - Each row that `compare --by stack` works out has, for the stack that it names, the sum of its builds' bounds, as src/bounds.stet defines them. So does each caller's count. A merge keeps a build's bounds and a fold only widens them, so after any number of those, the true count is at least what's seen, and at most that plus what's hidden.
 - A fold keeps the figures of each function whose count reaches the threshold in some build. Any other gets a count of 0, and has the build's folded samples as hidden, with the cap unless an earlier version folded the build.
 - From a new build, or one that an earlier version folded, any number of merges and folds leave a function's true count within its figures. Unless an earlier version folded the build, what's hidden is below the build's threshold.
-- Each row that `compare` works out for a function has the sum of its builds' figures. What `history` and `callers` find in each build are those same figures. Adding those up is only tested.
+- Each row that `compare` works out for a function has the sum of its builds' figures. What `history` and `callers` find for one name in each build are those same figures. Adding those up is only tested.
+- For several names, the samples that really had any of them are within what `history` finds in each build, after any number of merges and folds. The order of the names, and repeating one, don't change what it finds.
 - The cut that's chosen for the largest step has the highest score, exactly, and no earlier cut ties with it. There's no step just when every cut has the same average on both sides.
 - A range's numbers of builds, samples and folded samples are those of the builds that were read.
 - If a change is marked `sure`, it goes the same way for any counts within the two bounds.
@@ -132,7 +143,8 @@ It's also proved that the program writes files only in `init` or in the one func
 **Checked at run time:** every read checks its block's checksum, and that the build's counts add up to the manifest's total. Every change checks that no build is lost, repeated or given another total before it saves. Every fold checks that none of its builds was folded at a higher threshold.
 
 **Only tested:**
-- What joins the proved parts: that segments read back as they were written, including from the first version's files, and that each command passes on the right builds and threshold. Random histories of adds, merges, compacts and folds, including folds that keep no figures as earlier versions' did, are compared with the profiles as they were given, at sizes where each of `compact`'s thresholds folds something.
+- What joins the proved parts: that segments read back as they were written, including from the first version's files, and that each command passes on the right builds, names and threshold. Random histories of adds, merges, compacts and folds, including folds that keep no figures as earlier versions' did, are compared with the profiles as they were given, at sizes where each of `compact`'s thresholds folds something.
+- That the range for several names is the narrowest that the stacks and those names' figures allow. Small folded builds are compared with every way in which their samples could have had the names.
 - Splitting a line into its names and count, choosing segments by age, that `compact` merges and folds all that's due, that it merges before it folds, and that `compact` is given today's date.
 - Which rows are listed and in what order, `history`'s periods, the dates and averages of its step, and all printing, including the division by builds, the rounding, and the lines that say how many folded samples could hide something.
 - That a change is all or nothing, under simulated kills, power cuts and failing disks, and with two commands at once.

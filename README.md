@@ -106,7 +106,7 @@ This version reads what earlier ones wrote, but they can't read its segments. Th
 
 To back a store up, copy it under its lock, as in `flock -s db cp -r db backup`. Restore the whole folder, in place of the store and not on top of it.
 
-Five years of made-up profiles with 20,000 lines a night (17 GB of text) took 41 MB, and no command took over half a second. Over all five, `history` took 0.05 s and 13 MB of memory, and `callers` 0.17 s and 29 MB. With five names, `history` took about 15% longer than with one. To repeat that, run `test/years.py 1827 20000` in an empty folder, with the program's path in PROGRAM.
+Five years of made-up profiles with 20,000 lines a night (17 GB of text) took 41 MB, and no command took over half a second. Over all five, `history` took 0.05 s and 13 MB of memory, and `callers` 0.17 s and 29 MB. With five names, `history` took 0.06 s. To repeat that, run `test/years.py 1827 20000` in an empty folder, with the program's path in PROGRAM.
 
 ### If the manifest is older than a segment
 

@@ -126,17 +126,17 @@ A manifest that was copied during a change is the one from before or after it, s
 - A new build has each parsed line's samples at that line's stack, and nothing else. A build's counts always add up to its total.
 - A merge keeps every build, with the same total, and with the same samples at every stack. Stacks are compared by their function names, so this covers the renumbering. It keeps every function's figures too.
 - A fold keeps every build, with the same total. It takes exactly the branches that are below the threshold in every build in the segment, going by the counts that it holds. Their samples go to their parents, and all other samples stay where they were.
-- Each row that `compare --by stack` works out has, for the stack that it names, the sum of its builds' bounds, as src/bounds.stet defines them. So does each caller's count. A merge keeps a build's bounds and a fold only widens them, so after any number of those, the true count is at least what's seen, and at most that plus what's hidden.
-- A fold keeps the figures of each function whose count reaches the threshold in some build. Any other gets a count of 0, and has the build's folded samples as hidden, with the cap unless an earlier version folded the build.
-- From a new build, or one that an earlier version folded, any number of merges and folds leave a function's true count within its figures. Unless an earlier version folded the build, what's hidden is below the build's threshold.
-- Each row that `compare` works out for a function has the sum of its builds' figures. What `history` and `callers` find for one name in each build are those same figures. Adding those up is only tested.
+- Each stack's count in `compare --by stack`, and each caller's in `callers`, is the sum of what its builds still show. After any number of merges and folds, the true count is at least that, and at most that plus what's hidden.
+- A fold keeps the figures of each function whose count reaches the threshold in some build. Any other gets a count of 0, and has the build's folded samples as hidden. That's capped to be below the threshold, unless an earlier version folded the build.
+- After any number of merges and folds, a function's true count is within its figures, taking an earlier version's folds on trust. Unless an earlier version folded the build, what's hidden for one name is below the build's threshold.
+- Each row that `compare` works out for a function has the sum of its builds' figures. What `history` and `callers` find for one name in each build are those same figures. How those two commands add them up is only tested.
 - For several names, the samples that really had any of them are within what `history` finds in each build, after any number of merges and folds. The order of the names, and repeating one, don't change what it finds.
-- The cut that's chosen for the largest step has the highest score, exactly, and no earlier cut ties with it. There's no step just when every cut has the same average on both sides.
+- `history`'s largest step is the best cut by the formula under "Try it", and the earliest of any that tie. There's no step just when every build has the same count. This goes by the counts that are seen, and not the true ones, so folding can move the step to a night when nothing changed, even if the line doesn't end in `not sure`.
 - A range's numbers of builds, samples and folded samples are those of the builds that were read.
-- If a change is marked `sure`, it goes the same way for any counts within the two bounds.
-- The date that ages are counted to is no later than the newest build, or than the date that's passed in as today.
-- No group that's chosen for `compact` to merge has both a segment with a build folded above 0.1% and one without.
-- An unlisted segment is judged to be replaced only if each build that was read from it is listed, with the same date and total, in a segment that was found to be sound. Reading those builds, checking that segment and finding the drafts are only tested.
+- If a rise or a fall is marked `sure`, the true counts go the same way, whatever the hidden samples were. Its true size may differ.
+- The date up to which `compact` counts ages is never after the newest build, or after the date that it's given as today.
+- `compact` never chooses to merge a segment that has a build folded above 0.1% with one that has none.
+- A segment that the manifest doesn't list is judged to be replaced, and so safe to delete, only if each build that was read from it has its date and total in a listed segment that was found to be sound. Their stacks aren't compared. Reading those builds, checking that segment and finding the drafts are only tested.
 
 It's also proved that the program writes files only in `init` or in the one function that makes a change, and that a change writes no segment after it has saved its manifest.
 

@@ -1,4 +1,5 @@
 // These set up states that the commands can't be made to reach from outside.
+import file_details
 import sim
 import system { FakeDisk }
 import tasks
@@ -64,6 +65,31 @@ test "a change that loses, repeats or alters a build isn't saved" {
 
   expect open("db").manifest.segments == [entry]
   expect open("db").read_segment(entry).builds.size == 2
+}
+
+test "a change leaves alone a store that takes its place" {
+  entry = store_two_builds()
+  create("other")
+  change("other", (edit store) => _ = store.put(sealed("2021-01-01", "c 5")))
+  others = io.read("other/manifest")
+
+  is_linked = each(true, false)
+  file_details.make_symlink("db", "current")
+  change(if is_linked { "current" } else { "db" }, (edit store) => {
+    contents = store.read_segment(entry)
+    if is_linked {
+      io.remove("current")
+      file_details.make_symlink("other", "current")
+    } else {
+      io.rename("db", "db.old")
+      io.rename("other", "db")
+    }
+
+    _ = store.put(contents, replaced: [entry])
+  })
+
+  expect io.read("current/manifest") == others
+  expect commands.verify(open("current")) == "no damage: 1 build in 1 segment\n"
 }
 
 type Mixup = other_build | other_total | tree_as_build | build_as_tree

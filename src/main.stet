@@ -60,6 +60,40 @@ Fold is cli.Cli { below as "--below PERCENT" }
 // them.
 claim never uses files except [files.read, io.lock, store.create, store.change, store.Store.put]
 
+// A path may come to name another store at any moment. So a command opens its store's folder, and
+// reaches the files only through that.
+claim never uses files except [
+  commands.read_build,
+  io.make_folders,
+  io.Folder.open_to_read,
+  io.Folder.open_to_edit,
+  io.Folder.lock,
+  io.Folder.list_names,
+  io.Folder.exists,
+  io.Folder.stat,
+  io.Folder.read,
+  io.Folder.open,
+  io.Folder.save,
+  io.Folder.create_new,
+  io.Folder.open_to_write,
+  io.Folder.rename,
+  io.Folder.remove,
+  io.Folder.sync,
+  io.File.size,
+  io.File.read_exact,
+  io.File.add,
+  io.File.close,
+]
+
+// Nothing in that folder is altered before the command has locked everyone else out.
+spec fn has_locked() -> Bool { io.Folder.lock(shared: false) returned _ }
+
+claim before io.Folder.save inside store.create, store.change { has_locked() }
+claim before io.Folder.create_new inside store.create, store.change { has_locked() }
+claim before io.Folder.open_to_write inside store.create, store.change { has_locked() }
+claim before io.Folder.rename inside store.create, store.change { has_locked() }
+claim before io.Folder.remove inside store.create, store.change { has_locked() }
+
 claim before store.Store.put(_, _, _) inside store.change {
   store.save_manifest never called and store.Store.commit never called
 }
@@ -112,6 +146,9 @@ fn report(exit_code: u8, message: Str) -> u8 {
 }
 
 fn main() -> u8 {
+  // A command opens one folder, so the one that it locks is the one that it reads and alters.
+  claim io.Folder.open_to_read.calls.size + io.Folder.open_to_edit.calls.size <= 1
+
   options = cli.read<Options>("profiles") catch e { return cli.report(e) }
   folder = options.store.text()
 

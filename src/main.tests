@@ -1,9 +1,11 @@
 // These tests run the real main on a simulated machine, whose store is the folder db.
 import codec
+import file_details
 import server/scenarios {
   CommandResult, check_all_or_nothing, check_concurrent, move_clock, read_file, read_file_bytes,
   remove_file, run_command, start_command, write_file,
 }
+import sim
 
 const monday = "main;check 300\nmain;lint;style 4\nmain;parse 696\n"
 const tuesday = "main;check 500\nmain;lint;style 5\nmain;parse 495\n"
@@ -620,6 +622,86 @@ test "init doesn't undo a build that's added beside it" with scenarios {
 test "a reader isn't disturbed by a change that removes its files" with scenarios {
   reader = each("db show 2015-03-02", "db verify")
   with_old_builds(() => check_concurrent(reader, "db compact", reads: state))
+}
+
+fn files_in(folder: Str) -> List<(Text, List<u8>)> {
+  scenarios.main_host().run_function(() => {
+    io.list_names("./{folder}").map(name => (name, io.read("./{folder}/{name}")))
+  })
+}
+
+// Ways for the store `other` to take the place of `db`, and where each one's files are afterwards.
+table Swap | path: Str | first: Str | second: Str {
+  moved    | "db"      | "db.old"   | "db"
+  relinked | "current" | "db"       | "other"
+}
+
+fn Swap.perform(self) {
+  scenarios.main_host().run_function(() => match self {
+    :moved => {
+      io.rename("db", "db.old")
+      io.rename("other", "db")
+    }
+    :relinked => {
+      io.remove("current")
+      file_details.make_symlink("other", "current")
+    }
+  })
+}
+
+// Returns what a command does to a copy of these files, if nothing disturbs it.
+fn undisturbed(command: Str, files: [(Text, List<u8>)]) -> (CommandResult, List<(Text, List<u8>)>) {
+  scenarios.main_host().run_function(() => io.remove_tree("alone"))
+  for (name, contents) in files { write_file("alone/{name}", contents) }
+  (run_command("alone {command}"), files_in("alone"))
+}
+
+test "whenever another store takes its place, a command keeps to one and leaves the other alone"
+    with scenarios {
+  set_time_limit(120s)
+  swap = each(Swap.all)
+  command = each(readers + ["init", "add 2015-03-04 monday"])
+  with_old_builds(() => {
+    for arguments in ["init", "add 2015-03-03 monday", "add 2015-03-02 tuesday"] {
+      expect run_command("other {arguments}").exit_code == 0
+    }
+
+    for name in [
+      "draft-000007-000007", "segment-000007", ".segment-000008.6519503fdf8b575c.saving~",
+    ] {
+      for folder in ["db", "other"] { write_file("{folder}/{name}", "a killed run's") }
+    }
+
+    first = files_in("db")
+    second = files_in("other")
+    (first_result, first_after) = undisturbed(command, first)
+    (second_result, second_after) = undisturbed(command, second)
+
+    var operation = 0
+    loop {
+      operation += 1
+      scenarios.main_host().run_function(() => {
+        for name in ["current", "db", "db.old", "other"] { io.remove_tree("./{name}") }
+        file_details.make_symlink("db", "current")
+      })
+
+      for (name, contents) in first { write_file("db/{name}", contents) }
+      for (name, contents) in second { write_file("other/{name}", contents) }
+      (result, swapped) = sim.pause_at_file_operation(
+        operation,
+        1m,
+        () => run_command("{swap.path} {command}"),
+        _ => swap.perform(),
+      )
+
+      if swapped is none { break }
+      outcome = (result, files_in(swap.first), files_in(swap.second))
+      expect outcome == (first_result, first_after, second)
+        or outcome == (second_result, first, second_after)
+    }
+
+    expect operation > 3
+  })
 }
 
 test "a change removes what a killed run left, and nothing else" with scenarios {

@@ -18,6 +18,7 @@
 12. `history` and `compare` give the same figures for the same builds.
 13. The order of the names never changes `history`'s answer, whichever of them is FUNCTION, and nor does giving one twice.
 14. With one name, `history` gives that function's own figures, as it did before there was `--also`.
+15. A command alters only a store whose lock it holds, whatever is moved or relinked meanwhile.
 
 ## Other rules that a user would notice
 - The threshold binds when a branch is folded, and not after a later merge. A branch that was folded in January may share a segment with a June in which it's heavy, and queries count January's samples as hidden.
@@ -51,5 +52,6 @@
 - An older manifest is reported before a missing segment, and before anything that's wrong with `add`'s input.
 - The numbers of an unfinished change's segments may be skipped.
 - Only `verify` reports extra bytes at the end of a segment's file, since its counts can still be read.
+- A store may be named by a link, but its manifest and segments can't be symbolic links. A command that has to read one exits with 2.
 - A folder that has segments but no manifest is a damaged store. One with neither isn't a store.
 - `init` leaves an existing store as it is, and refuses any other folder that has files.

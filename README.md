@@ -100,7 +100,7 @@ A kept function takes about 6 bytes in every build of its segment, so names shou
 
 ## Files
 
-A `segment-N` file is written once. It has a block for its function names and tree, and one for each build's counts and figures, so a query reads only the builds that it needs. The `manifest` lists the live segments, with each block's place and checksum. A change writes new segments, replaces the manifest, and then removes the old ones. Until it replaces the manifest, a file `draft-FIRST-LAST` names its new segments, so after a kill, a power cut or a full disk, the next change can remove them. Changes take turns, and queries wait for them.
+A `segment-N` file is written once. It has a block for its function names and tree, and one for each build's counts and figures, so a query reads only the builds that it needs. The `manifest` lists the live segments, with each block's place and checksum. A change writes new segments, replaces the manifest, and then removes the old ones. Until it replaces the manifest, a file `draft-FIRST-LAST` names its new segments, so after a kill, a power cut or a full disk, the next change can remove them. Changes take turns, and queries wait for them. A command keeps to the folder that it opened, even if that's moved or a link to it is changed, and even if it was still waiting for its turn.
 
 This version reads what earlier ones wrote, but they can't read its segments. They report them as damaged, and leave them as they are.
 
@@ -138,7 +138,7 @@ A manifest that was copied during a change is the one from before or after it, s
 - `compact` never chooses to merge a segment that has a build folded above 0.1% with one that has none.
 - A segment that the manifest doesn't list is judged to be replaced, and so safe to delete, only if each build that was read from it has its date and total in a listed segment that was found to be sound. Their stacks aren't compared. Reading those builds, checking that segment and finding the drafts are only tested.
 
-It's also proved that the program writes files only in `init` or in the one function that makes a change, and that a change writes no segment after it has saved its manifest.
+It's also proved that the program writes files only in `init` or in the one function that makes a change, and that a change writes no segment after it has saved its manifest. A command opens at most one folder, and reaches a store's files only through it. It creates, renames and removes no file there before it has taken that folder's lock. That it keeps the lock to the end is only tested.
 
 **Checked at run time:** every read checks its block's checksum, and that the build's counts add up to the manifest's total. Every change checks that no build is lost, repeated or given another total before it saves. Every fold checks that none of its builds was folded at a higher threshold.
 
@@ -148,5 +148,6 @@ It's also proved that the program writes files only in `init` or in the one func
 - Splitting a line into its names and count, choosing segments by age, that `compact` merges and folds all that's due, that it merges before it folds, and that `compact` is given today's date.
 - Which rows are listed and in what order, `history`'s periods, the dates and averages of its step, and all printing, including the division by builds, the rounding, and the lines that say how many folded samples could hide something.
 - That a change is all or nothing, under simulated kills, power cuts and failing disks, and with two commands at once.
+- That a command finishes on one store, and leaves the other alone, whenever another takes its place.
 - That an older manifest is reported and costs no build, and that a run that's cut off never looks like one. Random histories put back every earlier manifest.
 - That damaged and missing files are reported, that a killed run's files are removed, and that very deep stacks and very wide profiles work.

@@ -58,7 +58,13 @@ Fold is cli.Cli { below as "--below PERCENT" }
 
 // The tests of kills and power cuts cover `create` and `change`, so no command may write around
 // them.
-claim never uses files except [files.read, io.lock, store.create, store.change, store.Store.put]
+claim never uses files except [
+  files.read,
+  io.Folder.lock,
+  store.create,
+  store.change,
+  store.Store.put,
+]
 
 // A path may come to name another store at any moment. So a command opens its store's folder, and
 // reaches the files only through that.

@@ -211,6 +211,14 @@ test "a store whose manifest is lost is damaged" with scenarios {
   })
 }
 
+test "a folder in a segment's place is damage" with scenarios {
+  with_two_builds(() => {
+    remove_file("db/segment-000002")
+    write_file("db/segment-000002/other", "")
+    expect run_command("db verify") == failure(3, "db/segment-000002 is damaged or missing")
+  })
+}
+
 test "a sound segment under another's name is damage too" with scenarios {
   with_two_builds(() => {
     write_file("db/segment-000002", read_file_bytes("db/segment-000001") else panic("it's there"))

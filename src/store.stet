@@ -8,7 +8,6 @@
 // is renamed to become the manifest, so no draft ever names a segment that was live. That's what
 // tells a killed run's segments from those that are newer than a manifest that was put back.
 import bytes
-import file_changes
 import file_trees
 import io
 import ./build { Build }
@@ -34,9 +33,10 @@ pub data OlderManifest { file: Text }
 // The ids of the segments that one change has begun to write. Both ends are included.
 data Draft { first: Int, last: Int }
 
-// The lock keeps changes out while this is open, so the manifest's files stay in place.
+// The lock keeps changes out while this is open, so the manifest's files stay in place. The folder
+// is the one that was locked, even if it's moved or another takes its name.
 pub type Store {
-  folder: Path,
+  folder: io.Folder,
   lock: io.Lock,
   pub readonly manifest: Manifest,
   leftovers: Leftovers = Leftovers {},
@@ -47,21 +47,28 @@ pub type Store {
 data Leftovers { segment_ids: List<Int> = [], drafts: List<Draft> = [] }
 
 // Makes an empty store. If there's one in the folder already, it stays as it is.
-pub fn create(folder: Path) {
-  io.make_folders(folder)
-  _lock = io.lock("{folder}/")
-  if io.exists("{folder}/{manifest_name}") { return save_manifest(folder, load_manifest(folder)) }
+pub fn create(path: Path) {
+  io.make_folders(path)
+  folder = io.Folder.open_to_edit(path)
+  _lock = folder.lock()
+  if folder.exists(manifest_name) { return save_manifest(folder, load_manifest(folder)) }
 
   // These may be segments whose manifest was lost, which a new store would delete.
-  if io.list_names(folder).any(name => not file_trees.is_unfinished(name)) { fail FolderInUse {} }
+  if folder.list_names().any(name => not file_trees.is_unfinished(name)) { fail FolderInUse {} }
   save_manifest(folder, Manifest {})
 }
 
-pub fn open(folder: Path) -> Store { open_locked(folder, is_shared: true) }
+pub fn open(path: Path) -> Store {
+  folder = io.Folder.open_to_read(path) catch io.Error { reason: :missing, .. } {
+    fail NotAStore {}
+  }
+
+  open_locked(folder, is_shared: true)
+}
 
 // For a command that has failed already, so any other reason why the store won't open is left out.
-pub fn older_manifest(folder: Path) -> OlderManifest? {
-  _store = open(folder) catch e {
+pub fn older_manifest(path: Path) -> OlderManifest? {
+  _store = open(path) catch e {
     return if e is OlderManifest(older) { older } else { none }
   }
 
@@ -69,7 +76,11 @@ pub fn older_manifest(folder: Path) -> OlderManifest? {
 }
 
 // Makes all of a change or none of it. Every command that alters a store goes through here.
-pub fn change<E>(folder: Path, make: fn(edit Store) fails E) {
+pub fn change<E>(path: Path, make: fn(edit Store) fails E) {
+  folder = io.Folder.open_to_edit(path) catch io.Error { reason: :missing, .. } {
+    fail NotAStore {}
+  }
+
   var store = open_locked(folder, is_shared: false)
   earlier = copy store.manifest
 
@@ -80,7 +91,7 @@ pub fn change<E>(folder: Path, make: fn(edit Store) fails E) {
 
   // A run that was killed may have left a manifest that isn't durable yet, and files whose space
   // this change needs.
-  io.sync(folder)
+  store.folder.sync()
   store.sweep()
 
   make(edit store)
@@ -105,7 +116,7 @@ pub fn Store.put(edit self, segment: Segment, replaced: [SegmentEntry] = []) -> 
   }
 
   @add_to_draft(id)
-  io.save("{@folder}/{file_name(id)}", contents)
+  @folder.save(file_name(id), contents)
 
   // The root isn't counted.
   function_count = segment.tree.function_count()
@@ -121,24 +132,24 @@ pub fn Store.put(edit self, segment: Segment, replaced: [SegmentEntry] = []) -> 
 // The draft's name has to be durable before the segment appears.
 fn Store.add_to_draft(edit self, id: Int) {
   draft = Draft { first: @draft?.first else id, last: id }
-  path: Path = "{@folder}/{draft.file_name()}"
+  name = draft.file_name()
   if @draft is some(earlier) {
-    io.rename("{@folder}/{earlier.file_name()}", path, durable: false)
+    @folder.rename(earlier.file_name(), name, durable: false)
   } else {
-    _ = io.create_new(path, replacing: "{@folder}/{manifest_name}")
+    _ = @folder.create_new(name, replacing: manifest_name)
   }
 
-  io.sync(@folder)
+  @folder.sync()
   @draft = draft
 }
 
 fn Store.commit(self) {
   draft = @draft else return save_manifest(@folder, @manifest)
-  path: Path = "{@folder}/{draft.file_name()}"
-  file = io.open_to_write(path, durable: false)
+  name = draft.file_name()
+  file = @folder.open_to_write(name, durable: false)
   file.add(@manifest.encode())
   file.close()
-  io.rename(path, "{@folder}/{manifest_name}")
+  @folder.rename(name, manifest_name)
 }
 
 pub fn Store.read_tree(self, segment: SegmentEntry) -> Tree {
@@ -172,7 +183,7 @@ pub fn Store.check_size(self, segment: SegmentEntry) {
 }
 
 fn Store.open_file(self, segment: SegmentEntry) -> io.File {
-  io.open("{@folder}/{file_name(segment.id)}") catch io.Error { reason: :missing, .. } {
+  @folder.open(file_name(segment.id)) catch io.Error { reason: :missing | :is_folder, .. } {
     fail damaged(segment)
   }
 }
@@ -187,12 +198,17 @@ fn Store.read_block(self, segment: SegmentEntry, block: Block) -> List<u8> {
 // or that a power cut brings back, only takes up space.
 fn Store.sweep(edit self) {
   {
-    _ = file_changes.remove_temps(@folder)
-    for id in @leftovers.segment_ids { io.remove("{@folder}/{file_name(id)}", durable: false) }
+    for name in @folder.list_names() {
+      if file_trees.is_unfinished(name) and @folder.stat(name)?.kind == :file {
+        @folder.remove(name, durable: false)
+      }
+    }
+
+    for id in @leftovers.segment_ids { @folder.remove(file_name(id), durable: false) }
     for draft in @leftovers.drafts {
       // A segment that came back without its draft would be taken for damage.
-      io.sync(@folder)
-      io.remove("{@folder}/{draft.file_name()}")
+      @folder.sync()
+      @folder.remove(draft.file_name())
     }
 
     @leftovers = Leftovers {}
@@ -203,7 +219,7 @@ fn Store.sweep(edit self) {
 
 // Accounts for each segment that the manifest doesn't list, or fails.
 fn Store.find_leftovers(self) -> Leftovers {
-  names = io.list_names(@folder)
+  names = @folder.list_names()
   drafts = names.filter_map(name => parse_draft(name))
   live = Set.of(@manifest.segments.map(segment => segment.id))
 
@@ -250,10 +266,8 @@ fn Store.sound_holders(self, held: [Held]) -> List<Int> {
 }
 
 // Reads a segment without the manifest's help, as far as its blocks make sense.
-fn builds_in_file(folder: Path, id: Int) -> List<Held> {
-  contents = io.read("{folder}/{file_name(id)}") catch io.Error { reason: :is_folder, .. } {
-    return []
-  }
+fn builds_in_file(folder: io.Folder, id: Int) -> List<Held> {
+  contents = folder.read(file_name(id)) catch io.Error { reason: :is_folder, .. } { return [] }
 
   var at = 0, held = List<Held>()
   if bytes.try_decode_at<Tree>(contents, edit at) is none { return [] }
@@ -289,26 +303,23 @@ fn parse_draft(name: Str) -> Draft? {
 
 fn damaged(segment: SegmentEntry) -> Damaged { Damaged { file: file_name(segment.id) } }
 
-fn open_locked(folder: Path, is_shared: Bool) -> Store {
-  lock = io.lock("{folder}/", shared: is_shared) catch io.Error { reason: :missing, .. } {
-    fail NotAStore {}
-  }
-
-  var store = Store { folder, lock, manifest: load_manifest(folder) }
+fn open_locked(take folder: io.Folder, is_shared: Bool) -> Store {
+  lock = folder.lock(shared: is_shared)
+  var store = Store { manifest: load_manifest(folder), folder, lock }
   store.leftovers = store.find_leftovers()
   store
 }
 
-fn load_manifest(folder: Path) -> Manifest {
-  contents = io.read("{folder}/{manifest_name}") catch io.Error { reason: :missing, .. } {
+fn load_manifest(folder: io.Folder) -> Manifest {
+  contents = folder.read(manifest_name) catch io.Error { reason: :missing, .. } {
     // Segments show that this was a store.
-    if io.list_names(folder).all(name => segment_id(name) is none) { fail NotAStore {} }
+    if folder.list_names().all(name => segment_id(name) is none) { fail NotAStore {} }
     fail Damaged { file: manifest_name }
   }
 
   manifest.decode(contents) else fail Damaged { file: manifest_name }
 }
 
-fn save_manifest(folder: Path, contents: Manifest) {
-  io.save("{folder}/{manifest_name}", contents.encode())
+fn save_manifest(folder: io.Folder, contents: Manifest) {
+  folder.save(manifest_name, contents.encode())
 }

@@ -10,6 +10,8 @@ import ./maintenance
 
 with Fs, Disk, FileInfo, FileControl = FakeDisk.new()
 
+fn db() -> io.Folder { io.Folder.open_to_edit("db") }
+
 fn store_two_builds() -> SegmentEntry {
   create("db")
   merged = segment.merge([sealed("2020-01-01", "a 5"), sealed("2020-01-02", "b 5")])
@@ -158,12 +160,12 @@ test "a power cut may undo a manifest whose sync failed, and that leaves no dama
 
 fn expect_only_older_is_damage(runs: Runs) {
   create("db")
-  var copies: List<Manifest> = [load_manifest("db")]
+  var copies: List<Manifest> = [load_manifest(db())]
   var undone = List<Manifest>()
   for index, (action, fault) in [(Edit.add, Fault.no_fault)] + runs {
     perform_with(fault, action, index + 1)
     _ = commands.verify(open("db"))
-    current = load_manifest("db")
+    current = load_manifest(db())
     if fault is :power_cut(_, _) {
       undone.append(copies.filter(earlier => earlier.next_id > current.next_id))
       copies.retain(earlier => earlier.next_id <= current.next_id)
@@ -172,9 +174,9 @@ fn expect_only_older_is_damage(runs: Runs) {
     copies.push(current)
   }
 
-  right = load_manifest("db")
+  right = load_manifest(db())
   for older in copies.filter(earlier => earlier.segments != right.segments) {
-    save_manifest("db", older)
+    save_manifest(db(), older)
     found = files()
     expect open("db") fails _
     expect perform(:add, 31) fails _
@@ -183,12 +185,12 @@ fn expect_only_older_is_damage(runs: Runs) {
 
   // One that a power cut undid needn't be older, but it mustn't hide a build.
   for other in undone {
-    save_manifest("db", other)
+    save_manifest(db(), other)
     _ = commands.verify(open("db")) catch _ { continue }
     expect other.keeps_builds_of(right)
   }
 
-  save_manifest("db", right)
+  save_manifest(db(), right)
   change("db", (edit _store) => expect io.list_names("db") == ["manifest"] + listed_files(right))
   _ = commands.verify(open("db"))
 }
@@ -204,7 +206,7 @@ test "a power cut while a killed run's files are being removed leaves no damage"
 
   perform_with(:power_cut(each(0..30), u8(each(0..10))), :add, 5)
   perform(:add, 6)
-  expect io.list_names("db") == ["manifest"] + listed_files(load_manifest("db"))
+  expect io.list_names("db") == ["manifest"] + listed_files(load_manifest(db()))
 }
 
 // Someone puts a manifest back, moves out the segments that are newer, and carries on. Segments'
@@ -245,20 +247,20 @@ test "a replaced segment stays if another file has taken its replacement's name"
 
 fn expect_no_loss(mishaps: Mishaps) {
   create("db")
-  var copies: List<Manifest> = [load_manifest("db")]
+  var copies: List<Manifest> = [load_manifest(db())]
   var moved_out = Map<Text, List<u8>>(), builds_by_file = Map<List<u8>, List<Date>>()
   start: List<Mishap> = [:change(:add), :change(:add), :change(:merge)]
   for index, mishap in start + mishaps {
     match mishap {
       :change(action) => {
         had = builds_in_folder(builds_by_file)
-        earlier = load_manifest("db")
+        earlier = load_manifest(db())
         perform(action, index + 1) catch _ {
           // Any new files are an unfinished change's, which hold no build that was saved.
           for (_, contents) in files() { _ = builds_by_file.get_or_insert(contents, []) }
         }
 
-        later = load_manifest("db")
+        later = load_manifest(db())
         for entry in later.segments.filter(entry => not earlier.segments.has(entry)) {
           contents = io.read("db/{file_name(entry.id)}")
           builds_by_file[contents] = entry.builds.map(build => build.date)
@@ -267,10 +269,10 @@ fn expect_no_loss(mishaps: Mishaps) {
         expect builds_in_folder(builds_by_file).has_all(had)
         copies.push(later)
       }
-      :put_back(choice) => save_manifest("db", copies[Int(choice) % copies.size])
+      :put_back(choice) => save_manifest(db(), copies[Int(choice) % copies.size])
       :go_back_to(choice) => {
         chosen = copies[Int(choice) % copies.size]
-        save_manifest("db", chosen)
+        save_manifest(db(), chosen)
         for (name, contents) in files() {
           if segment_id(name) is some(id) and id >= chosen.next_id {
             moved_out[name] = contents
@@ -284,7 +286,7 @@ fn expect_no_loss(mishaps: Mishaps) {
     }
 
     _ = commands.verify(open("db")) catch _ { continue }
-    listed = load_manifest("db").builds_in(all_time).map(build => build.date)
+    listed = load_manifest(db()).builds_in(all_time).map(build => build.date)
     expect Set.of(listed) == builds_in_folder(builds_by_file)
   }
 }

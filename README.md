@@ -104,9 +104,21 @@ A `segment-N` file is written once. It has a block for its function names and tr
 
 This version reads what earlier ones wrote, but they can't read its segments. They report them as damaged, and leave them as they are.
 
-To back a store up, copy it under its lock, as in `flock -s db cp -r db backup`. Restore the whole folder, in place of the store and not on top of it.
-
 Five years of made-up profiles with 20,000 lines a night (17 GB of text) took 41 MB, and no command took over half a second. Over all five, `history` took 0.05 s and 13 MB of memory, and `callers` 0.17 s and 29 MB. With five names, `history` took 0.06 s. To repeat that, run `test/years.py 1827 20000` in an empty folder, with the program's path in PROGRAM.
+
+### Backing up
+
+To back a store up, copy it under its lock:
+
+```sh
+flock -s db cp -r db backup
+```
+
+Restore the whole folder, in place of the store and not on top of it:
+
+```sh
+mv db db.old; mv backup db
+```
 
 ### If the manifest is older than a segment
 

@@ -108,16 +108,32 @@ Five years of made-up profiles with 20,000 lines a night (17 GB of text) took 41
 
 ### Backing up
 
-To back a store up, copy it under its lock:
+Run this every night, as it is. It archives the store under its lock, and replaces `backup.tar` only once the new archive is whole and on the disk. If it's cut off, or the store is damaged, it fails and the last good backup stays.
 
 ```sh
-flock -s db cp -r db backup
+flock backup.lock sh -ec '
+  ./profiles db verify
+  (cd db && flock -s . tar -cf - .) > backup.tar.new
+  sync backup.tar.new
+  mv backup.tar.new backup.tar
+  sync .
+'
 ```
 
-Restore the whole folder, in place of the store and not on top of it:
+This restores the latest backup, in place of the store and not on top of it. It also works if `db` is missing or is a link, and can be run again if it's cut off. The store that it replaces is kept in a folder beside it, such as `db.replaced.x7Yq2B/old`, with any builds that came after the backup. Delete that when you no longer need it.
 
 ```sh
-mv db db.old; mv backup db
+flock backup.lock sh -ec '
+  store=$(realpath db)
+  aside=$(mktemp -d "$store.replaced.XXXXXX")
+  mkdir "$aside/new"
+  tar -xpf backup.tar -C "$aside/new"
+  ./profiles "$aside/new" verify
+  sync "$aside/new"/* "$aside/new"
+  if [ -e "$store" ]; then flock "$store" mv "$store" "$aside/old"; fi
+  mv -T "$aside/new" "$store"
+  sync "$store/.."
+'
 ```
 
 ### If the manifest is older than a segment
@@ -162,4 +178,5 @@ It's also proved that the program writes files only in `init` or in the one func
 - That a change is all or nothing, under simulated kills, power cuts and failing disks, and with two commands at once.
 - That a command finishes on one store, and leaves the other alone, whenever another takes its place.
 - That an older manifest is reported and costs no build, and that a run that's cut off never looks like one. Random histories put back every earlier manifest.
+- The commands under "Backing up", as they're written there, with a kill, a failure or a change at each step, and with a full disk. They aren't tried with a power cut.
 - That damaged and missing files are reported, that a killed run's files are removed, and that very deep stacks and very wide profiles work.

@@ -1024,6 +1024,34 @@ test "a step that folding could account for is not sure" with scenarios {
   })
 }
 
+test "a step that folding may have moved says that its night is not sure" with scenarios {
+  with_empty_store(() => {
+    _ = output("add 2020-01-01", input: "main;rest 100000\nmain;lint 90\n")
+    _ = output("add 2026-01-01", input: "main;rest 95000\nmain;check 5000\nmain;lint 90\n")
+    _ = output("add 2026-01-02", input: "main;rest 95000\nmain;check 5000\nmain;lint 130\n")
+    expect output("history lint").ends_with(" between 2026-01-01 and 2026-01-02\n")
+
+    expect output("compact") == "folded 2020-01-01 below 0.1%, keeping 2 of 3 nodes\n"
+    expect output("history lint") == """
+      period      builds  samples  hidden  share
+      2020-01-01       1      0.0    90.0   0.0%
+      2026-01-01       1     90.0     0.0   0.1%
+      2026-01-02       1    130.0     0.0   0.1%
+      largest step: 0.0 to 110.0 samples per build, between 2020-01-01 and 2026-01-01, night not sure
+
+      """
+    expect output("history lint --also typo") == output("history lint")
+    expect output("history check") == """
+      period      builds  samples  hidden  share
+      2020-01-01       1      0.0    90.0   0.0%
+      2026-01-01       1  5,000.0     0.0   5.0%
+      2026-01-02       1  5,000.0     0.0   5.0%
+      largest step: 0.0 to 5,000.0 samples per build, between 2020-01-01 and 2026-01-01
+
+      """
+  })
+}
+
 // intern reaches 0.1% on the first night, in two branches that don't. lint and tidy never do.
 fn with_scattered_calls(scene: fn()) {
   with_empty_store(() => {

@@ -439,3 +439,25 @@ test "the samples that have any of several names are within their figures, in an
     }
   })
 }
+
+test "a step with no warning is between the same builds as if nothing had been folded" (
+  arrivals: [Arrival; 6],
+) {
+  set_time_limit(120s)
+  single_names: List<List<Text>> = [["a"], ["b"], ["c"]]
+  play(arrivals, each(Scale.all), given => {
+    open = store.open("db")
+    for names in single_names + name_lists {
+      text = follow(open, names, all_time, :year)
+      if text.ends_with("not sure\n") or text.ends_with("no change is seen\n") { continue }
+
+      unfolded = given.keys().sorted().map(date => {
+        seen = samples_where(given[date], stack => names.any(name => stack.has(name)))
+        Night { date, total: samples_where(given[date], _ => true), figures: Estimate { seen } }
+      })
+
+      expect step.largest(unfolded) is some(truth)
+        and text.ends_with(" between {truth.last_before} and {truth.first_after}\n")
+    }
+  })
+}

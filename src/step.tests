@@ -1,3 +1,6 @@
+import ./fixtures { date_of }
+import ./reports
+
 type Counts = List<u8> where it.size <= 8
 
 // Works from the ticket's words. Up to 8 builds divide 840, so these averages are whole numbers.
@@ -34,4 +37,70 @@ test "a lasting change outweighs a larger one on the last night" {
 test "a step is found in centuries of the largest counts" {
   counts = List.filled_by(100_000, night => if night < 61_803 { 0 } else { i128(Int.max_value()) })
   expect best_cut(counts) == 61_803
+}
+
+type Hidden = Int where 0 <= it <= 3
+data Drawn { seen: u8, hidden: Hidden }
+type DrawnNights = List<Drawn> where it.size <= 6
+
+fn step_line(figures: [Estimate]) -> Text {
+  date = date_of("2020-01-01")
+  reports.largest_step(largest(figures.map(night => Night { date, total: 1, figures: night })))
+}
+
+fn possible_counts(figures: [Estimate]) -> List<List<i128>> {
+  var lists: List<List<i128>> = [[]]
+  for night in figures {
+    lists = lists.flat_map(counts => {
+      List.filled_by(Int(night.hidden) + 1, extra => counts + [night.seen + extra])
+    })
+  }
+
+  lists
+}
+
+// Works from the ticket's words, by trying all of the possible counts.
+fn expect_right_warning(figures: [Estimate]) {
+  cut = best_cut_by_hand(figures.map(night => night.seen)) else return
+  possible = possible_counts(figures)
+  changes =
+    possible.map(counts => counts[cut..].sum() * cut - counts[..cut].sum() * (counts.size - cut))
+  warning = if changes.any(change => change <= 0) and changes.any(change => change >= 0) {
+    ", not sure"
+  } else if possible.any(counts => best_cut_by_hand(counts) != cut) {
+    ", night not sure"
+  } else {
+    ""
+  }
+
+  // Stretching or lifting all of the counts moves no cut.
+  for (factor, lift) in [(1, 0), (Int.max_value() / 20, 0), (1, Int.max_value() - 20)] {
+    scaled = figures.map(night => Estimate {
+      seen: night.seen * factor + lift,
+      hidden: night.hidden * factor,
+    })
+
+    expect step_line(scaled).ends_with(" and 2020-01-01{warning}\n")
+  }
+}
+
+test "a step's night is not sure just when some possible counts choose another cut" (
+  drawn: DrawnNights,
+) {
+  set_time_limit(120s)
+  expect_right_warning(drawn.map(night => Estimate { seen: night.seen % 16, hidden: night.hidden }))
+}
+
+test "the warning is right for every four nights of a few samples, where cuts often tie" {
+  set_time_limit(120s)
+  choices = List.filled_by(8, choice => Estimate { seen: choice / 2, hidden: choice % 2 })
+  for world in 0..8.pow(4) {
+    expect_right_warning(List.filled_by(4, night => choices[world / 8.pow(night) % 8]))
+  }
+}
+
+test "a rise's night is not sure if a fall elsewhere may have been larger" {
+  figures = [Estimate { hidden: 3 }, Estimate { seen: 15 }, Estimate { seen: 1 }]
+  expect step_line(figures).ends_with(", night not sure\n")
+  expect step_line(figures.reversed()).ends_with(", night not sure\n")
 }

@@ -19,6 +19,7 @@
 13. The order of the names never changes `history`'s answer, whichever of them is FUNCTION, and nor does giving one twice.
 14. With one name, `history` gives that function's own figures, as it did before there was `--also`.
 15. A command alters only a store whose lock it holds, whatever is moved or relinked meanwhile.
+16. A step with neither warning is between the same two builds as if nothing had been folded.
 
 ## Other rules that a user would notice
 - The threshold binds when a branch is folded, and not after a later merge. A branch that was folded in January may share a segment with a June in which it's heavy, and queries count January's samples as hidden.

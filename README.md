@@ -44,7 +44,11 @@ period  builds  samples  hidden  share
 largest step: 300.0 to 500.0 samples per build, between 2024-03-01 and 2026-03-01
 ```
 
-`samples` and `hidden` are per build, and `share` is the function's part of all the row's samples. The last line finds the night of a change, whatever `--by` is. It cuts the range's builds in two where earlier builds × later builds × the square of the difference between their average counts is greatest. It ends in `, not sure` if folding could account for that change, and is `no change is seen` if every build has the same count.
+`samples` and `hidden` are per build, and `share` is the function's part of all the row's samples. The last line finds the night of a change, whatever `--by` is. It cuts the range's builds in two where earlier builds × later builds × the square of the difference between their average counts is greatest. It's `no change is seen` if every build has the same count. It goes by the counts that are seen, so it may end in a warning:
+- `, not sure` if folding could account for that change.
+- Otherwise `, night not sure` if some possible counts would choose another cut, the earliest winning ties. A build's possible counts run from its count to that plus what's hidden.
+
+A step with neither warning is between the same two builds as if nothing had been folded.
 
 To follow a function through a rename, give each of its other names with `--also`:
 
@@ -159,7 +163,7 @@ A manifest that was copied during a change is the one from before or after it, s
 - After any number of merges and folds, a function's true count is within its figures, taking an earlier version's folds on trust. Unless an earlier version folded the build, what's hidden for one name is below the build's threshold.
 - Each row that `compare` works out for a function has the sum of its builds' figures. What `history` and `callers` find for one name in each build are those same figures. How those two commands add them up is only tested.
 - For several names, the samples that really had any of them are within what `history` finds in each build, after any number of merges and folds. The order of the names, and repeating one, don't change what it finds.
-- `history`'s largest step is the best cut by the formula under "Try it", and the earliest of any that tie. There's no step just when every build has the same count. This goes by the counts that are seen, and not the true ones, so folding can move the step to a night when nothing changed, even if the line doesn't end in `not sure`.
+- `history`'s largest step is the best cut by the formula under "Try it", and the earliest of any that tie. There's no step just when every build has the same count. This goes by the counts that are seen.
 - A range's numbers of builds, samples and folded samples are those of the builds that were read.
 - If a rise or a fall is marked `sure`, the true counts go the same way, whatever the hidden samples were. Its true size may differ.
 - The date up to which `compact` counts ages is never after the newest build, or after the date that it's given as today.

@@ -16,6 +16,13 @@ pub fn Estimate.plus(self, other: Estimate) -> Estimate {
   Estimate { seen: @seen + other.seen, hidden: @hidden + other.hidden }
 }
 
+pub fn Estimate.minus(self, part: Estimate) -> Estimate {
+  Estimate { seen: @seen - part.seen, hidden: @hidden - part.hidden }
+}
+
+// The fewest and the most that the true count can be.
+pub fn Estimate.ends(self) -> [i128; 2] { [@seen, @seen + @hidden] }
+
 // The estimate is just what these builds' own bounds add up to.
 pub spec fn Estimate.answers(self, query: Query, builds: [Stored]) -> Bool {
   @seen == builds.sum(stored => stored.seen(query))

@@ -138,7 +138,12 @@ pub fn largest_step(found: Step?) -> Text {
   before = seen_per_build(step.before, step.builds.before)
   after = seen_per_build(step.after, step.builds.after)
   nights = "between {step.last_before} and {step.first_after}"
-  doubt = if step.builds.is_certain(step.before, step.after) { "" } else { ", not sure" }
+  doubt = match step.doubt {
+    none => ""
+    some(:change) => ", not sure"
+    some(:night) => ", night not sure"
+  }
+
   "largest step: {before} to {after} samples per build, {nights}{doubt}\n"
 }
 

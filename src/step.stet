@@ -5,6 +5,9 @@ import ./comparison { BuildCounts }
 import ./history { Night, added_up }
 import ./profile { Estimate }
 
+// What folding may have got wrong: that there's a change at all, or just which night it was on.
+pub type Doubt = change | night
+
 // A cut of the nights into two parts. The estimates are sums over each part's builds.
 pub data Step {
   builds: BuildCounts,
@@ -12,17 +15,30 @@ pub data Step {
   after: Estimate,
   last_before: Date,
   first_after: Date,
+  doubt: Doubt?,
 }
 
 // The nights are oldest first. Returns none if they all have the same count.
 pub fn largest(nights: [Night]) -> Step? {
   cut = try best_cut(nights.map(night => night.figures.seen))
+  builds = BuildCounts { before: cut, after: nights.size - cut }
+  before = added_up(nights[..cut])
+  after = added_up(nights[cut..])
+  doubt: Doubt? = if not builds.is_certain(before, after) {
+    :change
+  } else if has_rival(nights, cut) {
+    :night
+  } else {
+    none
+  }
+
   Step {
-    builds: BuildCounts { before: cut, after: nights.size - cut },
-    before: added_up(nights[..cut]),
-    after: added_up(nights[cut..]),
+    builds,
+    before,
+    after,
     last_before: nights[cut - 1].date,
     first_after: nights[cut].date,
+    doubt,
   }
 }
 
@@ -119,4 +135,42 @@ fn best_cut(counts: [i128]) -> Size? {
   }
 
   best
+}
+
+// Whether some possible counts would choose another cut. This one's change has to be certain.
+fn has_rival(nights: [Night], cut: Size) -> Bool {
+  total = added_up(nights)
+  to_cut = added_up(nights[..cut])
+  var to_other = Estimate {}
+  for other in 1..nights.size {
+    to_other = to_other.plus(nights[other - 1].figures)
+    if other == cut { continue }
+
+    (to_first, to_second) = if other < cut { (to_other, to_cut) } else { (to_cut, to_other) }
+    contest = Contest { size: nights.size, cut, other }
+    if contest.could_be_lost(to_first, to_second.minus(to_first), total.minus(to_second)) {
+      return true
+    }
+  }
+
+  false
+}
+
+// The chosen cut and another one. They divide `size` nights into three runs, and which of them wins
+// depends only on each run's sum.
+data Contest { size: Size, cut: Size, other: Size }
+  where 0 < cut < size and 0 < other < size and cut != other
+
+// As long as the chosen cut's change goes one way, it wins anywhere between two sums at which it
+// wins. So it's enough to try each run at its fewest and its most.
+fn Contest.could_be_lost(self, early: Estimate, middle: Estimate, late: Estimate) -> Bool {
+  early.ends().any(a => middle.ends().any(b => late.ends().any(c => @is_lost(a, b, c))))
+}
+
+fn Contest.is_lost(self, early: i128, middle: i128, late: i128) -> Bool {
+  first = min(@cut, @other)
+  second = max(@cut, @other)
+  earlier = score(BuildCounts { before: first, after: @size - first }, early, middle + late)
+  later = score(BuildCounts { before: second, after: @size - second }, early + middle, late)
+  later.beats(earlier) == (@cut == first)
 }

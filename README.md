@@ -164,6 +164,7 @@ A manifest that was copied during a change is the one from before or after it, s
 - Each row that `compare` works out for a function has the sum of its builds' figures. What `history` and `callers` find for one name in each build are those same figures. How those two commands add them up is only tested.
 - For several names, the samples that really had any of them are within what `history` finds in each build, after any number of merges and folds. The order of the names, and repeating one, don't change what it finds.
 - `history`'s largest step is the best cut by the formula under "Try it", and the earliest of any that tie. There's no step just when every build has the same count. This goes by the counts that are seen.
+- If a step has neither warning, all possible counts choose the same two builds. If it's `night not sure`, some possible counts don't. That the step is given each build's figures, in order, is only tested.
 - A range's numbers of builds, samples and folded samples are those of the builds that were read.
 - If a rise or a fall is marked `sure`, the true counts go the same way, whatever the hidden samples were. Its true size may differ.
 - The date up to which `compact` counts ages is never after the newest build, or after the date that it's given as today.
@@ -178,7 +179,7 @@ It's also proved that the program writes files only in `init` or in the one func
 - What joins the proved parts: that segments read back as they were written, including from the first version's files, and that each command passes on the right builds, names and threshold. Random histories of adds, merges, compacts and folds, including folds that keep no figures as earlier versions' did, are compared with the profiles as they were given, at sizes where each of `compact`'s thresholds folds something.
 - That the range for several names is the narrowest that the stacks and those names' figures allow. Small folded builds are compared with every way in which their samples could have had the names.
 - Splitting a line into its names and count, choosing segments by age, that `compact` merges and folds all that's due, that it merges before it folds, and that `compact` is given today's date.
-- Which rows are listed and in what order, `history`'s periods, the dates and averages of its step, and all printing, including the division by builds, the rounding, and the lines that say how many folded samples could hide something.
+- Which rows are listed and in what order, `history`'s periods, the averages of its step, and all printing, including the division by builds, the rounding, and the lines that say how many folded samples could hide something.
 - That a change is all or nothing, under simulated kills, power cuts and failing disks, and with two commands at once.
 - That a command finishes on one store, and leaves the other alone, whenever another takes its place.
 - That an older manifest is reported and costs no build, and that a run that's cut off never looks like one. Random histories put back every earlier manifest.

@@ -5,6 +5,8 @@ import ./comparison { BuildCounts }
 import ./history { Night, added_up }
 import ./profile { Estimate }
 
+part proofs/rivals
+
 // What folding may have got wrong: that there's a change at all, or just which night it was on.
 pub type Doubt = change | night
 
@@ -18,8 +20,42 @@ pub data Step {
   doubt: Doubt?,
 }
 
+spec fn are_possible(counts: [i128], nights: [Night]) -> Bool {
+  counts.size == nights.size
+    and every index, night in nights { night.figures.allows(counts[index]) }
+}
+
+spec fn is_always_best(nights: [Night], cut: Int) -> Bool {
+  every counts: List<i128> {
+    if are_possible(counts, nights) { is_best_cut(counts, cut) }
+  }
+}
+
+// Each night's figures are a range of counts, as those of any build are.
+spec fn are_proper(nights: [Night]) -> Bool {
+  every night in nights {
+    night.figures.hidden >= 0 and night.figures.seen + night.figures.hidden <= i128.max_value()
+  }
+}
+
 // The nights are oldest first. Returns none if they all have the same count.
 pub fn largest(nights: [Night]) -> Step? {
+  // A step that's in no doubt is where it would be whatever the folded samples were.
+  claim if result is some(step) and step.doubt is none {
+    is_always_best(nights, step.builds.before)
+  }
+
+  // Its night is never doubted without cause.
+  claim if result is some(step) and step.doubt == :night and are_proper(nights) {
+    not is_always_best(nights, step.builds.before)
+  }
+
+  claim if result is some(step) {
+    0 < step.builds.before < nights.size
+      and step.last_before == nights[step.builds.before - 1].date
+      and step.first_after == nights[step.builds.before].date
+  }
+
   cut = try best_cut(nights.map(night => night.figures.seen))
   builds = BuildCounts { before: cut, after: nights.size - cut }
   before = added_up(nights[..cut])
@@ -88,6 +124,12 @@ spec fn Score.is_for(self, counts: [i128], cut: Int) -> Bool {
     and @denominator.value() == pairs(counts, cut)
 }
 
+spec fn is_best_cut(counts: [i128], cut: Int) -> Bool {
+  0 < cut < counts.size
+    and every earlier in 1..cut { scores_higher(counts, cut, earlier) }
+    and every other in 1..counts.size { not scores_higher(counts, other, cut) }
+}
+
 proof fn higher_than_best(counts: [i128], cut: Int, best: Int, other: Int) {
   require 0 < cut < counts.size, 0 < best < counts.size, 0 < other < counts.size
   require scores_higher(counts, cut, best), not scores_higher(counts, other, best)
@@ -96,12 +138,7 @@ proof fn higher_than_best(counts: [i128], cut: Int, best: Int, other: Int) {
 
 // Returns how many counts come before the earliest cut with the highest score, if that's above 0.
 fn best_cut(counts: [i128]) -> Size? {
-  claim if result is some(cut) {
-    0 < cut < counts.size
-      and every earlier in 1..cut { scores_higher(counts, cut, earlier) }
-      and every other in 1..counts.size { not scores_higher(counts, other, cut) }
-  }
-
+  claim if result is some(cut) { is_best_cut(counts, cut) }
   claim (result is none) == every cut in 1..counts.size { gap(counts, cut) == 0 }
 
   total = counts.sum()
@@ -139,17 +176,43 @@ fn best_cut(counts: [i128]) -> Size? {
 
 // Whether some possible counts would choose another cut. This one's change has to be certain.
 fn has_rival(nights: [Night], cut: Size) -> Bool {
+  require 0 < cut < nights.size
+  proved require is_one_way(nights, cut)
+  claim result or is_always_best(nights, cut)
+  claim if result and are_proper(nights) { not is_always_best(nights, cut) }
+
   total = added_up(nights)
   to_cut = added_up(nights[..cut])
   var to_other = Estimate {}
   for other in 1..nights.size {
+    invariant spans(to_other, nights, 0, other - 1)
+    invariant every counts: List<i128> {
+      if are_possible(counts, nights) {
+        every done in 1..other { prevails(counts, cut, done) }
+      }
+    }
+
     to_other = to_other.plus(nights[other - 1].figures)
     if other == cut { continue }
 
-    (to_first, to_second) = if other < cut { (to_other, to_cut) } else { (to_cut, to_other) }
+    (early, to_second) = if other < cut { (to_other, to_cut) } else { (to_cut, to_other) }
     contest = Contest { size: nights.size, cut, other }
-    if contest.could_be_lost(to_first, to_second.minus(to_first), total.minus(to_second)) {
+    middle = to_second.minus(early)
+    late = total.minus(to_second)
+    if contest.could_be_lost(early, middle, late) {
+      prove if are_proper(nights) and is_always_best(nights, cut) {
+        contest.is_won_at_ends(early, middle, late)
+      } by {
+        ends_are_possible(contest, nights, early, middle, late)
+      }
+
       return true
+    }
+
+    prove every counts: List<i128> {
+      if are_possible(counts, nights) { prevails(counts, cut, other) }
+    } by {
+      prevails_at_any_counts(contest, nights, counts, early, middle, late)
     }
   }
 
@@ -164,10 +227,22 @@ data Contest { size: Size, cut: Size, other: Size }
 // As long as the chosen cut's change goes one way, it wins anywhere between two sums at which it
 // wins. So it's enough to try each run at its fewest and its most.
 fn Contest.could_be_lost(self, early: Estimate, middle: Estimate, late: Estimate) -> Bool {
-  early.ends().any(a => middle.ends().any(b => late.ends().any(c => @is_lost(a, b, c))))
+  claim result == not @is_won_at_ends(early, middle, late)
+
+  for a in early.ends() {
+    for b in middle.ends() {
+      for c in late.ends() {
+        if @is_lost(a, b, c) { return true }
+      }
+    }
+  }
+
+  false
 }
 
 fn Contest.is_lost(self, early: i128, middle: i128, late: i128) -> Bool {
+  claim result == not @is_won(early, middle, late)
+
   first = min(@cut, @other)
   second = max(@cut, @other)
   earlier = score(BuildCounts { before: first, after: @size - first }, early, middle + late)

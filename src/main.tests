@@ -59,6 +59,17 @@ test "a refused build changes nothing" with scenarios {
   })
 }
 
+const cut_short = "the last line has no newline, so the profile may be cut short"
+
+test "a profile that's cut short is refused, so the whole one can be added" with scenarios {
+  with_empty_store(() => {
+    expect run_command("db add 2020-01-01", input: "main;rest 100000\nmain;lint 9")
+      == failure(1, cut_short)
+    write_file("whole", "main;rest 100000\r\nmain;lint 90\r\n")
+    expect output("add 2020-01-01 whole") == "added 2020-01-01: 100,090 samples\n"
+  })
+}
+
 test "a function can't have the name that callers gives to no caller" with scenarios {
   with_empty_store(() => {
     expect run_command("db add 2016-03-01", input: "f 2\n[no caller];f 3\n") == failure(

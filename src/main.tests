@@ -70,6 +70,48 @@ test "a profile that's cut short is refused, so the whole one can be added" with
   })
 }
 
+test "wherever a profile is cut, it's refused or its whole lines are stored" with scenarios {
+  source = each("", "-", "cut")
+  start = each("", "\u{feff}")
+  ending = each("\n", "\r\n")
+  profile = start + "a;b 696\n \nc 0\nc;d(é, 8) 12\n".replace("\n", ending)
+  with_empty_store(() => {
+    for size in 1..=profile.size {
+      cut = profile.bytes[..size]
+      write_file("cut", cut)
+      before = files_in("db")
+      result = run_command("db add {2000 + size}-01-01 {source}", input: cut)
+      if cut.ends_with("\n") {
+        whole_lines = if size == profile.size { "a;b 696\nc;d(é, 8) 12\n" } else { "a;b 696\n" }
+        expect result.exit_code == 0 and output("show {2000 + size}-01-01") == whole_lines
+      } else {
+        expect result.exit_code == 1 and files_in("db") == before
+      }
+    }
+  })
+}
+
+test "a missing newline is reported unless a line is bad anyway" with scenarios {
+  (input, message) = each(
+    ("a 1\r", cut_short),
+    ("a 1\n ", cut_short),
+    ("a 0", cut_short),
+    ("\u{feff}", cut_short),
+    ("a 1\nb", "line 2: expected a stack, a space and a sample count, as in `main;parse 12`"),
+    (";a 1\nb 1", "line 1: a function's name is empty"),
+    ("", "the profile has no samples"),
+    ("\u{feff}\r\n", "the profile has no samples"),
+  )
+
+  with_empty_store(() => {
+    expect run_command("db add 2020-01-01", input: input) == failure(1, message)
+
+    write_file("db/segment-000001", "a later night")
+    expect run_command("db add 2020-01-01", input: input)
+      == failure(3, "db/manifest is older than segment-000001")
+  })
+}
+
 test "a function can't have the name that callers gives to no caller" with scenarios {
   with_empty_store(() => {
     expect run_command("db add 2016-03-01", input: "f 2\n[no caller];f 3\n") == failure(

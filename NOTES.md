@@ -20,6 +20,7 @@
 14. With one name, `history` gives that function's own figures, as it did before there was `--also`.
 15. A command alters only a store whose lock it holds, whatever is moved or relinked meanwhile.
 16. A step with neither warning is between the same two builds as if nothing had been folded.
+17. A profile that ends in the middle of a line is never stored.
 
 ## Other rules that a user would notice
 - The threshold binds when a branch is folded, and not after a later merge. A branch that was folded in January may share a segment with a June in which it's heavy, and queries count January's samples as hidden.
@@ -27,7 +28,7 @@
 - Ranges are compared by samples per build, and not by shares.
 - A date has one build, and a second is refused.
 - A new build is sealed at once, as a segment of its own.
-- For now, a build can't be taken back, even if its date was mistyped or its pipe was cut short.
+- For now, a build can't be taken back, even if its date was mistyped or its pipe was cut just after a newline.
 - A profile with no samples is refused. Blank lines and lines with a count of 0 are ignored, and spaces around a name are dropped.
 - A build's samples have to add up to at most 2^63 - 1. Sums over builds may be larger.
 - `[folded]` can't be a function's name, so what `show` prints for a folded build can't be added as if it were exact.

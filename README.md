@@ -6,6 +6,8 @@ Keeps years of nightly compiler profiles in one folder. Builds share their call 
 
 A profile is in the "collapsed stacks" form that flame graph tools use: a line for each stack, with its sample count. A semicolon always separates frames, so `[u8; 4]::hash` is read as `[u8` calling `4]::hash`. `[folded]` and `[no caller]` are refused as names.
 
+The last line has to end in a newline too. If it doesn't, the profile may be cut short, so `add` refuses it. A cut just after a newline can't be seen, so check that your tool succeeded before you add its profile. If the tool omits the last newline, add one, as in `{ cat profile; echo; } | ./profiles db add 2026-03-14`. That hides any cut.
+
 ```sh
 stet build -o tmp/profiles && cd tmp
 ./profiles db init
@@ -180,6 +182,7 @@ It's also proved that the program writes files only in `init` or in the one func
 - That the range for several names is the narrowest that the stacks and those names' figures allow. Small folded builds are compared with every way in which their samples could have had the names.
 - Splitting a line into its names and count, choosing segments by age, that `compact` merges and folds all that's due, that it merges before it folds, and that `compact` is given today's date.
 - Which rows are listed and in what order, `history`'s periods, the averages of its step, and all printing, including the division by builds, the rounding, and the lines that say how many folded samples could hide something.
+- That a profile that ends in the middle of a line is refused, wherever it was cut.
 - That a change is all or nothing, under simulated kills, power cuts and failing disks, and with two commands at once.
 - That a command finishes on one store, and leaves the other alone, whenever another takes its place.
 - That an older manifest is reported and costs no build, and that a run that's cut off never looks like one. Random histories put back every earlier manifest.

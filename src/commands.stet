@@ -1,5 +1,7 @@
 // What each command does. Those that have something to say return it as text.
 import io
+import streams
+import system
 import time { Date }
 import ./aliases { Aliases }
 import ./collapsed
@@ -18,6 +20,11 @@ import ./store { Store }
 // A request that doesn't suit what's in the store.
 pub type Refusal = duplicate(Date) | no_builds(Range) | splits_segment(Range)
 
+// The input ends in the middle of a line.
+pub data CutShort {}
+
+const byte_order_mark = "\u{feff}"
+
 pub fn add(folder: Path, date: Date, input: Path?) -> Text {
   // The input may come slowly from a pipe, so it's read before the store is locked.
   segment = read_build(date, input) catch bad_input {
@@ -35,8 +42,18 @@ pub fn add(folder: Path, date: Date, input: Path?) -> Text {
 }
 
 fn read_build(date: Date, input: Path?) -> Segment {
+  var reader = io.reader_or_stdin(input), lines = streams.LineReader(system.no_limit)
   var parser = collapsed.Parser()
-  io.reader_or_stdin(input).each_line(line => parser.add_line(line))
+  while lines.next(() => reader.next()) catch streams.LineTooLong(_) {
+    panic("lines have no limit")
+  } {
+    line = lines.line()
+    parser.add_line(
+      if lines.number == 1 { line.strip_prefix(byte_order_mark) else line } else { line }
+    )
+    if not lines.line_with_ending().ends_with("\n") { fail CutShort {} }
+  }
+
   parser.finish(date)
 }
 

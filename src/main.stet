@@ -163,6 +163,9 @@ fn main() -> u8 {
     return match e {
       collapsed.BadLine(bad) => report(exit_refused, "line {bad.number}: {bad.problem.message}")
       collapsed.NoSamples(_) => report(exit_refused, "the profile has no samples")
+      commands.CutShort(_) => {
+        report(exit_refused, "the last line has no newline, so the profile may be cut short")
+      }
       commands.Refusal(refusal) => report(exit_refused, explain(refusal))
       store.NotAStore(_) => report(exit_refused, "{folder} isn't a store, which `init` makes")
       store.FolderInUse(_) => report(exit_refused, "{folder} isn't empty, and has no manifest")

@@ -39,7 +39,7 @@ fn with_two_builds(scene: fn()) {
 test "a build comes from a file or standard input, and is shown as it came" with scenarios {
   with_empty_store(() => {
     expect output("add 2015-03-02 monday") == "added 2015-03-02: 1,000 samples\n"
-    expect output("add 2015-03-03", input: "main 1") == "added 2015-03-03: 1 sample\n"
+    expect output("add 2015-03-03", input: "main 1\n") == "added 2015-03-03: 1 sample\n"
     _ = output("add 2015-03-04 -", input: tuesday)
     expect output("show 2015-03-02") == monday and output("show 2015-03-04") == tuesday
   })
@@ -124,8 +124,8 @@ test "a function can't have the name that callers gives to no caller" with scena
 
 test "add refuses every name that a report makes up, wherever it is in a line" with scenarios {
   with_empty_store(() => {
-    _ = output("add 2015-03-02", input: "a 50\na;b 48\na;b;c 1\nc 1")
-    _ = output("add 2015-03-03", input: "b;a 7")
+    _ = output("add 2015-03-02", input: "a 50\na;b 48\na;b;c 1\nc 1\n")
+    _ = output("add 2015-03-03", input: "b;a 7\n")
     _ = output("fold .. --below 5%")
 
     var stacks = output("show 2015-03-02").lines().map(line => Text(line.cut(' ').0))
@@ -181,7 +181,7 @@ test "a reader that goes away ends the tool with 141" with scenarios {
 
 test "builds and segments are listed in order of their dates" with scenarios {
   with_two_builds(() => {
-    _ = output("add 2014-12-31", input: "main 7")
+    _ = output("add 2014-12-31", input: "main 7\n")
     expect output("builds 2014..2015-03-02") == """
       build       samples  folded  threshold
       2014-12-31        7       0          -
@@ -414,9 +414,9 @@ test "a fold spares a branch that reaches the threshold in any build" with scena
 
 test "a branch isn't folded where an earlier fold hides how heavy it was" with scenarios {
   with_empty_store(() => {
-    _ = output("add 2015-03-02", input: "a 900\nb 100")
+    _ = output("add 2015-03-02", input: "a 900\nb 100\n")
     _ = output("fold 2015-03-02 --below 20%")
-    _ = output("add 2015-03-03", input: "a 999\nb 1")
+    _ = output("add 2015-03-03", input: "a 999\nb 1\n")
     _ = output("merge 2015")
 
     // b had 10% on the first night, though it now seems to have had nothing.
@@ -522,7 +522,7 @@ test "a store that already has a function named [no caller] still works" with sc
 
 // Each build has one branch with 0.005% of its samples, and one with 0.05%.
 fn add_nights(dates: [Str]) {
-  for date in dates { _ = output("add {date}", input: "a 99945\nb 50\nc 5") }
+  for date in dates { _ = output("add {date}", input: "a 99945\nb 50\nc 5\n") }
 }
 
 test "compact merges and folds more as the data gets older" with scenarios {
@@ -560,10 +560,10 @@ test "compact merges and folds more as the data gets older" with scenarios {
 test "a compact that has fallen behind spares a branch that's heavy in another month"
     with scenarios {
   with_empty_store(() => {
-    _ = output("add 2014-01-31", input: "a 200000\nc 201")
-    _ = output("add 2014-02-01", input: "a 200000\nc 1")
-    _ = output("add 2014-03-01", input: "a 200000\nc 100")
-    _ = output("add 2016-01-01", input: "a 1")
+    _ = output("add 2014-01-31", input: "a 200000\nc 201\n")
+    _ = output("add 2014-02-01", input: "a 200000\nc 1\n")
+    _ = output("add 2014-03-01", input: "a 200000\nc 100\n")
+    _ = output("add 2016-01-01", input: "a 1\n")
     _ = output("compact")
     expect output("show 2014-01-31") == "a 200000\nc 201\n"
     expect output("show 2014-02-01") == "a 200000\nc 1\n"
@@ -573,10 +573,10 @@ test "a compact that has fallen behind spares a branch that's heavy in another m
 
 test "a build that comes late keeps the branches that are heavy in its year" with scenarios {
   with_empty_store(() => {
-    _ = output("add 2014-01-31", input: "a 200000\nc 5000")
-    _ = output("add 2016-06-01", input: "a 1")
+    _ = output("add 2014-01-31", input: "a 200000\nc 5000\n")
+    _ = output("add 2016-06-01", input: "a 1\n")
     _ = output("compact")
-    _ = output("add 2014-03-01", input: "a 200000\nc 10")
+    _ = output("add 2014-03-01", input: "a 200000\nc 10\n")
     _ = output("compact")
     expect output("show 2014-03-01") == "a 200000\nc 10\n"
   })
@@ -824,7 +824,7 @@ test "a leftover that can't be removed is reported, and doesn't cost a night's b
 
 test "callers mentions even a single folded sample" with scenarios {
   with_empty_store(() => {
-    _ = output("add 2015-03-02", input: "a 99\nb 1")
+    _ = output("add 2015-03-02", input: "a 99\nb 1\n")
     _ = output("fold .. --below 2%")
     expect output("callers b").ends_with("\n1 folded sample could hide more calls\n")
   })
@@ -832,8 +832,8 @@ test "callers mentions even a single folded sample" with scenarios {
 
 test "callers are listed by weight, and a recursive stack counts once" with scenarios {
   with_empty_store(() => {
-    _ = output("add 2015-03-02", input: "main;check;walk;walk;walk 30\nmain;lint;walk 2\nmain 58")
-    _ = output("add 2015-03-03", input: "main;emit;walk 8\nwalk 2")
+    _ = output("add 2015-03-02", input: "main;check;walk;walk;walk 30\nmain;lint;walk 2\nmain 58\n")
+    _ = output("add 2015-03-03", input: "main;emit;walk 8\nwalk 2\n")
     expect output("callers walk") == """
       seen in 42 of 100 samples, over 2 builds
       samples  share  caller
@@ -862,7 +862,7 @@ test "callers are listed by weight, and a recursive stack counts once" with scen
 
 test "ranges of different lengths are compared by samples per build" with scenarios {
   with_two_builds(() => {
-    _ = output("add 2015-04-01", input: "main;check 400\nmain;emit 50\nmain;parse 600")
+    _ = output("add 2015-04-01", input: "main;check 400\nmain;emit 50\nmain;parse 600\n")
     expect output("compare 2015-03 2015-04 --top 4") == """
       before: 2 builds, 2,000 samples, 0 folded
       after:  1 build, 1,050 samples, 0 folded
@@ -937,8 +937,8 @@ test "a build that's in both ranges has its folded samples counted once" with sc
 
 test "a comparison that sees no change still says what could hide one" with scenarios {
   with_empty_store(() => {
-    _ = output("add 2015-03-02", input: "a 99\nb 1")
-    _ = output("add 2015-03-03", input: "a 99\nc 1")
+    _ = output("add 2015-03-02", input: "a 99\nb 1\n")
+    _ = output("add 2015-03-03", input: "a 99\nc 1\n")
     _ = output("fold .. --below 2%")
     expect output("compare 2015-03-02 2015-03-03")
       .ends_with("\n2 folded samples could hide a difference\n\nno change is seen\n")
@@ -948,11 +948,11 @@ test "a comparison that sees no change still says what could hide one" with scen
 test "what's hidden is shared among its own range's builds, and rounded up" with scenarios {
   with_empty_store(() => {
     for day in 1..=3 {
-      _ = output("add 2015-03-0{day}", input: if day == 1 { "a 1\nb 99" } else { "a 150" })
+      _ = output("add 2015-03-0{day}", input: if day == 1 { "a 1\nb 99\n" } else { "a 150\n" })
     }
 
     for day in 1..=7 {
-      _ = output("add 2015-04-0{day}", input: if day == 1 { "a 1\nb 99" } else { "a 280" })
+      _ = output("add 2015-04-0{day}", input: if day == 1 { "a 1\nb 99\n" } else { "a 280\n" })
     }
 
     _ = output("fold .. --below 2%")
@@ -970,10 +970,10 @@ test "what's hidden is shared among its own range's builds, and rounded up" with
 test "sums over many builds can exceed 63 bits" with scenarios {
   with_empty_store(() => {
     for day in 1..=3 {
-      _ = output("add 2015-03-0{day}", input: "a;b 9223372036854775807")
+      _ = output("add 2015-03-0{day}", input: "a;b 9223372036854775807\n")
     }
 
-    _ = output("add 2015-03-04", input: "a 1")
+    _ = output("add 2015-03-04", input: "a 1\n")
     _ = output("merge ..")
     _ = output("fold .. --below 100%")
     expect output("callers b").contains("27,670,116,110,564,327,421  100.0%  a\n")
@@ -990,9 +990,9 @@ test "sums over many builds can exceed 63 bits" with scenarios {
 
 test "a stack that wasn't folded is exact, and one that was is below the threshold" with scenarios {
   with_empty_store(() => {
-    _ = output("add 2015-03-02", input: "main;check 76\nmain;a 8\nmain;b 8\nmain;lint;style 8")
+    _ = output("add 2015-03-02", input: "main;check 76\nmain;a 8\nmain;b 8\nmain;lint;style 8\n")
     _ = output("fold 2015-03-02 --below 10%")
-    _ = output("add 2015-03-03", input: "main;check 77\nmain;a 8\nmain;lint;style 10\nexit 2")
+    _ = output("add 2015-03-03", input: "main;check 77\nmain;a 8\nmain;lint;style 10\nexit 2\n")
     expect output("compare 2015-03-02 2015-03-03 --by stack").ends_with("""
       before  hidden  after  hidden  change  sure  stack
          0.0     9.0   10.0     0.0   +10.0  yes   main;lint;style
@@ -1006,11 +1006,11 @@ test "a stack that wasn't folded is exact, and one that was is below the thresho
 
 test "history has a row for each period with builds in the range, oldest first" with scenarios {
   with_empty_store(() => {
-    _ = output("add 2014-12-31", input: "main;walk;walk 1000\nmain 15000")
-    _ = output("add 2015-03-01", input: "main;walk 1\nmain 399")
-    _ = output("add 2015-04-01", input: "main 400")
+    _ = output("add 2014-12-31", input: "main;walk;walk 1000\nmain 15000\n")
+    _ = output("add 2015-03-01", input: "main;walk 1\nmain 399\n")
+    _ = output("add 2015-04-01", input: "main 400\n")
     _ = output("merge ..")
-    _ = output("add 2015-03-31", input: "walk 1\nmain;walk;emit 2\nmain 397")
+    _ = output("add 2015-03-31", input: "walk 1\nmain;walk;emit 2\nmain 397\n")
     expect output("history walk").starts_with("""
       period      builds  samples  hidden  share
       2014-12-31       1  1,000.0     0.0   6.2%
@@ -1036,7 +1036,7 @@ test "history has a row for each period with builds in the range, oldest first" 
 test "history rounds up what may hide a function that's never seen" with scenarios {
   with_empty_store(() => {
     for day in 1..=3 {
-      _ = output("add 0987-03-0{day}", input: "a 100\nb {Int(day == 1)}")
+      _ = output("add 0987-03-0{day}", input: "a 100\nb {Int(day == 1)}\n")
     }
 
     _ = output("fold .. --below 2%")
@@ -1050,12 +1050,12 @@ test "the largest step is between two nights, whatever the rows are" with scenar
   by = each("day", "month", "year")
   with_empty_store(() => {
     for (date, samples) in [("03-01", 2000), ("03-02", 2001), ("04-01", 7), ("05-01", 7)] {
-      _ = output("add 2015-{date}", input: "a 1\nwalk {samples}")
+      _ = output("add 2015-{date}", input: "a 1\nwalk {samples}\n")
     }
 
     // This one comes late, and is in the middle of the others' segment.
     _ = output("merge ..")
-    _ = output("add 2015-03-20", input: "walk 8")
+    _ = output("add 2015-03-20", input: "walk 8\n")
 
     expect output("history walk --by {by}").ends_with(
       "%\nlargest step: 2,000.5 to 7.3 samples per build, between 2015-03-02 and 2015-03-20\n"
@@ -1071,7 +1071,7 @@ test "a step that folding could account for is not sure" with scenarios {
   with_empty_store(() => {
     _ = output("add 2015-03-02 monday")
     _ = output("fold .. --below 1%")
-    _ = output("add 2015-03-03", input: "lint {samples}")
+    _ = output("add 2015-03-03", input: "lint {samples}\n")
     expect output("history lint")
       .ends_with("0.0 to {samples}.0 samples per build, between 2015-03-02 and 2015-03-03{ending}")
   })
@@ -1113,7 +1113,7 @@ fn with_scattered_calls(scene: fn()) {
       ("2014-03-02", "parse 4990,check 4995,parse;intern 3,check;intern 4,lint 8"),
       ("2016-03-01", "parse 4980,check 6964,parse;intern 20,check;intern 30,lint 6"),
     ] {
-      _ = output("add {date}", input: "main;" + stacks.replace(",", "\nmain;"))
+      _ = output("add {date}", input: "main;" + stacks.replace(",", "\nmain;") + "\n")
     }
 
     expect output("compact") == """
@@ -1218,7 +1218,7 @@ fn with_renames(scene: fn()) {
       ),
       ("2026-02-01", "typeck;infer::unify 700,typeck;unify_types_fast 50,parse 500", "1,250"),
     ] {
-      expect output("add {date}", input: "main;" + stacks.replace(",", "\nmain;"))
+      expect output("add {date}", input: "main;" + stacks.replace(",", "\nmain;") + "\n")
         == "added {date}: {total} samples\n"
     }
 
@@ -1290,9 +1290,9 @@ test "--also needs a name, and only history takes it" with scenarios {
 
 test "a step isn't sure if folded names may have been in different samples" with scenarios {
   with_empty_store(() => {
-    _ = output("add 2015-03-02", input: "a 35\nb 35\na;f 6\nb;f 6\nc;g 6\nd;g 6\ne 6")
+    _ = output("add 2015-03-02", input: "a 35\nb 35\na;f 6\nb;f 6\nc;g 6\nd;g 6\ne 6\n")
     _ = output("fold .. --below 10%")
-    _ = output("add 2015-03-03", input: "a 76\ng 24")
+    _ = output("add 2015-03-03", input: "a 76\ng 24\n")
     expect output("history f --also g") == """
       period      builds  samples  hidden  share
       2015-03-02       1     12.0    12.0  12.0%

@@ -32,6 +32,14 @@ expect_text err 'no such file or folder'
 expect_exit 2 sh -c '"$PROGRAM" db add 2015-03-03 monday > /dev/full'
 expect_exit 0 "$PROGRAM" db show 2015-03-03
 
+# A profile with no last newline is refused, until it's given one as README.md says.
+printf 'main;parse 6' > profile
+expect_exit 1 "$PROGRAM" db add 2015-03-04 profile
+expect_exit 1 "$PROGRAM" db add 2015-03-04 < profile
+cat profile | expect_exit 1 "$PROGRAM" db add 2015-03-04
+expect_text err 'the last line has no newline'
+{ cat profile; echo; } | expect_exit 0 "$PROGRAM" db add 2015-03-04
+
 # A change keeps the manifest's permissions.
 chmod 640 db/manifest
 expect_exit 0 "$PROGRAM" db merge 2015

@@ -58,3 +58,17 @@ at_once = seconds("many", "merge ..")
 assert segment_bytes() == expected
 print(f"one merge took {at_once:.2f} s, and merging by months first took {by_months:.2f} s")
 assert at_once <= by_months
+
+# A command that goes through all of the nights' names for each night takes 256 times as long over
+# 16 times as many. A fold is left out, since it has to write each kept function in every build.
+make_store("few", NIGHTS[: len(NIGHTS) // 16])
+for change in None, "fold .. --below 0.1%", "merge ..":
+    for store in ["few", "many"] if change else []:
+        run(store, *change.split())
+    for command in (
+        "merge ..", "verify", "callers f0", "history f0 --also f2",
+        "compare 2020-01-01 ..", "compare 2020-01-01 .. --by stack",
+    ):
+        growth = seconds("many", command) / seconds("few", command)
+        print(f"after {change or 'add'}, {command} took {growth:.0f} times as long")
+        assert growth < 80

@@ -1,7 +1,7 @@
 // A segment: some builds, and the tree that their counts refer to.
 import time { Date }
 import ./build { Build, has_same_figures, reads_same }
-import ./tree { NameId, NodeId, Tree, union }
+import ./tree { NameId, NodeId, Tree, name_ids, union }
 
 // The builds are in order of their dates.
 pub data Segment { tree: Tree, builds: List<Build> }
@@ -43,6 +43,7 @@ pub fn merge(segments: [Segment]) -> Segment {
   var trees = List<read Tree>()
   for segment in segments { trees.push(segment.tree) }
   (tree, new_ids) = union(trees)
+  names = tree.name_index()
 
   var builds = List<Build>()
   for index, segment in segments {
@@ -53,7 +54,7 @@ pub fn merge(segments: [Segment]) -> Segment {
       total_on(date, builds) == segments[..index].sum(done => total_on(date, done.builds))
     }
 
-    builds.append(renumbered(segment.builds, new_ids[index], tree.name_ids(segment.tree.names)))
+    builds.append(renumbered(segment.builds, new_ids[index], name_ids(names, segment.tree.names)))
   }
 
   builds.sort_by(build => build.date)

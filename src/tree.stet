@@ -101,18 +101,31 @@ pub fn Tree.function_count(self) -> Size {
   is_used.count(used => used)
 }
 
-// Returns the ids of these names, which the tree has to have.
-pub fn Tree.name_ids(self, names: [Text]) -> List<NameId> {
-  claim @has_names(names, result)
+pub spec fn Tree.is_indexed_by(self, index: Map<Str, NameId>) -> Bool {
+  every name, id in index { id < @names.size and @names[id] == name }
+}
+
+// This goes through all of the tree's names, so make it once for any number of lookups.
+pub fn Tree.name_index(self) -> Map<Str, NameId> {
+  claim @is_indexed_by(result)
 
   var ids = Map<Str, NameId>()
   for id, name in @names {
-    invariant every known, at in ids { at < @names.size and @names[at] == known }
+    invariant @is_indexed_by(ids)
 
     ids[name] = id
   }
 
-  names.map(name => ids[name])
+  ids
+}
+
+// Returns the ids of these names, which the index has to have.
+pub fn name_ids(index: Map<Str, NameId>, names: [Text]) -> List<NameId> {
+  claim every tree: Tree {
+    if tree.is_indexed_by(index) { tree.has_names(names, result) }
+  }
+
+  names.map(name => index[name])
 }
 
 // Returns the function names of a node's stack, outermost first.

@@ -118,7 +118,9 @@ pub fn Build.renumbered(self, new_ids: [NodeId], new_names: [NameId]) -> Build {
   }
 
   claim every from: Tree, to: Tree {
-    if to.has_names(from.names, new_names) { has_same_figures(to, result, from, self) }
+    if to.has_names(from.names, new_names) or @figures is none {
+      has_same_figures(to, result, from, self)
+    }
   }
 
   counts = @counts.map(count => Count { ..count, node: new_ids[count.node] })

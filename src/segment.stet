@@ -54,7 +54,10 @@ pub fn merge(segments: [Segment]) -> Segment {
       total_on(date, builds) == segments[..index].sum(done => total_on(date, done.builds))
     }
 
-    builds.append(renumbered(segment.builds, new_ids[index], name_ids(names, segment.tree.names)))
+    // Only figures refer to names, and looking them up is slow.
+    has_figures = segment.builds.any(build => build.figures is not none)
+    new_names = if has_figures { name_ids(names, segment.tree.names) } else { [] }
+    builds.append(renumbered(segment.builds, new_ids[index], new_names))
   }
 
   builds.sort_by(build => build.date)
@@ -65,7 +68,8 @@ fn renumbered(builds: [Build], new_ids: [NodeId], new_names: [NameId]) -> List<B
   claim result.size == builds.size
   claim every date: Date { total_on(date, result) == total_on(date, builds) }
   claim every from: Tree, to: Tree {
-    if from.maps_to(to, new_ids) and to.has_names(from.names, new_names) {
+    if from.maps_to(to, new_ids)
+        and (to.has_names(from.names, new_names) or builds.all(build => build.figures is none)) {
       every index, build in builds { is_same_build(to, result[index], from, build) }
     }
   }

@@ -94,11 +94,23 @@ pub fn Tree.parent(self, id: NodeId) -> NodeId { @nodes[id].parent }
 pub fn Tree.name(self, id: NodeId) -> Str { @names[@nodes[id].name] }
 
 // Counts the functions that are in some stack.
-pub fn Tree.function_count(self) -> Size {
+pub fn Tree.function_count(self) -> Size { @used_names().count(used => used) }
+
+// Says for each name whether it's in some stack.
+fn Tree.used_names(self) -> List<Bool> {
   var is_used = List.filled(@names.size, false)
   for node in @nodes[1..] { is_used[node.name] = true }
 
-  is_used.count(used => used)
+  is_used
+}
+
+fn Tree.names_without_nodes(self) -> List<Text> {
+  var names = List<Text>()
+  for id, is_used in @used_names() {
+    if not is_used { names.push(@names[id]) }
+  }
+
+  names
 }
 
 pub spec fn Tree.is_indexed_by(self, index: Map<Str, NameId>) -> Bool {
@@ -375,7 +387,7 @@ pub fn union(trees: [read Tree]) -> (Tree, List<List<NodeId>>) {
       ids.size == trees[done].nodes.size and builder.holds(trees[done], ids)
     }
 
-    builder.add_names(tree.names)
+    builder.add_names(tree.names_without_nodes())
     provisional_ids.push(builder.add_tree(tree))
   }
 

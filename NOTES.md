@@ -1,7 +1,7 @@
 # Notes
 
 ## Open questions about the spec
-- **Is a range good enough for `history --also` on a folded build?** A fold keeps each name's figures, but not how many folded samples had two of the names, and the store isn't to change. So the exact count can't always be known, and rule 4 decides: the count is the fewest samples that can have had any of the names, and `hidden` reaches to the most. That may be at or above the threshold, so rules 10 to 12 are taken to be about one name at a time.
+None.
 
 ## Rules that must always hold
 1. A build's total sample count never changes, whatever is merged or folded.
@@ -21,6 +21,8 @@
 15. A command alters only a store whose lock it holds, whatever is moved or relinked meanwhile.
 16. A step with neither warning is between the same two builds as if nothing had been folded.
 17. A profile that ends in the middle of a line is never stored.
+
+Rules 10 to 12 are about one name at a time.
 
 ## Other rules that a user would notice
 - The threshold binds when a branch is folded, and not after a later merge. A branch that was folded in January may share a segment with a June in which it's heavy, and queries count January's samples as hidden.
@@ -47,9 +49,9 @@
 - `history` has no row for a period without builds. The earliest of equal steps wins, and a range with one build has no change.
 - With `--also`, a build's count is the samples that have any of the names in their stack, once each. Rule 4 holds for that count.
 - A name that's never seen can still add to `hidden` in a folded build, since it may have been folded there.
-- Rows that tie are in order of their names. `compare` leaves out rows whose visible count per build hasn't changed.
+- Rows that tie are in order of their names, and stacks go frame by frame. `compare` leaves out rows whose visible count per build hasn't changed.
 - A damaged or missing segment stops the commands that have to read it, and no others. Nothing repairs or removes it.
-- Each change, even a refused one, first removes half-written files, and the segments that were replaced or that an unfinished change wrote. If it can't, it says so and carries on.
+- Each change, even one that's refused for what's in the store, first removes half-written files, and the segments that were replaced or that an unfinished change wrote. If it can't, it says so and carries on.
 - A replaced segment that a killed run left is kept while the segment that has its builds is missing or damaged.
 - An older manifest is reported before a missing segment, and before anything that's wrong with `add`'s input.
 - The numbers of an unfinished change's segments may be skipped.

@@ -102,7 +102,7 @@ A function's figures in a build are its count, which is the samples that have it
 
 A fold doesn't record which of the folded samples had two names. So in a folded build, `history --also` shows the fewest samples that can have had any of its names, and `hidden` reaches to the most. That can be above the threshold, even if each name is exact by itself: two names with 12 folded samples each may have had anything from 12 to 24 together. A name that a segment never saw adds to `hidden` too, as any tiny function would.
 
-A kept function takes about 6 bytes in every build of its segment, so names should stay the same from night to night. Strip any hash from them. With 300 heavy names that were all new every night, a year took 220 MB, and 1.7 GB of memory to fold.
+A kept function takes about 6 bytes in every build of its segment, so names should stay the same from night to night. Strip any hash from them. With 300 heavy names that were all new every night, a year took 220 MB, and 1.7 GB of memory to fold. With one name in twenty new every night, merging five years of 20,000 lines at once took 11 s and 5.7 GB.
 
 ## Files
 
@@ -187,4 +187,5 @@ It's also proved that the program writes files only in `init` or in the one func
 - That a command finishes on one store, and leaves the other alone, whenever another takes its place.
 - That an older manifest is reported and costs no build, and that a run that's cut off never looks like one. Random histories put back every earlier manifest.
 - The commands under "Backing up", as they're written there, with a kill, a failure or a change at each step, and with a full disk. They aren't tried with a power cut.
+- That the time of `merge` and the queries grows in step with the number of nights, even if names change nightly.
 - That damaged and missing files are reported, that a killed run's files are removed, and that very deep stacks and very wide profiles work.

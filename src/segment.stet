@@ -54,25 +54,24 @@ pub fn merge(segments: [Segment]) -> Segment {
       total_on(date, builds) == segments[..index].sum(done => total_on(date, done.builds))
     }
 
-    // Only figures refer to names, and looking them up is slow.
-    has_figures = segment.builds.any(build => build.figures is not none)
-    new_names = if has_figures { name_ids(names, segment.tree.names) } else { [] }
-    builds.append(renumbered(segment.builds, new_ids[index], new_names))
+    builds.append(renumbered(segment, new_ids[index], names))
   }
 
   builds.sort_by(build => build.date)
   Segment { tree, builds }
 }
 
-fn renumbered(builds: [Build], new_ids: [NodeId], new_names: [NameId]) -> List<Build> {
-  claim result.size == builds.size
-  claim every date: Date { total_on(date, result) == total_on(date, builds) }
-  claim every from: Tree, to: Tree {
-    if from.maps_to(to, new_ids)
-        and (to.has_names(from.names, new_names) or builds.all(build => build.figures is none)) {
-      every index, build in builds { is_same_build(to, result[index], from, build) }
+fn renumbered(segment: Segment, new_ids: [NodeId], names: Map<Str, NameId>) -> List<Build> {
+  claim result.size == segment.builds.size
+  claim every date: Date { total_on(date, result) == total_on(date, segment.builds) }
+  claim every to: Tree {
+    if segment.tree.maps_to(to, new_ids) and to.is_indexed_by(names) {
+      every index, build in segment.builds { is_same_build(to, result[index], segment.tree, build) }
     }
   }
 
-  builds.map(build => build.renumbered(new_ids, new_names))
+  // Only figures refer to names, and looking them up is slow.
+  has_figures = segment.builds.any(build => build.figures is not none)
+  new_names = if has_figures { name_ids(names, segment.tree.names) } else { [] }
+  segment.builds.map(build => build.renumbered(new_ids, new_names))
 }

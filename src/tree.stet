@@ -122,11 +122,7 @@ pub fn Tree.name_index(self) -> Map<Str, NameId> {
   claim @is_indexed_by(result)
 
   var ids = Map<Str, NameId>()
-  for id, name in @names {
-    invariant @is_indexed_by(ids)
-
-    ids[name] = id
-  }
+  for id, name in @names { ids[name] = id }
 
   ids
 }

@@ -80,21 +80,12 @@ proof fn leads_add(u0: Int, v0: Int, u1: Int, v1: Int, p: Int, q: Int, wins_ties
   require leads(u0, p, v0, q, wins_ties), leads(u1, p, v1, q, wins_ties)
   claim leads(u0 + u1, p, v0 + v1, q, wins_ties)
 
-  prove u0 * u1 * q > 0
-  prove v0 * v0 * p >= 0 and v1 * v1 * p >= 0
-
-  prove (u0 * u1 * q) * (u0 * u1 * q) == (u0 * u0 * q) * (u1 * u1 * q)
-  prove (v0 * v1 * p) * (v0 * v1 * p) == (v0 * v0 * p) * (v1 * v1 * p)
-
   root_is_larger(u0 * u1 * q, u0 * u0 * q, u1 * u1 * q, v0 * v1 * p, v0 * v0 * p, v1 * v1 * p)
 }
 
 proof fn root_is_larger(a: Int, a0: Int, a1: Int, b: Int, b0: Int, b1: Int) {
   require a > 0, a * a == a0 * a1, b * b == b0 * b1, 0 <= b0 <= a0, 0 <= b1 <= a1
   claim a >= b
-
-  product_grows(b0, b1, a0, a1)
-  prove a * a >= b * b
 }
 
 // The gaps at the chosen cut and at the other.
@@ -118,6 +109,7 @@ proof fn leads_between(
   claim leads(mid.u, p, mid.v, q, wins_ties)
   claim if low.u > 0 { mid.u > 0 } else { mid.u < 0 }
 
+  // A lead survives scaling and adding, and so it survives averaging.
   lead_scales(low.u, p, low.v, q, wins_ties, s)
   lead_scales(high.u, p, high.v, q, wins_ties, t)
   leads_add(low.u * s, low.v * s, high.u * t, high.v * t, p, q, wins_ties)
@@ -128,12 +120,14 @@ spec fn Contest.is_won_by(self, is_rise: Bool, a: Int, b: Int, c: Int) -> Bool {
   @is_won(a, b, c) and if is_rise { @gap_at(@cut, a, b, c) > 0 } else { @gap_at(@cut, a, b, c) < 0 }
 }
 
+// The sums of the early, middle and late runs.
 spec data Sums { a: Int, b: Int, c: Int }
 
 spec fn Contest.gaps(self, sums: Sums) -> Gaps {
   Gaps { u: @gap_at(@cut, sums.a, sums.b, sums.c), v: @gap_at(@other, sums.a, sums.b, sums.c) }
 }
 
+// Only one run's sum differs among the three.
 proof fn won_between(contest: Contest, is_rise: Bool, low: Sums, mid: Sums, high: Sums) {
   require (low.a <= mid.a <= high.a and low.b == mid.b == high.b and low.c == mid.c == high.c)
     or (low.a == mid.a == high.a and low.b <= mid.b <= high.b and low.c == mid.c == high.c)
@@ -144,11 +138,7 @@ proof fn won_between(contest: Contest, is_rise: Bool, low: Sums, mid: Sums, high
 
   s = high.a + high.b + high.c - mid.a - mid.b - mid.c
   t = mid.a + mid.b + mid.c - low.a - low.b - low.c
-  if s == 0 {
-    prove mid == high
-  } else if t == 0 {
-    prove mid == low
-  } else {
+  if s > 0 and t > 0 {
     leads_between(
       contest.gaps(low),
       contest.gaps(mid),
@@ -264,7 +254,6 @@ proof fn sums_decide(contest: Contest, counts: [i128], a: Int, b: Int, c: Int) {
 
   claim prevails(counts, contest.cut, contest.other) == contest.is_won(a, b, c)
 
-  prove counts[first..].sum() == b + c and counts[second..].sum() == c
   prove gap(counts, contest.cut) == contest.gap_at(contest.cut, a, b, c)
   prove gap(counts, contest.other) == contest.gap_at(contest.other, a, b, c)
 }

@@ -74,7 +74,7 @@ Each begins with `profiles STORE`. A RANGE is a day, a month or a year, or runs 
 | `history FUNCTION [RANGE] [--by day\|month\|year] [--also NAME]...` | Lists a function's samples per build in each period, by day unless you choose, and finds its largest step. Each `--also` gives another name for it. |
 | `builds [RANGE]`, `segments` | List what's stored. |
 | `compact` | Merges and folds by age. Run it after each night's `add`. |
-| `merge RANGE` | Merges the range's segments into one, holding them all in memory. |
+| `merge RANGE` | Merges the range's segments into one, holding all of their builds in memory. |
 | `fold RANGE --below PERCENT` | Folds each segment in the range. This can't be undone. |
 | `verify` | Reads the whole store, and reports the first damage that it finds. |
 
@@ -102,7 +102,7 @@ A function's figures in a build are its count, which is the samples that have it
 
 A fold doesn't record which of the folded samples had two names. So in a folded build, `history --also` shows the fewest samples that can have had any of its names, and `hidden` reaches to the most. That can be above the threshold, even if each name is exact by itself: two names with 12 folded samples each may have had anything from 12 to 24 together. A name that a segment never saw adds to `hidden` too, as any tiny function would.
 
-A kept function takes about 6 bytes in every build of its segment, so names should stay the same from night to night. Strip any hash from them. With 300 heavy names that were all new every night, a year took 220 MB, and 1.7 GB of memory to fold. With one name in twenty new every night, merging five years of 20,000 lines at once took 11 s and 5.7 GB.
+A kept function takes about 6 bytes in every build of its segment, so names should stay the same from night to night. Strip any hash from them. With 300 heavy names that were all new every night, a year took 220 MB, and 1.7 GB of memory to fold. With one name in twenty new every night, merging five years of 20,000 lines at once took about 10 s and 3.3 GB.
 
 ## Files
 

@@ -1,6 +1,8 @@
-import ./fixtures { Level, Nights, folded_by_earlier_version, sealed, sealed_nights, threshold_of }
+import ./fixtures {
+  Level, Nights, folded_by_earlier_version, merge, sealed, sealed_nights, threshold_of,
+}
 import ./folding
-import ./segment { Segment, merge }
+import ./segment { Segment }
 
 fn night(profile: Str) -> Segment { sealed("2020-01-01", profile) }
 

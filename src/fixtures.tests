@@ -3,7 +3,7 @@ import time { Date }
 import ./build { Total }
 import ./collapsed
 import ./manifest { Block, BuildEntry, Manifest, SegmentEntry }
-import ./segment { Segment }
+import ./segment { Merger, Segment }
 import ./significance { insignificant_branches }
 import ./threshold { Threshold }
 
@@ -14,6 +14,12 @@ pub fn sealed(date: Str, profile: Str) -> Segment {
   var parser = collapsed.Parser()
   for line in profile.lines() { parser.add_line(line) }
   parser.finish(date_of(date))
+}
+
+pub fn merge(segments: [Segment]) -> Segment {
+  var merger = Merger()
+  for segment in segments { merger.add(segment) }
+  merger.finish()
 }
 
 // Returns the collapsed stacks of each build.

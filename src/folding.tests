@@ -1,5 +1,4 @@
-import ./fixtures { Level, Lines, Nights, sealed, sealed_nights, shown, threshold_of }
-import ./segment { merge }
+import ./fixtures { Level, Lines, Nights, merge, sealed, sealed_nights, shown, threshold_of }
 
 test "a small branch's samples go to its parent, and its names are dropped" {
   segment = sealed("2020-01-01", "main 3\nmain;lex;peek 4\nmain;lint 5\nmain;parse 87\nexit 1")

@@ -1,7 +1,6 @@
 import ./figures { Finder }
-import ./fixtures { folded_by_earlier_version, sealed, threshold_of }
+import ./fixtures { folded_by_earlier_version, merge, sealed, threshold_of }
 import ./folding
-import ./segment { merge }
 
 fn fold(segment: Segment, below: Str) -> Segment { folding.fold(segment, threshold_of(below)) }
 

@@ -5,7 +5,7 @@ import ./commands { Refusal }
 import ./dates { Range }
 import ./folding { can_judge }
 import ./manifest { SegmentEntry }
-import ./segment
+import ./segment { Merger }
 import ./store { Store }
 import ./threshold { Threshold }
 
@@ -78,7 +78,10 @@ fn rewrite(edit open: Store, entries: [SegmentEntry], threshold: Threshold?) -> 
 
   if entries.size == 1 and fold_below is none { return "" }
 
-  var combined = segment.merge(entries.map(entry => open.read_segment(entry)))
+  var merger = Merger()
+  for entry in entries { merger.add(open.read_segment(entry)) }
+
+  var combined = merger.finish()
   node_count = combined.tree.size() - 1
   if fold_below is some(below) { combined = folding.fold(combined, below) }
   written = open.put(combined, replaced: entries)

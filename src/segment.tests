@@ -1,4 +1,4 @@
-import ./fixtures { Nights, sealed, sealed_nights, shown }
+import ./fixtures { Nights, merge, sealed, sealed_nights, shown }
 
 test "a merge shares names and stacks, and renumbers the counts" {
   later = sealed("2020-01-02", "main;parse 3")

@@ -1,5 +1,4 @@
-import ./fixtures { sealed, threshold_of }
-import ./segment { merge }
+import ./fixtures { merge, sealed, threshold_of }
 
 fn below_ten_percent(segment: Segment) -> List<Text> {
   var stacks = List<Text>()

@@ -5,7 +5,7 @@ import system { FakeDisk }
 import tasks
 import time { Date }
 import ./commands
-import ./fixtures { sealed }
+import ./fixtures { merge, sealed }
 import ./maintenance
 
 with Fs, Disk, FileInfo, FileControl = FakeDisk.new()
@@ -14,7 +14,7 @@ fn db() -> io.Folder { io.Folder.open_to_edit("db") }
 
 fn store_two_builds() -> SegmentEntry {
   create("db")
-  merged = segment.merge([sealed("2020-01-01", "a 5"), sealed("2020-01-02", "b 5")])
+  merged = merge([sealed("2020-01-01", "a 5"), sealed("2020-01-02", "b 5")])
   change("db", (edit store) => _ = store.put(merged))
   open("db").manifest.segments[0]
 }
@@ -56,7 +56,7 @@ test "a change that loses, repeats or alters a build isn't saved" {
   mistake = each(Mistake.all)
   entry = store_two_builds()
   first = sealed("2020-01-01", "a 5")
-  altered = segment.merge([first, sealed("2020-01-02", "b 6")])
+  altered = merge([first, sealed("2020-01-02", "b 6")])
   expect tasks.isolated(() => change("db", (edit store) => {
     _ = match mistake {
       :loses => store.put(first, replaced: [entry])

@@ -104,7 +104,7 @@ fn Tree.used_names(self) -> List<Bool> {
   is_used
 }
 
-fn Tree.names_without_nodes(self) -> List<Text> {
+pub fn Tree.names_without_nodes(self) -> List<Text> {
   var names = List<Text>()
   for id, is_used in @used_names() {
     if not is_used { names.push(@names[id]) }
@@ -297,7 +297,7 @@ pub fn Builder.child(edit self, parent: NodeId, name: Str) -> NodeId {
 }
 
 // Adds names that needn't have a node.
-fn Builder.add_names(edit self, names: [Text]) {
+pub fn Builder.add_names(edit self, names: [Text]) {
   claim identical(@stacks, old @stacks)
 
   for name in names {
@@ -371,7 +371,7 @@ fn moved(nodes: [Node], new_ids: [NodeId]) -> List<Node> {
   placed
 }
 
-// Returns a tree with the stacks and names of all these trees, and each one's new node ids.
+// Returns a tree with the stacks of all these trees, and each one's new node ids.
 pub fn union(trees: [read Tree]) -> (Tree, List<List<NodeId>>) {
   claim result.0.is_canonical() and result.1.size == trees.size
   claim every index, tree in trees { tree.maps_to(result.0, result.1[index]) }
@@ -383,7 +383,6 @@ pub fn union(trees: [read Tree]) -> (Tree, List<List<NodeId>>) {
       ids.size == trees[done].nodes.size and builder.holds(trees[done], ids)
     }
 
-    builder.add_names(tree.names_without_nodes())
     provisional_ids.push(builder.add_tree(tree))
   }
 

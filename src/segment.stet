@@ -83,6 +83,7 @@ pub fn Merger.finish(self) -> Segment {
 
   var builds = List<Build>()
   for index, part in @parts {
+    // Each build so far reads the same in the merged tree.
     invariant every done in 0..index { has_builds_of(tree, builds, @segments[done]) }
 
     // No build so far was lost or invented.

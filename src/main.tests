@@ -1105,6 +1105,9 @@ test "a step that folding may have moved says that its night is not sure" with s
   })
 }
 
+// Makes a profile of lines that are separated by commas, with main at the start of each stack.
+fn under_main(lines: Str) -> Text { "main;" + lines.replace(",", "\nmain;") + "\n" }
+
 // intern reaches 0.1% on the first night, in two branches that don't. lint and tidy never do.
 fn with_scattered_calls(scene: fn()) {
   with_empty_store(() => {
@@ -1113,7 +1116,7 @@ fn with_scattered_calls(scene: fn()) {
       ("2014-03-02", "parse 4990,check 4995,parse;intern 3,check;intern 4,lint 8"),
       ("2016-03-01", "parse 4980,check 6964,parse;intern 20,check;intern 30,lint 6"),
     ] {
-      _ = output("add {date}", input: "main;" + stacks.replace(",", "\nmain;") + "\n")
+      _ = output("add {date}", input: under_main(stacks))
     }
 
     expect output("compact") == """
@@ -1218,8 +1221,7 @@ fn with_renames(scene: fn()) {
       ),
       ("2026-02-01", "typeck;infer::unify 700,typeck;unify_types_fast 50,parse 500", "1,250"),
     ] {
-      expect output("add {date}", input: "main;" + stacks.replace(",", "\nmain;") + "\n")
-        == "added {date}: {total} samples\n"
+      expect output("add {date}", input: under_main(stacks)) == "added {date}: {total} samples\n"
     }
 
     scene()
@@ -1298,6 +1300,70 @@ test "a step isn't sure if folded names may have been in different samples" with
       2015-03-02       1     12.0    12.0  12.0%
       2015-03-03       1     24.0     0.0  24.0%
       largest step: 12.0 to 24.0 samples per build, between 2015-03-02 and 2015-03-03, not sure
+
+      """
+  })
+}
+
+// Only the second night is folded. It loses lint, and two of the three stacks that have intern.
+fn with_folded_night_merged(scene: fn()) {
+  with_empty_store(() => {
+    for (date, stacks) in [
+      ("2020-01-01", "check 5000,check;intern 30,parse 4900,parse;intern 60"),
+      ("2020-01-02", "check 5022,check;intern 8,parse 4870,parse;intern 90"),
+    ] {
+      expect output("add {date}", input: under_main("{stacks},parse;intern;intern 5,lint 5"))
+        == "added {date}: 10,000 samples\n"
+    }
+
+    expect output("fold 2020-01-02 --below 0.1%")
+      == "folded 2020-01-02 below 0.1%, keeping 4 of 7 nodes\n"
+    expect output("merge 2020") == "merged 2 segments into 2020-01-01..2020-01-02\n"
+    scene()
+  })
+}
+
+test "callers adds up the folded and unfolded builds of one segment" with scenarios {
+  with_folded_night_merged(() => {
+    expect output("callers intern") == """
+      seen in 198 of 20,000 samples, over 2 builds
+      samples  share  caller
+          160  80.8%  parse
+           30  15.2%  check
+            5   2.5%  intern
+      18 folded samples could hide more calls
+
+      """
+  })
+}
+
+test "a folded stack's fall is sure only if it's more than could be hidden" with scenarios {
+  with_folded_night_merged(() => {
+    expect output("compare 2020-01-01 2020-01-02 --by stack --top 5") == """
+      before: 1 build, 10,000 samples, 0 folded
+      after:  1 build, 10,000 samples, 18 folded
+      18 folded samples could hide a difference
+
+      samples per build:
+       before  hidden    after  hidden  change  sure  stack
+         30.0     0.0      0.0     8.0   -30.0  yes   main;check;intern
+      4,900.0     0.0  4,870.0     0.0   -30.0  yes   main;parse
+         60.0     0.0     90.0     0.0   +30.0  yes   main;parse;intern
+      5,000.0     0.0  5,022.0     0.0   +22.0  yes   main;check
+          5.0     0.0      0.0     5.0    -5.0  no    main;lint
+      and 1 more
+
+      """
+  })
+}
+
+test "a fall that folding could account for is not sure" with scenarios {
+  with_folded_night_merged(() => {
+    expect output("history lint") == """
+      period      builds  samples  hidden  share
+      2020-01-01       1      5.0     0.0   0.0%
+      2020-01-02       1      0.0     9.0   0.0%
+      largest step: 5.0 to 0.0 samples per build, between 2020-01-01 and 2020-01-02, not sure
 
       """
   })

@@ -36,6 +36,49 @@ fn with_two_builds(scene: fn()) {
   })
 }
 
+// The build of 2017 makes the others old enough for every stage of `compact`.
+fn with_old_builds(scene: fn()) {
+  with_two_builds(() => {
+    _ = output("add 2017-01-01 monday")
+    scene()
+  })
+}
+
+// Each build has one branch with 0.005% of its samples, and one with 0.05%.
+fn add_nights(dates: [Str]) {
+  for date in dates { _ = output("add {date}", input: "a 99945\nb 50\nc 5\n") }
+}
+
+// Makes a profile of lines that are separated by commas, with main at the start of each stack.
+fn under_main(lines: Str) -> Text { "main;" + lines.replace(",", "\nmain;") + "\n" }
+
+// These commands have to read the build of 2015-03-03.
+const readers: List<Text> = [
+  "verify",
+  "show 2015-03-03",
+  "callers check",
+  "compare 2015-03-02 2015-03-03",
+  "history check",
+  "merge ..",
+  "fold .. --below 1%",
+  "compact",
+]
+
+fn files_in(folder: Str) -> List<(Text, List<u8>)> {
+  scenarios.main_host().run_function(() => {
+    io.list_names("./{folder}").map(name => (name, io.read("./{folder}/{name}")))
+  })
+}
+
+fn stored(name: Str) -> List<u8> {
+  read_file_bytes("db/{name}") else panic("the store has this file")
+}
+
+// The names of all that's in the store's folder, apart from the manifest.
+fn store_files() -> List<Text> {
+  files_in("db").map(((name, _)) => Text(name)).filter(name => name != "manifest")
+}
+
 test "a build comes from a file or standard input, and is shown as it came" with scenarios {
   with_empty_store(() => {
     expect output("add 2015-03-02 monday") == "added 2015-03-02: 1,000 samples\n"
@@ -195,7 +238,7 @@ test "builds and segments are listed in order of their dates" with scenarios {
       2015-03-03       1          5      5     93
 
       """
-    expect read_file_bytes("db/segment-000003")?.size == 50
+    expect stored("segment-000003").size == 50
     expect output("builds 2016") == "build  samples  folded  threshold\n"
   })
 }
@@ -205,38 +248,26 @@ test "any damaged byte is reported" (is_manifest: Bool, position: u16, new_byte:
   with_two_builds(() => {
     expect output("verify") == "no damage: 2 builds in 2 segments\n"
 
-    file = if is_manifest { "db/manifest" } else { "db/segment-000002" }
-    var contents = read_file_bytes(file) else panic("the store has this file")
+    name = if is_manifest { "manifest" } else { "segment-000002" }
+    var contents = stored(name)
     at = Int(position) % contents.size
     if new_byte == contents[at] { return }
     if new_byte is some(byte) { contents[at] = byte } else { contents.truncate(at) }
-    write_file(file, contents)
+    write_file("db/{name}", contents)
 
-    expect run_command("db verify") == failure(3, "{file} is damaged or missing")
-    expect run_command("db show 2015-03-03") == failure(3, "{file} is damaged or missing")
+    expect run_command("db verify") == failure(3, "db/{name} is damaged or missing")
+    expect run_command("db show 2015-03-03") == failure(3, "db/{name} is damaged or missing")
     if not is_manifest { expect output("show 2015-03-02") == monday }
   })
 }
 
 test "a file that has grown is damaged" with scenarios {
-  file = each("db/manifest", "db/segment-000002")
+  name = each("manifest", "segment-000002")
   with_two_builds(() => {
-    write_file(file, (read_file_bytes(file) else panic("the store has this file")) + [0])
-    expect run_command("db verify") == failure(3, "{file} is damaged or missing")
+    write_file("db/{name}", stored(name) + [0])
+    expect run_command("db verify") == failure(3, "db/{name} is damaged or missing")
   })
 }
-
-// These have to read the second build.
-const readers: List<Text> = [
-  "verify",
-  "show 2015-03-03",
-  "callers check",
-  "compare 2015-03-02 2015-03-03",
-  "history check",
-  "merge ..",
-  "fold .. --below 1%",
-  "compact",
-]
 
 test "whichever file is lost or emptied, a command that needs it reports damage" with scenarios {
   file = each("db/manifest", "db/segment-000002")
@@ -249,10 +280,10 @@ test "whichever file is lost or emptied, a command that needs it reports damage"
 
   with_old_builds(() => {
     if is_lost { remove_file(file) } else { write_file(file, "") }
-    sound = read_file_bytes("db/segment-000001")
+    sound = stored("segment-000001")
     for command in readers + others {
       expect run_command("db {command}") == failure(3, "{file} is damaged or missing")
-      expect read_file_bytes("db/segment-000001") == sound
+      expect stored("segment-000001") == sound
     }
   })
 }
@@ -274,23 +305,10 @@ test "a folder in a segment's place is damage" with scenarios {
 
 test "a sound segment under another's name is damage too" with scenarios {
   with_two_builds(() => {
-    write_file("db/segment-000002", read_file_bytes("db/segment-000001") else panic("it's there"))
+    write_file("db/segment-000002", stored("segment-000001"))
     expect run_command("db show 2015-03-03")
       == failure(3, "db/segment-000002 is damaged or missing")
   })
-}
-
-fn store_files() -> List<Text> {
-  var names = List<Text>()
-  for id in 1..10 {
-    if read_file_bytes("db/segment-00000{id}") is not none { names.push("segment-00000{id}") }
-  }
-
-  names
-}
-
-fn stored(name: Str) -> List<u8> {
-  read_file_bytes("db/{name}") else panic("the store has this file")
 }
 
 test "an older manifest is damage, and the nights that came after it stay" with scenarios {
@@ -459,7 +477,7 @@ test "a missing segment is damage, for just the commands that have to read it" w
 test "verify reads every block of a merged segment" with scenarios {
   with_two_builds(() => {
     _ = output("merge ..")
-    sound = read_file_bytes("db/segment-000003") else panic("the merge wrote it")
+    sound = stored("segment-000003")
     for at in 0..sound.size {
       var damaged = copy sound
       damaged[at] ^= 1
@@ -518,11 +536,6 @@ test "a store that already has a function named [no caller] still works" with sc
     expect output("show 2015-03-01") == "[no caller];f 3\nf 2\n"
     expect output("callers f 2015-03-01").starts_with("seen in 5 of 5 samples")
   })
-}
-
-// Each build has one branch with 0.005% of its samples, and one with 0.05%.
-fn add_nights(dates: [Str]) {
-  for date in dates { _ = output("add {date}", input: "a 99945\nb 50\nc 5\n") }
 }
 
 test "compact merges and folds more as the data gets older" with scenarios {
@@ -636,14 +649,6 @@ table Change | arguments: Str {
 
 const state: List<Text> = ["db segments", "db builds", "db show 2015-03-02", "db verify"]
 
-// The build of 2017 makes the others old enough for every stage of `compact`.
-fn with_old_builds(scene: fn()) {
-  with_two_builds(() => {
-    _ = output("add 2017-01-01 monday")
-    scene()
-  })
-}
-
 test "whatever fails, a change is made completely or not at all" with scenarios {
   set_time_limit(120s)
   change = each(Change.add, Change.merge, Change.fold, Change.compact)
@@ -683,12 +688,6 @@ test "init doesn't undo a build that's added beside it" with scenarios {
 test "a reader isn't disturbed by a change that removes its files" with scenarios {
   reader = each("db show 2015-03-02", "db verify")
   with_old_builds(() => check_concurrent(reader, "db compact", reads: state))
-}
-
-fn files_in(folder: Str) -> List<(Text, List<u8>)> {
-  scenarios.main_host().run_function(() => {
-    io.list_names("./{folder}").map(name => (name, io.read("./{folder}/{name}")))
-  })
 }
 
 // Ways for the store `other` to take the place of `db`, and where each one's files are afterwards.
@@ -772,7 +771,7 @@ test "a change removes what a killed run left, and nothing else" with scenarios 
     write_file("db/draft-3-7", "someone else's")
     write_file("db/segment-7", "someone else's")
     _ = output("merge ..")
-    expect store_files() == ["segment-000008"] and read_file("db/draft-000003-000007") is none
+    expect store_files() == ["draft-3-7", "segment-000008", "segment-7"]
     expect read_file("db/segment-7") == "someone else's"
     expect read_file("db/draft-3-7") == "someone else's"
   })
@@ -1104,9 +1103,6 @@ test "a step that folding may have moved says that its night is not sure" with s
       """
   })
 }
-
-// Makes a profile of lines that are separated by commas, with main at the start of each stack.
-fn under_main(lines: Str) -> Text { "main;" + lines.replace(",", "\nmain;") + "\n" }
 
 // intern reaches 0.1% on the first night, in two branches that don't. lint and tidy never do.
 fn with_scattered_calls(scene: fn()) {

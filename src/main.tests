@@ -1,34 +1,34 @@
-// These tests run the real main on a simulated machine, whose store is the folder db.
-import codec
+// These tests run the real main on a simulated machine, whose store is the folder db. So do those
+// in end_to_end/, which has a file for each subject, and shares the helpers here.
 import file_details
-import server/scenarios {
-  CommandResult, check_all_or_nothing, check_concurrent, move_clock, read_file, read_file_bytes,
-  remove_file, run_command, start_command, write_file,
-}
 import sim
+import server/scenarios {
+  CommandResult, check_all_or_nothing, check_concurrent, read_file, read_file_bytes, remove_file,
+  run_command, start_command, write_file,
+}
 
-const monday = "main;check 300\nmain;lint;style 4\nmain;parse 696\n"
-const tuesday = "main;check 500\nmain;lint;style 5\nmain;parse 495\n"
+pub const monday = "main;check 300\nmain;lint;style 4\nmain;parse 696\n"
+pub const tuesday = "main;check 500\nmain;lint;style 5\nmain;parse 495\n"
 
 // Runs a command that has to succeed, and returns what it prints.
-fn output(command: Str, input: Str = "") -> Text {
+pub fn output(command: Str, input: Str = "") -> Text {
   result = run_command("db {command}", input: input)
   expect result.stderr == "" and result.exit_code == 0
   result.stdout
 }
 
-fn failure(exit_code: u8, message: Str) -> CommandResult {
+pub fn failure(exit_code: u8, message: Str) -> CommandResult {
   CommandResult { exit_code, stderr: "profiles: {message}\n" }
 }
 
-fn with_empty_store(scene: fn()) {
+pub fn with_empty_store(scene: fn()) {
   scenarios.run(main, autostart: false, files: [("monday", monday), ("tuesday", tuesday)], () => {
     _ = output("init")
     scene()
   })
 }
 
-fn with_two_builds(scene: fn()) {
+pub fn with_two_builds(scene: fn()) {
   with_empty_store(() => {
     _ = output("add 2015-03-02 monday")
     _ = output("add 2015-03-03 tuesday")
@@ -45,7 +45,7 @@ fn with_old_builds(scene: fn()) {
 }
 
 // Each build has one branch with 0.005% of its samples, and one with 0.05%.
-fn add_nights(dates: [Str]) {
+pub fn add_nights(dates: [Str]) {
   for date in dates { _ = output("add {date}", input: "a 99945\nb 50\nc 5\n") }
 }
 
@@ -64,7 +64,7 @@ const readers: List<Text> = [
   "compact",
 ]
 
-fn files_in(folder: Str) -> List<(Text, List<u8>)> {
+pub fn files_in(folder: Str) -> List<(Text, List<u8>)> {
   scenarios.main_host().run_function(() => {
     io.list_names("./{folder}").map(name => (name, io.read("./{folder}/{name}")))
   })
@@ -75,125 +75,8 @@ fn stored(name: Str) -> List<u8> {
 }
 
 // The names of all that's in the store's folder, apart from the manifest.
-fn store_files() -> List<Text> {
+pub fn store_files() -> List<Text> {
   files_in("db").map(((name, _)) => Text(name)).filter(name => name != "manifest")
-}
-
-test "a build comes from a file or standard input, and is shown as it came" with scenarios {
-  with_empty_store(() => {
-    expect output("add 2015-03-02 monday") == "added 2015-03-02: 1,000 samples\n"
-    expect output("add 2015-03-03", input: "main 1\n") == "added 2015-03-03: 1 sample\n"
-    _ = output("add 2015-03-04 -", input: tuesday)
-    expect output("show 2015-03-02") == monday and output("show 2015-03-04") == tuesday
-  })
-}
-
-test "a refused build changes nothing" with scenarios {
-  with_two_builds(() => {
-    expect run_command("db add 2015-03-02 tuesday")
-      == failure(1, "there's already a build for 2015-03-02")
-    expect run_command("db add 2015-03-04", input: "a 1\n;b 1")
-      == failure(1, "line 2: a function's name is empty")
-    expect run_command("db add 2015-03-04") == failure(1, "the profile has no samples")
-    expect run_command("db add 2015-03-04 x") == failure(2, "x: no such file or folder")
-    expect run_command("db add 2015-02-30 monday").exit_code == 2
-    expect run_command("db show 2015-03-04") == failure(1, "there's no build in 2015-03-04")
-    expect output("show 2015-03-02") == monday
-  })
-}
-
-const cut_short = "the last line has no newline, so the profile may be cut short"
-
-test "a profile that's cut short is refused, so the whole one can be added" with scenarios {
-  with_empty_store(() => {
-    expect run_command("db add 2020-01-01", input: "main;rest 100000\nmain;lint 9")
-      == failure(1, cut_short)
-    write_file("whole", "main;rest 100000\r\nmain;lint 90\r\n")
-    expect output("add 2020-01-01 whole") == "added 2020-01-01: 100,090 samples\n"
-  })
-}
-
-test "wherever a profile is cut, it's refused or its whole lines are stored" with scenarios {
-  source = each("", "-", "cut")
-  start = each("", "\u{feff}")
-  ending = each("\n", "\r\n")
-  profile = start + "a;b 696\n \nc 0\nc;d(é, 8) 12\n".replace("\n", ending)
-  with_empty_store(() => {
-    for size in 1..=profile.size {
-      cut = profile.bytes[..size]
-      write_file("cut", cut)
-      before = files_in("db")
-      result = run_command("db add {2000 + size}-01-01 {source}", input: cut)
-      if cut.ends_with("\n") {
-        whole_lines = if size == profile.size { "a;b 696\nc;d(é, 8) 12\n" } else { "a;b 696\n" }
-        expect result.exit_code == 0 and output("show {2000 + size}-01-01") == whole_lines
-      } else {
-        expect result.exit_code == 1 and files_in("db") == before
-      }
-    }
-  })
-}
-
-test "a missing newline is reported unless a line is bad anyway" with scenarios {
-  (input, message) = each(
-    ("a 1\r", cut_short),
-    ("a 1\n ", cut_short),
-    ("a 0", cut_short),
-    ("\u{feff}", cut_short),
-    ("a 1\nb", "line 2: expected a stack, a space and a sample count, as in `main;parse 12`"),
-    (";a 1\nb 1", "line 1: a function's name is empty"),
-    ("", "the profile has no samples"),
-    ("\u{feff}\r\n", "the profile has no samples"),
-  )
-
-  with_empty_store(() => {
-    expect run_command("db add 2020-01-01", input: input) == failure(1, message)
-
-    write_file("db/segment-000001", "a later night")
-    expect run_command("db add 2020-01-01", input: input)
-      == failure(3, "db/manifest is older than segment-000001")
-  })
-}
-
-test "a function can't have the name that callers gives to no caller" with scenarios {
-  with_empty_store(() => {
-    expect run_command("db add 2016-03-01", input: "f 2\n[no caller];f 3\n") == failure(
-      1,
-      "line 2: [no caller] stands for a stack's start, and can't be a function's name",
-    )
-    expect output("verify") == "no damage: 0 builds in 0 segments\n"
-  })
-}
-
-test "add refuses every name that a report makes up, wherever it is in a line" with scenarios {
-  with_empty_store(() => {
-    _ = output("add 2015-03-02", input: "a 50\na;b 48\na;b;c 1\nc 1\n")
-    _ = output("add 2015-03-03", input: "b;a 7\n")
-    _ = output("fold .. --below 5%")
-
-    var stacks = output("show 2015-03-02").lines().map(line => Text(line.cut(' ').0))
-    for (command, heading_lines) in [
-      ("callers a 2015-03-02", 2),
-      ("compare 2015-03-02 2015-03-03", 6),
-      ("compare 2015-03-02 2015-03-03 --by stack", 6),
-    ] {
-      text = output(command)
-      rows = text.lines()[heading_lines..].filter(line => not line.contains("could hide"))
-      stacks.append(
-        rows.filter_map(row => row.split_text("  ").last().map(name => Text(name.trim())))
-      )
-    }
-
-    names = stacks.flat_map(stack => stack.split(';').map(name => Text(name)))
-    made_up = Set.of(names.filter(name => name is not "a" | "b" | "c"))
-    expect made_up.size >= 2
-    for name in made_up {
-      for line in ["{name} 1", "{name};a 1", "a; {name} ;b 1", "a;{name} 0"] {
-        result = run_command("db add 2015-03-04", input: "a 1\n{line}")
-        expect result.exit_code == 1 and result.stderr.starts_with("profiles: line 2: {name} ")
-      }
-    }
-  })
 }
 
 test "init keeps a store that exists, and refuses any other folder that has files" with scenarios {
@@ -401,59 +284,6 @@ test "a replaced segment stays while the one that replaced it is lost or damaged
   })
 }
 
-test "a merge keeps every build, and removes the files that it replaces" with scenarios {
-  with_two_builds(() => {
-    expect output("merge 2015") == "merged 2 segments into 2015-03-02..2015-03-03\n"
-    expect output("show 2015-03-02") == monday and output("show 2015-03-03") == tuesday
-    expect store_files() == ["segment-000003"]
-    expect output("merge 2015") == "nothing to do\n"
-  })
-}
-
-test "a fold spares a branch that reaches the threshold in any build" with scenarios {
-  with_two_builds(() => {
-    _ = output("merge ..")
-    expect output("fold .. --below 0.5%")
-      == "folded 2015-03-02..2015-03-03 below 0.5%, keeping 5 of 5 nodes\n"
-    expect output("show 2015-03-02") == monday
-
-    expect output("fold .. --below 1%")
-      == "folded 2015-03-02..2015-03-03 below 1%, keeping 3 of 5 nodes\n"
-    expect output("show 2015-03-02") == "main;[folded] 4\nmain;check 300\nmain;parse 696\n"
-    expect output("builds") == """
-      build       samples  folded  threshold
-      2015-03-02    1,000       4         1%
-      2015-03-03    1,000       5         1%
-
-      """
-    expect output("fold .. --below 1%") == "nothing to do\n"
-  })
-}
-
-test "a branch isn't folded where an earlier fold hides how heavy it was" with scenarios {
-  with_empty_store(() => {
-    _ = output("add 2015-03-02", input: "a 900\nb 100\n")
-    _ = output("fold 2015-03-02 --below 20%")
-    _ = output("add 2015-03-03", input: "a 999\nb 1\n")
-    _ = output("merge 2015")
-
-    // b had 10% on the first night, though it now seems to have had nothing.
-    expect output("fold 2015 --below 1%")
-      == "skipped 2015-03-02..2015-03-03: it has a build that was folded at a higher threshold\n"
-    expect output("show 2015-03-03") == "a 999\nb 1\n"
-  })
-}
-
-test "a merge or a fold takes whole segments" with scenarios {
-  with_two_builds(() => {
-    _ = output("merge 2015")
-    expect run_command(each("db fold 2015-03-02 --below 50%", "db merge 2015-03-03.."))
-      == failure(1, "the range takes only part of the segment 2015-03-02..2015-03-03")
-    expect run_command("db merge 2016") == failure(1, "there's no build in 2016-01-01..2016-12-31")
-    expect run_command("db fold 2015 --below 1").exit_code == 2
-  })
-}
-
 test "damage stops a merge, and the sound segments stay" with scenarios {
   with_two_builds(() => {
     write_file("db/segment-000002", "")
@@ -484,158 +314,6 @@ test "verify reads every block of a merged segment" with scenarios {
       write_file("db/segment-000003", damaged)
       expect run_command("db verify") == failure(3, "db/segment-000003 is damaged or missing")
     }
-  })
-}
-
-// The first version wrote these files, for monday and tuesday, merged and then folded at 1%. Stores
-// are kept for years, so don't write them again to suit a new format.
-const first_manifest = """
-  820b3cee8105a105ea1f5e59d85d0f83ffa20383ad4287abfcfa001b45081ea3182604a2052b08f5266e562d9679e819
-  70400483ad4287abfcfa18261ba052aafb182719e8034231251971400583ad4287abfcfa184d1bbd4de89e182719e803
-  42312503fb132b66
-  """
-const first_segment = """
-  826a9714c1644045636865636b446d61696e457061727365a4023016df300000000201010103842b082d967ae279e819
-  704019e803a303aa0af526ccff000401192c01000219b8020003423125842b082d967ae279e819714019e803a303aa0a
-  f526ccff00050119f401000219ef010003423125
-  """
-
-fn from_hex(lines: Str) -> List<u8> {
-  codec.from_hex(lines.replace("\n", "")) else panic("a test's hex is valid")
-}
-
-test "a store that the first version wrote can be read and added to" with scenarios {
-  with_empty_store(() => {
-    write_file("db/manifest", from_hex(first_manifest))
-    write_file("db/segment-000004", from_hex(first_segment))
-    _ = output("add 2015-03-04 monday")
-    _ = output("merge ..")
-    expect output("show 2015-03-02") == "main;[folded] 4\nmain;check 300\nmain;parse 696\n"
-    expect output("show 2015-03-03") == "main;[folded] 5\nmain;check 500\nmain;parse 495\n"
-    expect output("builds 2015-03-03").ends_with("2015-03-03    1,000       5         1%\n")
-  })
-}
-
-// An earlier version wrote these for the lines `[no caller];f 3` and `f 2`.
-const no_caller_manifest = """
-  820b3cee8102a105ea1f5e59d85d0f83ffa20283ad4287abfcfa001b2b03763b182301a1052b08f5266e562d9679e819
-  6f400083ad4287abfcfa18231b6d6368fc181c05e0037f09c8dd
-  """
-const no_caller_segment = """
-  826a9714c163404b5b6e6f2063616c6c65725d4166a4023016df300000000101020002842b082d967ae279e8196f4005
-  a203aa0af526ccff030002020003e0
-  """
-
-test "a store that already has a function named [no caller] still works" with scenarios {
-  with_empty_store(() => {
-    write_file("db/manifest", from_hex(no_caller_manifest))
-    write_file("db/segment-000001", from_hex(no_caller_segment))
-    add_nights(["2015-03-02", "2017-01-01"])
-    _ = output("compact")
-    expect output("verify") == "no damage: 3 builds in 2 segments\n"
-    expect output("show 2015-03-01") == "[no caller];f 3\nf 2\n"
-    expect output("callers f 2015-03-01").starts_with("seen in 5 of 5 samples")
-  })
-}
-
-test "compact merges and folds more as the data gets older" with scenarios {
-  with_empty_store(() => {
-    expect output("compact") == "nothing to do\n"
-    add_nights(["2014-11-01", "2014-12-01", "2014-12-31"])
-    expect output("compact") == "nothing to do\n"
-
-    add_nights(["2015-01-01"])
-    expect output("compact") == "merged 2 segments into 2014-12-01..2014-12-31\n"
-
-    add_nights(["2015-03-30"])
-    expect output("compact") == "folded 2014-11-01 below 0.01%, keeping 2 of 3 nodes\n"
-    expect output("show 2014-11-01") == "[folded] 5\na 99945\nb 50\n"
-
-    add_nights(["2015-12-31"])
-    expect output("compact") == """
-      merged 2 segments into 2014-11-01..2014-12-31
-      folded 2014-11-01..2014-12-31 below 0.1%, keeping 1 of 3 nodes
-      folded 2015-01-01 below 0.01%, keeping 2 of 3 nodes
-      folded 2015-03-30 below 0.01%, keeping 2 of 3 nodes
-
-      """
-    expect output("show 2014-12-31") == "[folded] 55\na 99945\n"
-    expect output("compact") == "nothing to do\n"
-
-    // A build that comes late joins its year.
-    add_nights(["2014-12-15"])
-    _ = output("compact")
-    expect output("show 2014-12-15") == "[folded] 55\na 99945\n"
-    expect output("verify") == "no damage: 7 builds in 4 segments\n"
-  })
-}
-
-test "a compact that has fallen behind spares a branch that's heavy in another month"
-    with scenarios {
-  with_empty_store(() => {
-    _ = output("add 2014-01-31", input: "a 200000\nc 201\n")
-    _ = output("add 2014-02-01", input: "a 200000\nc 1\n")
-    _ = output("add 2014-03-01", input: "a 200000\nc 100\n")
-    _ = output("add 2016-01-01", input: "a 1\n")
-    _ = output("compact")
-    expect output("show 2014-01-31") == "a 200000\nc 201\n"
-    expect output("show 2014-02-01") == "a 200000\nc 1\n"
-    expect output("show 2014-03-01") == "a 200000\nc 100\n"
-  })
-}
-
-test "a build that comes late keeps the branches that are heavy in its year" with scenarios {
-  with_empty_store(() => {
-    _ = output("add 2014-01-31", input: "a 200000\nc 5000\n")
-    _ = output("add 2016-06-01", input: "a 1\n")
-    _ = output("compact")
-    _ = output("add 2014-03-01", input: "a 200000\nc 10\n")
-    _ = output("compact")
-    expect output("show 2014-03-01") == "a 200000\nc 10\n"
-  })
-}
-
-test "a night that was folded by hand doesn't keep its year from aging" with scenarios {
-  with_empty_store(() => {
-    add_nights(["2024-03-01"])
-    _ = output("fold 2024-03-01 --below 1%")
-    add_nights(["2024-06-01", "2026-03-01"])
-    expect output("compact") == "folded 2024-06-01 below 0.1%, keeping 1 of 3 nodes\n"
-    expect output("show 2024-06-01") == "[folded] 55\na 99945\n"
-  })
-}
-
-test "a night that was folded by hand isn't merged into its month" with scenarios {
-  with_empty_store(() => {
-    _ = output("add 2014-03-01", input: "main;x 9950\nmain;y 50\n")
-    expect output("fold 2014-03-01 --below 1%")
-      == "folded 2014-03-01 below 1%, keeping 2 of 3 nodes\n"
-    _ = output("add 2014-03-02", input: "main;x 9995\nmain;tiny 5\n")
-    _ = output("add 2016-03-01", input: "main;x 10000\n")
-    expect output("compact") == "folded 2014-03-02 below 0.1%, keeping 2 of 3 nodes\n"
-  })
-}
-
-// The simulated machine's clock starts on 2027-03-01.
-test "a mistyped year doesn't make compact fold a build before its time" with scenarios {
-  with_empty_store(() => {
-    add_nights(["2026-12-31", "2072-01-01"])
-    expect output("compact") == "nothing to do\n"
-
-    move_clock(24h * 29)
-    expect output("compact") == "nothing to do\n"
-
-    // December has now been over for 90 days.
-    move_clock(24h)
-    expect output("compact") == "folded 2026-12-31 below 0.01%, keeping 2 of 3 nodes\n"
-  })
-}
-
-test "a clock that's years ahead doesn't make compact fold the newest builds" with scenarios {
-  with_empty_store(() => {
-    add_nights(["2026-12-31", "2027-02-28"])
-    move_clock(24h * 3650)
-    expect output("compact") == "nothing to do\n"
   })
 }
 
@@ -1176,32 +854,6 @@ test "a caller's share is of the function's count, and segments counts only what
 
       """
     expect output("segments").contains("\n2014-03-01..2014-03-02       2          3      3  ")
-  })
-}
-
-test "the first version's folded builds keep their figures, and never get the cap" with scenarios {
-  with_empty_store(() => {
-    write_file("db/manifest", from_hex(first_manifest))
-    write_file("db/segment-000004", from_hex(first_segment))
-    _ = output("add 2015-03-04 monday")
-    _ = output("merge ..")
-    _ = output("fold .. --below 60%")
-    expect output("history parse").starts_with("""
-      period      builds  samples  hidden  share
-      2015-03-02       1    696.0     4.0  69.6%
-      2015-03-03       1    495.0     5.0  49.5%
-      2015-03-04       1    696.0     0.0  69.6%
-
-      """)
-
-    _ = output("fold .. --below 70%")
-    expect output("history parse").starts_with("""
-      period      builds  samples   hidden  share
-      2015-03-02       1      0.0  1,000.0   0.0%
-      2015-03-03       1      0.0  1,000.0   0.0%
-      2015-03-04       1      0.0    699.0   0.0%
-
-      """)
   })
 }
 

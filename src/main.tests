@@ -1,10 +1,7 @@
 // These tests run the real main on a simulated machine, whose store is the folder db. So do those
 // in end_to_end/, which has a file for each subject, and shares the helpers here.
-import file_details
-import sim
 import server/scenarios {
-  CommandResult, check_all_or_nothing, check_concurrent, read_file, read_file_bytes, remove_file,
-  run_command, start_command, write_file,
+  CommandResult, read_file, read_file_bytes, run_command, start_command, write_file,
 }
 
 pub const monday = "main;check 300\nmain;lint;style 4\nmain;parse 696\n"
@@ -37,7 +34,7 @@ pub fn with_two_builds(scene: fn()) {
 }
 
 // The build of 2017 makes the others old enough for every stage of `compact`.
-fn with_old_builds(scene: fn()) {
+pub fn with_old_builds(scene: fn()) {
   with_two_builds(() => {
     _ = output("add 2017-01-01 monday")
     scene()
@@ -53,7 +50,7 @@ pub fn add_nights(dates: [Str]) {
 fn under_main(lines: Str) -> Text { "main;" + lines.replace(",", "\nmain;") + "\n" }
 
 // These commands have to read the build of 2015-03-03.
-const readers: List<Text> = [
+pub const readers: List<Text> = [
   "verify",
   "show 2015-03-03",
   "callers check",
@@ -70,7 +67,7 @@ pub fn files_in(folder: Str) -> List<(Text, List<u8>)> {
   })
 }
 
-fn stored(name: Str) -> List<u8> {
+pub fn stored(name: Str) -> List<u8> {
   read_file_bytes("db/{name}") else panic("the store has this file")
 }
 
@@ -123,379 +120,6 @@ test "builds and segments are listed in order of their dates" with scenarios {
       """
     expect stored("segment-000003").size == 50
     expect output("builds 2016") == "build  samples  folded  threshold\n"
-  })
-}
-
-test "any damaged byte is reported" (is_manifest: Bool, position: u16, new_byte: u8?)
-    with scenarios {
-  with_two_builds(() => {
-    expect output("verify") == "no damage: 2 builds in 2 segments\n"
-
-    name = if is_manifest { "manifest" } else { "segment-000002" }
-    var contents = stored(name)
-    at = Int(position) % contents.size
-    if new_byte == contents[at] { return }
-    if new_byte is some(byte) { contents[at] = byte } else { contents.truncate(at) }
-    write_file("db/{name}", contents)
-
-    expect run_command("db verify") == failure(3, "db/{name} is damaged or missing")
-    expect run_command("db show 2015-03-03") == failure(3, "db/{name} is damaged or missing")
-    if not is_manifest { expect output("show 2015-03-02") == monday }
-  })
-}
-
-test "a file that has grown is damaged" with scenarios {
-  name = each("manifest", "segment-000002")
-  with_two_builds(() => {
-    write_file("db/{name}", stored(name) + [0])
-    expect run_command("db verify") == failure(3, "db/{name} is damaged or missing")
-  })
-}
-
-test "whichever file is lost or emptied, a command that needs it reports damage" with scenarios {
-  file = each("db/manifest", "db/segment-000002")
-  is_lost = each(true, false)
-  others: List<Text> = if file == "db/manifest" {
-    ["builds", "segments", "add 2015-05-01 monday"]
-  } else {
-    []
-  }
-
-  with_old_builds(() => {
-    if is_lost { remove_file(file) } else { write_file(file, "") }
-    sound = stored("segment-000001")
-    for command in readers + others {
-      expect run_command("db {command}") == failure(3, "{file} is damaged or missing")
-      expect stored("segment-000001") == sound
-    }
-  })
-}
-
-test "a store whose manifest is lost is damaged" with scenarios {
-  with_two_builds(() => {
-    remove_file("db/manifest")
-    expect run_command("db verify") == failure(3, "db/manifest is damaged or missing")
-  })
-}
-
-test "a folder in a segment's place is damage" with scenarios {
-  with_two_builds(() => {
-    remove_file("db/segment-000002")
-    write_file("db/segment-000002/other", "")
-    expect run_command("db verify") == failure(3, "db/segment-000002 is damaged or missing")
-  })
-}
-
-test "a sound segment under another's name is damage too" with scenarios {
-  with_two_builds(() => {
-    write_file("db/segment-000002", stored("segment-000001"))
-    expect run_command("db show 2015-03-03")
-      == failure(3, "db/segment-000002 is damaged or missing")
-  })
-}
-
-test "an older manifest is damage, and the nights that came after it stay" with scenarios {
-  with_empty_store(() => {
-    add_nights(["2015-03-01"])
-    older = stored("manifest")
-    add_nights(["2015-03-02", "2015-03-03", "2015-03-04"])
-    right = stored("manifest")
-
-    write_file("db/manifest", older)
-    expect run_command("db verify") == failure(3, "db/manifest is older than segment-000002")
-    expect run_command("db compact") == failure(3, "db/manifest is older than segment-000002")
-
-    write_file("db/manifest", right)
-    expect output("verify") == "no damage: 4 builds in 4 segments\n"
-  })
-}
-
-test "with a manifest from before a merge, a refused add leaves the only segment" with scenarios {
-  with_two_builds(() => {
-    older = stored("manifest")
-    _ = output("merge ..")
-    write_file("db/manifest", older)
-    result = run_command("db add 2015-03-02 monday")
-    expect store_files() == ["segment-000003"]
-    expect result == failure(3, "db/manifest is older than segment-000003")
-  })
-}
-
-test "every command but init reports the lowest segment that nothing accounts for" with scenarios {
-  others: List<Text> = [
-    "builds",
-    "segments",
-    "add 2015-05-01 monday",
-    "add 2015-05-01",
-    "add 2015-05-01 typo",
-  ]
-  with_two_builds(() => {
-    remove_file("db/segment-000002")
-    names = [
-      "draft-000003-000003", "segment-000003", ".segment-000007.6519503fdf8b575c.saving~",
-      "segment-999999", "segment-1000000",
-    ]
-
-    for name in names { write_file("db/{name}", "a later night\n") }
-    older = stored("manifest")
-    expect output("init") == ""
-    for command in readers + others {
-      expect run_command("db {command}") == failure(3, "db/manifest is older than segment-999999")
-      expect stored("manifest") == older
-      for name in names { expect read_file("db/{name}") == "a later night\n" }
-    }
-  })
-}
-
-test "once the newer segments are moved out, the older manifest describes the store"
-    with scenarios {
-  with_two_builds(() => {
-    older = stored("manifest")
-    add_nights(["2015-03-04"])
-    moved = stored("segment-000003")
-    write_file("db/manifest", older)
-    remove_file("db/segment-000003")
-    expect output("verify") == "no damage: 2 builds in 2 segments\n"
-
-    // The file isn't taken for the one that had its name meanwhile, and was replaced.
-    add_nights(["2015-03-05"])
-    _ = output("merge ..")
-    write_file("db/segment-000003", moved)
-    expect run_command("db compact") == failure(3, "db/manifest is older than segment-000003")
-  })
-}
-
-test "a replaced segment stays while the one that replaced it is lost or damaged" with scenarios {
-  is_lost = each(true, false)
-  with_two_builds(() => {
-    replaced = stored("segment-000001")
-    _ = output("merge ..")
-    merged = stored("segment-000003")
-    write_file("db/segment-000001", replaced)
-    write_file("db/segment-000003", merged[..merged.size / 2])
-    if is_lost { remove_file("db/segment-000003") }
-    add_nights(["2015-03-04"])
-    damaged = if is_lost { "" } else { "segment-000003 " }
-    expect store_files().join(" ") == "segment-000001 {damaged}segment-000004"
-
-    write_file("db/segment-000003", merged)
-    expect output("compact") == "nothing to do\n"
-    expect store_files() == ["segment-000003", "segment-000004"]
-  })
-}
-
-test "damage stops a merge, and the sound segments stay" with scenarios {
-  with_two_builds(() => {
-    write_file("db/segment-000002", "")
-    expect run_command("db merge ..") == failure(3, "db/segment-000002 is damaged or missing")
-    expect output("show 2015-03-02") == monday
-  })
-}
-
-test "a missing segment is damage, for just the commands that have to read it" with scenarios {
-  reader = each(readers)
-  with_two_builds(() => {
-    remove_file("db/segment-000002")
-    _ = output("add 2015-04-01 monday")
-    listed = output("builds")
-
-    expect run_command("db {reader}") == failure(3, "db/segment-000002 is damaged or missing")
-    expect output("builds") == listed and output("show 2015-03-02") == monday
-  })
-}
-
-test "verify reads every block of a merged segment" with scenarios {
-  with_two_builds(() => {
-    _ = output("merge ..")
-    sound = stored("segment-000003")
-    for at in 0..sound.size {
-      var damaged = copy sound
-      damaged[at] ^= 1
-      write_file("db/segment-000003", damaged)
-      expect run_command("db verify") == failure(3, "db/segment-000003 is damaged or missing")
-    }
-  })
-}
-
-table Change | arguments: Str {
-  add        | "db add 2015-03-04 tuesday"
-  add_other  | "db add 2015-03-04 monday"
-  merge      | "db merge 2015"
-  fold       | "db fold 2015 --below 1%"
-  compact    | "db compact"
-}
-
-const state: List<Text> = ["db segments", "db builds", "db show 2015-03-02", "db verify"]
-
-test "whatever fails, a change is made completely or not at all" with scenarios {
-  set_time_limit(120s)
-  change = each(Change.add, Change.merge, Change.fold, Change.compact)
-  with_old_builds(() => check_all_or_nothing(change.arguments, reads: state))
-}
-
-test "once a killed change has taken effect, the manifest from before it is older" with scenarios {
-  set_time_limit(120s)
-  change = each(Change.add, Change.merge)
-  with_two_builds(() => {
-    older = stored("manifest")
-    simulate(() => _ = run_command(change.arguments))
-    _ = output("verify")
-
-    // A power cut may follow that command, and undo a change that never said that it was saved.
-    if stored("manifest") == older { return }
-
-    write_file("db/manifest", older)
-    expect run_command("db compact") == failure(3, "db/manifest is older than segment-000003")
-  })
-}
-
-test "whatever fails, init can be run again" with scenarios {
-  with_empty_store(() => check_all_or_nothing("new init", reads: ["new verify"]))
-}
-
-test "two changes at once act as if one ran after the other" (first: Change, second: Change)
-    with scenarios {
-  set_time_limit(120s)
-  with_old_builds(() => check_concurrent(first.arguments, second.arguments, reads: state))
-}
-
-test "init doesn't undo a build that's added beside it" with scenarios {
-  with_two_builds(() => check_concurrent("db init", Change.add.arguments, reads: state))
-}
-
-test "a reader isn't disturbed by a change that removes its files" with scenarios {
-  reader = each("db show 2015-03-02", "db verify")
-  with_old_builds(() => check_concurrent(reader, "db compact", reads: state))
-}
-
-// Ways for the store `other` to take the place of `db`, and where each one's files are afterwards.
-table Swap | path: Str | first: Str | second: Str {
-  moved    | "db"      | "db.old"   | "db"
-  relinked | "current" | "db"       | "other"
-}
-
-fn Swap.perform(self) {
-  scenarios.main_host().run_function(() => match self {
-    :moved => {
-      io.rename("db", "db.old")
-      io.rename("other", "db")
-    }
-    :relinked => {
-      io.remove("current")
-      file_details.make_symlink("other", "current")
-    }
-  })
-}
-
-// Returns what a command does to a copy of these files, if nothing disturbs it.
-fn undisturbed(command: Str, files: [(Text, List<u8>)]) -> (CommandResult, List<(Text, List<u8>)>) {
-  scenarios.main_host().run_function(() => io.remove_tree("alone"))
-  for (name, contents) in files { write_file("alone/{name}", contents) }
-  (run_command("alone {command}"), files_in("alone"))
-}
-
-test "whenever another store takes its place, a command keeps to one and leaves the other alone"
-    with scenarios {
-  set_time_limit(120s)
-  swap = each(Swap.all)
-  command = each(readers + ["init", "add 2015-03-04 monday"])
-  with_old_builds(() => {
-    for arguments in ["init", "add 2015-03-03 monday", "add 2015-03-02 tuesday"] {
-      expect run_command("other {arguments}").exit_code == 0
-    }
-
-    for name in [
-      "draft-000007-000007", "segment-000007", ".segment-000008.6519503fdf8b575c.saving~",
-    ] {
-      for folder in ["db", "other"] { write_file("{folder}/{name}", "a killed run's") }
-    }
-
-    first = files_in("db")
-    second = files_in("other")
-    (first_result, first_after) = undisturbed(command, first)
-    (second_result, second_after) = undisturbed(command, second)
-
-    var operation = 0
-    loop {
-      operation += 1
-      scenarios.main_host().run_function(() => {
-        for name in ["current", "db", "db.old", "other"] { io.remove_tree("./{name}") }
-        file_details.make_symlink("db", "current")
-      })
-
-      for (name, contents) in first { write_file("db/{name}", contents) }
-      for (name, contents) in second { write_file("other/{name}", contents) }
-      (result, swapped) = sim.pause_at_file_operation(
-        operation,
-        1m,
-        () => run_command("{swap.path} {command}"),
-        _ => swap.perform(),
-      )
-
-      if swapped is none { break }
-      outcome = (result, files_in(swap.first), files_in(swap.second))
-      expect outcome == (first_result, first_after, second)
-        or outcome == (second_result, first, second_after)
-    }
-
-    expect operation > 3
-  })
-}
-
-test "a change removes what a killed run left, and nothing else" with scenarios {
-  with_two_builds(() => {
-    write_file("db/draft-000003-000007", "")
-    write_file("db/segment-000007", "never listed")
-    write_file("db/draft-3-7", "someone else's")
-    write_file("db/segment-7", "someone else's")
-    _ = output("merge ..")
-    expect store_files() == ["draft-3-7", "segment-000008", "segment-7"]
-    expect read_file("db/segment-7") == "someone else's"
-    expect read_file("db/draft-3-7") == "someone else's"
-  })
-}
-
-test "what a killed run left is removed first, so even a refused change frees its space"
-    with scenarios {
-  with_two_builds(() => {
-    write_file("db/draft-000003-000003", "")
-    write_file("db/segment-000003", "never listed")
-    expect run_command("db add 2015-03-02 monday").exit_code == 1
-    expect store_files() == ["segment-000001", "segment-000002"]
-  })
-}
-
-test "a killed run's replaced or half-written segment doesn't keep the disk full" with scenarios {
-  leftover = each("db/segment-000001", "db/.segment-000007.6519503fdf8b575c.saving~")
-  with_two_builds(() => {
-    _ = output("merge ..")
-    write_file(leftover, "x".repeat(100_000))
-    scenarios.main_host().edit_disk((edit disk) => disk.free_bytes = 0)
-    _ = output("add 2015-03-04 monday")
-    expect read_file(leftover) is none
-  })
-}
-
-test "an unfinished change's segment doesn't keep the disk full" with scenarios {
-  with_two_builds(() => {
-    write_file("db/draft-000003-000003", "")
-    write_file("db/segment-000003", "x".repeat(100_000))
-    scenarios.main_host().edit_disk((edit disk) => disk.free_bytes = 0)
-    _ = output("add 2015-03-04 monday")
-    expect output("verify") == "no damage: 3 builds in 3 segments\n"
-  })
-}
-
-test "a leftover that can't be removed is reported, and doesn't cost a night's build"
-    with scenarios {
-  leftover = each("db/segment-000001", "db/segment-000004", "db/segment-000007")
-  with_two_builds(() => {
-    _ = output("merge ..")
-    write_file("db/draft-000004-000007", "")
-    write_file("{leftover}/kept", "a folder that has files can't be removed")
-    result = run_command("db add 2015-03-04 monday")
-    expect result.exit_code == 0 and result.stderr.contains("some unused files are left")
-    expect output("show 2015-03-04") == monday
   })
 }
 

@@ -1,5 +1,5 @@
 import ./fixtures {
-  Level, Nights, folded_by_earlier_version, merge, sealed, sealed_nights, threshold_of,
+  Level, Nights, figures_of, folded_by_earlier_version, merge, sealed, sealed_nights, threshold_of,
 }
 import ./folding
 import ./segment { Segment }
@@ -7,13 +7,6 @@ import ./segment { Segment }
 fn night(profile: Str) -> Segment { sealed("2020-01-01", profile) }
 
 fn fold(segment: Segment) -> Segment { folding.fold(segment, threshold_of("10%")) }
-
-// Returns the count and what's hidden in each build, as in "17+0 0+9".
-fn figures_of(segment: Segment, names: Str) -> Text {
-  aliases = Aliases(segment.tree, names.words().map(name => Text(name)))
-  estimates = segment.builds.map(build => aliases.figures_in(build))
-  estimates.map(estimate => "{estimate.seen}+{estimate.hidden}").join(" ")
-}
 
 test "a sample counts once, however many of the names it has" {
   unfolded = night("f 1\nf;g 2\ng;a;f;g 4\na;g 8\na 16\nfg 32")

@@ -1,7 +1,9 @@
 // Runs random histories on a real store, and checks it against the profiles as they were given.
 import system { FakeDisk }
 import ./comparison { BuildCounts }
-import ./fixtures { Level, Lines, date_of, folded_by_earlier_version }
+import ./fixtures {
+  Level, Line, Lines, StackCount, date_of, folded_by_earlier_version, parse_shown,
+}
 import ./folding { can_judge }
 import ./maintenance
 import ./profile { Estimate }
@@ -16,13 +18,12 @@ const night_dates: [Str; 6] = [
 
 type NightIndex = Int where 0 <= it < 6
 data Span { a: NightIndex, b: NightIndex }
-type Step = merge(Span) | fold(Span, Level) | earlier_fold(Span, Level) | compact
-type Steps = List<Step> where it.size <= 6
+type Action = merge(Span) | fold(Span, Level) | earlier_fold(Span, Level) | compact
+type Actions = List<Action> where it.size <= 6
 
-// Every night has a build, and they come in any order, with steps between them.
-data Arrival { order: u8, lines: Lines, steps: Steps }
-data Line { frames: List<Text>, samples: Int }
-type Given = Map<Date, List<Line>>
+// Every night has a build, and they come in any order, with actions between them.
+data Arrival { order: u8, lines: Lines, actions: Actions }
+type Given = Map<Date, List<StackCount>>
 
 // A generated line has up to 255 samples. The larger scales add a heavy line to every build, so
 // that one of `compact`'s thresholds comes to about 200 samples, and shrink those of `fold` to
@@ -33,10 +34,10 @@ table Scale   | heavy_samples: Int | threshold_divisor: Int {
   month_folds | 2_000_000          | 2500
 }
 
-fn Scale.lines(self, generated: Lines) -> List<Line> {
-  var lines = generated.map(line => Line { frames: line.frames(), samples: line.samples })
+fn Scale.lines(self, generated: Lines) -> List<StackCount> {
+  var lines = generated.map(line => StackCount { frames: line.frames(), samples: line.samples })
   if @heavy_samples > 0 {
-    lines.push(Line { frames: ["a", "b"], samples: @heavy_samples })
+    lines.push(StackCount { frames: ["a", "b"], samples: @heavy_samples })
   }
 
   lines
@@ -50,8 +51,8 @@ fn Span.range(self) -> Range {
   Range { first: date_of(night_dates[min(@a, @b)]), last: date_of(night_dates[max(@a, @b)]) }
 }
 
-fn perform(step: Step, scale: Scale) {
-  _ = match step {
+fn perform(action: Action, scale: Scale) {
+  _ = match action {
     :merge(span) => maintenance.merge("db", span.range())
     :fold(span, level) => maintenance.fold("db", span.range(), scale.threshold(level))
     :earlier_fold(span, level) => fold_as_earlier_version(span.range(), scale.threshold(level))
@@ -75,12 +76,12 @@ fn fold_as_earlier_version(range: Range, threshold: Threshold) -> Text {
   ""
 }
 
-// Calls `check` after each step, with the builds so far.
+// Calls `check` after each action, with the builds so far.
 fn play(arrivals: [Arrival], scale: Scale, check: fn(Given)) {
-  play_steps(arrivals, scale, (given, _) => check(given))
+  play_actions(arrivals, scale, (given, _) => check(given))
 }
 
-fn play_steps(arrivals: [Arrival], scale: Scale, check: fn(Given, Step)) {
+fn play_actions(arrivals: [Arrival], scale: Scale, check: fn(Given, Action)) {
   store.create("db")
   var given = Given()
   for night in List
@@ -91,27 +92,20 @@ fn play_steps(arrivals: [Arrival], scale: Scale, check: fn(Given, Step)) {
     io.save("input", lines.map(line => "{line.frames.join(";")} {line.samples}\n").join(""))
     _ = add("db", date, "input")
     given[date] = lines
-    for step in arrivals[night].steps {
-      perform(step, scale)
-      check(given, step)
+    for action in arrivals[night].actions {
+      perform(action, scale)
+      check(given, action)
     }
   }
 }
 
-fn samples_where(lines: [Line], matches: fn([Text]) -> Bool) -> Int {
+fn samples_where(lines: [StackCount], matches: fn([Text]) -> Bool) -> Int {
   lines.sum(line => if matches(line.frames) { line.samples } else { 0 })
 }
 
 fn starts_with(frames: [Text], branch: [Text]) -> Bool { frames.first_items(branch.size) == branch }
 
-// Returns the stacks that `show` prints, with their samples.
-fn shown_stacks(open: Store, date: Date) -> List<(List<Text>, Int)> {
-  text = show(open, date)
-  text.lines().map(line => {
-    (stack, digits) = line.cut_last(' ')
-    (stack.split(';').map(frame => Text(frame)), digits?.to_int() else panic("a line has a count"))
-  })
-}
+fn shown_stacks(open: Store, date: Date) -> List<StackCount> { parse_shown(show(open, date)) }
 
 test "totals stay exact, and only what was small in every build is folded" (
   arrivals: [Arrival; 6],
@@ -130,11 +124,8 @@ test "however late compact runs, it folds only what's small in every build of it
   set_time_limit(120s)
   arrivals = nights.map(night => Arrival {
     order: night.order,
-    lines: night.lines.map(line => fixtures.Line {
-      ..line,
-      samples: if night.is_heavy { 250 } else { 1 },
-    }),
-    steps: if night.is_compacted { [:compact] } else { [] },
+    lines: night.lines.map(line => Line { ..line, samples: if night.is_heavy { 250 } else { 1 } }),
+    actions: if night.is_compacted { [:compact] } else { [] },
   })
 
   expect_sound_folds(arrivals, :year_folds)
@@ -146,18 +137,18 @@ fn expect_sound_folds(arrivals: [Arrival], scale: Scale) {
     open = store.open("db")
     for date, lines in given {
       stacks = shown_stacks(open, date)
-      expect stacks.sum(((_, samples)) => samples) == samples_where(lines, _ => true)
+      expect samples_where(stacks, _ => true) == samples_where(lines, _ => true)
 
-      for (stack, samples) in stacks {
-        expect samples == samples_where(lines, frames => shown_as(frames, stacks) == stack)
+      for stack in stacks {
+        expect stack.samples
+          == samples_where(lines, frames => shown_as(frames, stacks) == stack.frames)
       }
 
       for line in lines {
         frames = line.frames
         for depth in 1..=frames.size {
           branch = frames[..depth]
-          left =
-            stacks.sum(((stack, samples)) => if starts_with(stack, branch) { samples } else { 0 })
+          left = samples_where(stacks, stack => starts_with(stack, branch))
           if left > 0 {
             expect left == samples_where(lines, stack => starts_with(stack, branch))
           } else if gone.add((date, copy branch)) {
@@ -170,10 +161,10 @@ fn expect_sound_folds(arrivals: [Arrival], scale: Scale) {
 }
 
 // Returns the stack that should have a line's samples: as much of it as is left, and then [folded].
-fn shown_as(frames: [Text], shown: [(List<Text>, Int)]) -> List<Text> {
+fn shown_as(frames: [Text], shown: [StackCount]) -> List<Text> {
   var kept = List<Text>()
   for depth, frame in frames {
-    is_left = shown.any(((stack, _)) => starts_with(stack, frames[..depth + 1]))
+    is_left = shown.any(stack => starts_with(stack.frames, frames[..depth + 1]))
     kept.push(if is_left { frame } else { "[folded]" })
     if not is_left { break }
   }
@@ -182,12 +173,9 @@ fn shown_as(frames: [Text], shown: [(List<Text>, Int)]) -> List<Text> {
 }
 
 test "at the larger scales, compact folds some generated lines and keeps others" {
-  lines: Lines = [
-    fixtures.Line { stack: [:b], samples: 150 },
-    fixtures.Line { stack: [:c], samples: 250 },
-  ]
+  lines: Lines = [Line { stack: [:b], samples: 150 }, Line { stack: [:c], samples: 250 }]
 
-  arrivals = [Arrival { order: 0, lines, steps: [:compact] }; 6]
+  arrivals = [Arrival { order: 0, lines, actions: [:compact] }; 6]
   (scale, night) = each((Scale.year_folds, "2014-01-01"), (Scale.month_folds, "2015-06-01"))
   play(arrivals, scale, _ => {})
   expect show(store.open("db"), date_of(night))
@@ -204,8 +192,8 @@ fn expect_small_in_its_segment(open: Store, given: Given, date: Date, branch: [T
   }
 }
 
-fn lines_in(given: Given, range: Range) -> List<Line> {
-  var all = List<Line>()
+fn lines_in(given: Given, range: Range) -> List<StackCount> {
+  var all = List<StackCount>()
   for date, lines in given {
     if range.has(date) { all.extend(lines) }
   }
@@ -280,7 +268,7 @@ test "the truth is within every estimate" (arrivals: [Arrival; 6], first: Span, 
   })
 }
 
-fn samples_named(lines: [Line], subject: Subject, name: Text) -> Int {
+fn samples_named(lines: [StackCount], subject: Subject, name: Text) -> Int {
   samples_where(lines, stack => match subject {
     :function => stack.has(name)
     :stack => stack.join(";") == name
@@ -299,7 +287,7 @@ test "a comparison counts each folded sample of its builds once" (
     .map(night => date_of(night))
     .filter(date => first.range().has(date) or second.range().has(date))
     .flat_map(date => shown_stacks(open, date))
-    .sum(((stack, samples)) => if stack.last() == "[folded]" { samples } else { 0 })
+    .sum(stack => if stack.frames.last() == "[folded]" { stack.samples } else { 0 })
 
   text = compare(open, first.range(), second.range(), :function, 1)
   number = if folded == 0 { "no" } else { folded.with_commas() }
@@ -312,13 +300,13 @@ const function_names: [Str; 4] = ["a", "b", "c", "typo"]
 // What the ticket's rules say of one build. The figures are in the order of `function_names`.
 data Expected { figures: List<Estimate>, below: Threshold? = none, gets_cap: Bool = true }
 
-fn figures_from_stacks(stacks: [(List<Text>, Int)], function: Str) -> Estimate {
+fn figures_from_stacks(stacks: [StackCount], function: Str) -> Estimate {
   var estimate = Estimate {}
-  for (stack, samples) in stacks {
-    if stack.has(function) {
-      estimate.seen += samples
-    } else if stack.last() == "[folded]" {
-      estimate.hidden += samples
+  for stack in stacks {
+    if stack.frames.has(function) {
+      estimate.seen += stack.samples
+    } else if stack.frames.last() == "[folded]" {
+      estimate.hidden += stack.samples
     }
   }
 
@@ -350,15 +338,14 @@ fn judge_afresh(edit model: Map<Date, Expected>, open: Store, segment: SegmentEn
   }
 }
 
-fn update(edit model: Map<Date, Expected>, open: Store, given: Given, step: Step) {
+fn update(edit model: Map<Date, Expected>, open: Store, given: Given, action: Action) {
   for date, lines in given {
-    stacks = lines.map(line => (copy line.frames, line.samples))
-    figures = function_names.map(function => figures_from_stacks(stacks, function))
+    figures = function_names.map(function => figures_from_stacks(lines, function))
     _ = model.get_or_insert(date, Expected { figures })
   }
 
   for segment in open.manifest.segments {
-    if step is :earlier_fold(span, _) {
+    if action is :earlier_fold(span, _) {
       if open.read_segment(segment).builds.any(build => build.figures is not none) { continue }
       if not segment.builds.any(build => span.range().has(build.date)) { continue }
       for build in segment.builds.filter(build => build.folded_below is not none) {
@@ -380,9 +367,9 @@ test "history, compare and callers give the figures that the ticket's rules do" 
 ) {
   set_time_limit(120s)
   var model = Map<Date, Expected>()
-  play_steps(arrivals, each(Scale.all), (given, step) => {
+  play_actions(arrivals, each(Scale.all), (given, action) => {
     open = store.open("db")
-    update(edit model, open, given, step)
+    update(edit model, open, given, action)
     for range in [all_time, span.range()] {
       dates_in_range = given.keys().filter(date => range.has(date)).sorted()
       if dates_in_range.is_empty() { continue }

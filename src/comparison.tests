@@ -1,4 +1,4 @@
-import ./fixtures { Level, Nights, sealed_nights, shown }
+import ./fixtures { Level, Nights, parse_shown, sealed_nights, shown }
 import ./folding
 import ./functions { Adder }
 import ./profile { Collector }
@@ -44,10 +44,10 @@ fn counts_by_hand(nights: Nights, level: Level) -> Map<Text, Int> {
 fn stacks_by_hand(segments: [Segment]) -> Map<Text, Int> {
   var seen = Map<Text, Int>()
   text = segments.flat_map(segment => shown(segment)).join("")
-  for line in text.lines() {
-    (stack, digits) = line.cut_last(' ')
-    samples = digits?.to_int() else panic("a line has a count")
-    if not stack.ends_with("[folded]") { seen.get_or_insert(stack, 0) += samples }
+  for stack in parse_shown(text) {
+    if stack.frames.last() != "[folded]" {
+      seen.get_or_insert(stack.frames.join(";"), 0) += stack.samples
+    }
   }
 
   seen

@@ -1,5 +1,6 @@
 // Helpers that the tests of several modules share.
 import time { Date }
+import ./aliases { Aliases }
 import ./build { Total }
 import ./collapsed
 import ./manifest { Block, BuildEntry, Manifest, SegmentEntry }
@@ -25,6 +26,27 @@ pub fn merge(segments: [Segment]) -> Segment {
 // Returns the collapsed stacks of each build.
 pub fn shown(segment: Segment) -> List<Text> {
   segment.builds.map(build => collapsed.format(segment.tree, build))
+}
+
+pub data StackCount { frames: List<Text>, samples: Int }
+
+// Reads what `show` prints, without the program's own parser. `[folded]` is a frame like any other.
+pub fn parse_shown(text: Str) -> List<StackCount> {
+  text.lines().map(line => {
+    (stack, digits) = line.cut_last(' ')
+    StackCount {
+      frames: stack.split(';').map(frame => Text(frame)),
+      samples: digits?.to_int() else panic("a line has a count"),
+    }
+  })
+}
+
+// Returns the count and what's hidden in each build, as in "17+0 0+9", for one name or for several
+// that are separated by spaces.
+pub fn figures_of(segment: Segment, names: Str) -> Text {
+  aliases = Aliases(segment.tree, names.words().map(name => Text(name)))
+  estimates = segment.builds.map(build => aliases.figures_in(build))
+  estimates.map(estimate => "{estimate.seen}+{estimate.hidden}").join(" ")
 }
 
 // Generated profiles use few names and short stacks, so that builds often share stacks and

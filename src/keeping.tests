@@ -1,15 +1,7 @@
-import ./figures { Finder }
-import ./fixtures { folded_by_earlier_version, merge, sealed, threshold_of }
+import ./fixtures { figures_of, folded_by_earlier_version, merge, sealed, threshold_of }
 import ./folding
 
 fn fold(segment: Segment, below: Str) -> Segment { folding.fold(segment, threshold_of(below)) }
-
-// Returns the function's count and what's hidden in each build, as in "17+0 0+9".
-fn figures_of(segment: Segment, function: Str) -> Text {
-  finder = Finder(segment.tree, function)
-  estimates = segment.builds.map(build => finder.figures_in(build))
-  estimates.map(estimate => "{estimate.seen}+{estimate.hidden}").join(" ")
-}
 
 // Of 100 samples, f has 12 in branches of 6, and g has 9.
 const scattered = "a 40\nb 39\na;f 6\nb;f;f 6\ng 9"

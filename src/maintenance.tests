@@ -19,8 +19,8 @@ table HandFold | text: Str {
   far_above    | "1%"
 }
 
-type Step = fold(HandFold) | merge_with_night_before | compact
-data Night { order: u8, steps: List<Step> where it.size <= 2 }
+type Action = fold(HandFold) | merge_with_night_before | compact
+data Night { order: u8, actions: List<Action> where it.size <= 2 }
 
 test "compact ages each kind of segment by itself" (nights: [Night; 10]) {
   set_time_limit(120s)
@@ -30,8 +30,8 @@ test "compact ages each kind of segment by itself" (nights: [Night; 10]) {
     store.change("db", (edit open) => _ = open.put(profile))
     date = date_of(night_dates[index])
     both_nights = Range { first: date_of(night_dates[max(index - 1, 0)]), last: date }
-    for step in nights[index].steps {
-      match step {
+    for action in nights[index].actions {
+      match action {
         :fold(hand) => _ = fold("db", dates.day(date), threshold_of(hand.text)) catch Refusal(_) {}
         :merge_with_night_before => _ = merge("db", both_nights) catch Refusal(_) {}
         :compact => expect_full_compact()

@@ -1,5 +1,5 @@
 import ./fixtures {
-  Level, Nights, figures_of, folded_by_earlier_version, merge, sealed, sealed_nights, threshold_of,
+  Level, Nights, figures_of, folded_without_figures, merge, sealed, sealed_nights, threshold_of,
 }
 import ./folding
 import ./segment { Segment }
@@ -51,9 +51,8 @@ test "each tiny name may hide its own samples, up to all that were folded" {
   expect figures_of(folded, "f g h") == "0+25"
 }
 
-test "a build that an earlier version folded may hide the names in any other folded sample" {
-  earlier =
-    folded_by_earlier_version(night("a 50\nf 20\nf;c 5\ng 9\nc 9\nd 7"), threshold_of("10%"))
+test "a build that was folded without figures may hide the names in any other folded sample" {
+  earlier = folded_without_figures(night("a 50\nf 20\nf;c 5\ng 9\nc 9\nd 7"), threshold_of("10%"))
   expect figures_of(earlier, "f g") == "25+25"
   expect figures_of(folding.fold(earlier, threshold_of("11%")), "f g") == "25+25"
 }
@@ -95,7 +94,7 @@ fn possible_worlds(tree: Tree, build: Build, names: [Text]) -> List<World> {
 test "the range is the narrowest that the stacks and each name's figures allow" (
   nights: Nights,
   level: Level,
-  is_earlier_version_first: Bool,
+  is_first_folded_without_figures: Bool,
 ) {
   set_time_limit(120s)
   few_samples = nights.map(lines => {
@@ -103,8 +102,8 @@ test "the range is the narrowest that the stacks and each name's figures allow" 
   })
 
   var segment = merge(sealed_nights(few_samples.map(lines => fixtures.Lines(lines))))
-  if is_earlier_version_first {
-    segment = folded_by_earlier_version(segment, threshold_of("20%"))
+  if is_first_folded_without_figures {
+    segment = folded_without_figures(segment, threshold_of("20%"))
   }
 
   if folding.can_judge(segment.builds[0].folded_below, level.threshold()) {

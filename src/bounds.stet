@@ -91,7 +91,7 @@ pub spec fn Stored.uncounted(self, function: Text) -> Int {
 
 pub spec fn Stored.top(self, function: Text) -> Int { @count(function) + @uncounted(function) }
 
-// No earlier version has folded the build.
+// The build was never folded without figures.
 pub spec fn Stored.gets_cap(self) -> Bool {
   if @build.figures is some(figures) { figures.is_capped } else { @build.folded_below is none }
 }
@@ -138,7 +138,7 @@ pub proof fn covering_overlaps_is_transitive(first: Stored, second: Stored, thir
   claim third.covers_overlaps(first)
 }
 
-// This is a build that was just added, or that only earlier versions have folded.
+// This is a build that was just added, or that has only been folded without figures.
 pub proof fn starts_tight(added: Stored, stored: Stored) {
   require added.build.figures is none, stored.build.figures is none, stored.covers(added)
   require stored.build.folded_below is not none or stored.folded(:branch(:empty)) == 0
@@ -152,7 +152,7 @@ pub proof fn covering_figures_is_transitive(first: Stored, second: Stored, third
   claim third.covers_figures(first)
 }
 
-// Rule 11: unless an earlier version folded the build, what's hidden is below its threshold.
+// Rule 11: unless the build was folded without figures, what's hidden is below its threshold.
 pub proof fn hidden_is_below_threshold(stored: Stored, function: Text) {
   require stored.is_tight(), stored.gets_cap()
   claim if stored.build.folded_below is some(threshold) {

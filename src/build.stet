@@ -41,8 +41,8 @@ pub spec fn reads_same(tree: Tree, counts: [Count], other_tree: Tree, others: [C
 pub data Figure { name: NameId, count: Samples, hidden: Samples }
 
 // The functions' figures, as a fold left them. One that isn't listed has a count of 0, with
-// `others_hidden`. That's below the threshold if `is_capped`, which it is unless an earlier version
-// folded the build.
+// `others_hidden`. That's below the threshold if `is_capped`, which it is unless the build was once
+// folded without figures.
 pub data Figures { listed: List<Figure>, others_hidden: Samples, is_capped: Bool }
 
 pub spec fn count_in(listed: [Figure], names: [Text], function: Text) -> Int {
@@ -76,8 +76,8 @@ fn Figures.renumbered(self, new_names: [NameId]) -> Figures {
 }
 
 // There's one count for each node that has samples, in the order of the nodes. Each branch that was
-// ever folded had less than `folded_below` of this build's samples. Until this version folds a
-// build, it has no `figures`, and they're worked out from its stacks.
+// ever folded had less than `folded_below` of this build's samples. Until a fold records its
+// `figures`, they're worked out from its stacks.
 pub type Build {
   pub readonly date: Date,
   pub readonly total: Total,
@@ -92,7 +92,9 @@ pub Build is Bytes { is_saved = true }
 
 pub fn Build.folded_samples(self) -> Samples { @counts.sum(count => count.folded) }
 
-pub fn Build.was_folded_by_earlier_version(self) -> Bool {
+// Folds didn't always record figures. A store may still hold builds that were folded without them,
+// and no later fold can tell how much of a function those lost.
+pub fn Build.was_folded_without_figures(self) -> Bool {
   if @figures is some(figures) { not figures.is_capped } else { @folded_below is not none }
 }
 

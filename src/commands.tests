@@ -1,9 +1,7 @@
 // Runs random histories on a real store, and checks it against the profiles as they were given.
 import system { FakeDisk }
 import ./comparison { BuildCounts }
-import ./fixtures {
-  Level, Line, Lines, StackCount, date_of, folded_by_earlier_version, parse_shown,
-}
+import ./fixtures { Level, Line, Lines, StackCount, date_of, folded_without_figures, parse_shown }
 import ./folding { can_judge }
 import ./maintenance
 import ./profile { Estimate }
@@ -18,7 +16,7 @@ const night_dates: [Str; 6] = [
 
 type NightIndex = Int where 0 <= it < 6
 data Span { a: NightIndex, b: NightIndex }
-type Action = merge(Span) | fold(Span, Level) | earlier_fold(Span, Level) | compact
+type Action = merge(Span) | fold(Span, Level) | fold_without_figures(Span, Level) | compact
 type Actions = List<Action> where it.size <= 6
 
 // Every night has a build, and they come in any order, with actions between them.
@@ -55,20 +53,18 @@ fn perform(action: Action, scale: Scale) {
   _ = match action {
     :merge(span) => maintenance.merge("db", span.range())
     :fold(span, level) => maintenance.fold("db", span.range(), scale.threshold(level))
-    :earlier_fold(span, level) => fold_as_earlier_version(span.range(), scale.threshold(level))
+    :fold_without_figures(span, level) => fold_without_figures(span.range(), scale.threshold(level))
     :compact => maintenance.compact("db", date_of("2020-01-01"))
   } catch Refusal(_) {
     ""
   }
 }
 
-fn fold_as_earlier_version(range: Range, threshold: Threshold) -> Text {
+fn fold_without_figures(range: Range, threshold: Threshold) -> Text {
   store.change("db", (edit open) => {
     for entry in open.manifest.segments_in(range) {
       if entry.builds.all(build => can_judge(build.folded_below, threshold)) {
-        _ = open.put(folded_by_earlier_version(open.read_segment(entry), threshold), replaced: [
-          entry,
-        ])
+        _ = open.put(folded_without_figures(open.read_segment(entry), threshold), replaced: [entry])
       }
     }
   })
@@ -297,7 +293,7 @@ test "a comparison counts each folded sample of its builds once" (
 // No profile has the last of these.
 const function_names: [Str; 4] = ["a", "b", "c", "typo"]
 
-// What the ticket's rules say of one build. The figures are in the order of `function_names`.
+// A plain model of one build's figures, which are in the order of `function_names`.
 data Expected { figures: List<Estimate>, below: Threshold? = none, gets_cap: Bool = true }
 
 fn figures_from_stacks(stacks: [StackCount], function: Str) -> Estimate {
@@ -317,7 +313,8 @@ fn reaches(samples: i128, below: Threshold, total: Int) -> Bool {
   samples * 1_000_000 >= total * below.per_million
 }
 
-// Applies the ticket's two rules to a segment that has just been folded.
+// Updates the model for a segment that has just been folded. A function that reaches the threshold
+// in some build keeps its figures. Any other gets those of the stacks, capped below the threshold.
 fn judge_afresh(edit model: Map<Date, Expected>, open: Store, segment: SegmentEntry) {
   below = segment.builds[0].folded_below else panic("it was folded")
   for index, function in function_names {
@@ -345,7 +342,7 @@ fn update(edit model: Map<Date, Expected>, open: Store, given: Given, action: Ac
   }
 
   for segment in open.manifest.segments {
-    if action is :earlier_fold(span, _) {
+    if action is :fold_without_figures(span, _) {
       if open.read_segment(segment).builds.any(build => build.figures is not none) { continue }
       if not segment.builds.any(build => span.range().has(build.date)) { continue }
       for build in segment.builds.filter(build => build.folded_below is not none) {
@@ -361,7 +358,7 @@ fn update(edit model: Map<Date, Expected>, open: Store, given: Given, action: Ac
   }
 }
 
-test "history, compare and callers give the figures that the ticket's rules do" (
+test "history, compare and callers give the same figures as a plain model" (
   arrivals: [Arrival; 6],
   span: Span,
 ) {

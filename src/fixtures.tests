@@ -77,8 +77,8 @@ pub fn threshold_of(text: Str) -> Threshold {
   Threshold.read(text) else panic("a test's threshold is valid")
 }
 
-// Folds as the versions did that kept no figures.
-pub fn folded_by_earlier_version(segment: Segment, threshold: Threshold) -> Segment {
+// Folds the stacks and records no figures. No command does that, but old stores have such builds.
+pub fn folded_without_figures(segment: Segment, threshold: Threshold) -> Segment {
   is_folded = insignificant_branches(segment, threshold)
   (tree, new_ids) = segment.tree.pruned(is_folded)
   Segment { tree, builds: segment.builds.map(build => build.folded(threshold, is_folded, new_ids)) }

@@ -79,8 +79,8 @@ pub fn figures_after(
     }
   }
 
-  // An earlier version's fold may have hidden any amount of a function that now seems small.
-  is_capped = not before.was_folded_by_earlier_version()
+  // A fold without figures may have hidden any amount of a function that now seems small.
+  is_capped = not before.was_folded_without_figures()
   others_hidden = if is_capped { min(folded, threshold.most_below(before.total)) } else { folded }
 
   earlier = by_name(tree, before)

@@ -1,4 +1,4 @@
-import ./fixtures { figures_of, folded_by_earlier_version, merge, sealed, threshold_of }
+import ./fixtures { figures_of, folded_without_figures, merge, sealed, threshold_of }
 import ./folding
 
 fn fold(segment: Segment, below: Str) -> Segment { folding.fold(segment, threshold_of(below)) }
@@ -32,8 +32,8 @@ test "a later fold judges afresh" {
   expect figures_of(fold(joined, "20%"), "f") == "0+19 0+0"
 }
 
-test "a build that an earlier version folded keeps its figures, and never gets the cap" {
-  earlier = folded_by_earlier_version(sealed("2020-01-01", scattered), threshold_of("10%"))
+test "a build folded without figures takes them from its stacks, and never gets the cap" {
+  earlier = folded_without_figures(sealed("2020-01-01", scattered), threshold_of("10%"))
   joined = fold(merge([earlier, sealed("2020-01-02", "a 76\nc 8\nd 8\ne 8")]), "11%")
   expect figures_of(joined, "f") == "0+21 0+10"
   expect figures_of(joined, "a") == "46+15 76+0"

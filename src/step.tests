@@ -3,7 +3,7 @@ import ./reports
 
 type Counts = List<u8> where it.size <= 8
 
-// Works from the ticket's words. Up to 8 builds divide 840, so these averages are whole numbers.
+// Works from README.md's formula. Up to 8 builds divide 840, so these averages are whole numbers.
 fn best_cut_by_hand(counts: [i128]) -> Int? {
   if counts.all(count => count == counts[0]) { return none }
 
@@ -59,7 +59,7 @@ fn possible_counts(figures: [Estimate]) -> List<List<i128>> {
   lists
 }
 
-// Works from the ticket's words, by trying all of the possible counts.
+// Works out the warning by trying all of the possible counts.
 fn expect_right_warning(figures: [Estimate]) {
   cut = best_cut_by_hand(figures.map(night => night.seen)) else return
   possible = possible_counts(figures)

@@ -1,4 +1,4 @@
-// Stores that older releases of the program wrote, byte for byte.
+// Real stores that the program can no longer write, but has to read.
 import codec
 import server/scenarios { write_file }
 import ../main { add_nights, output, with_empty_store }
@@ -7,23 +7,23 @@ fn from_hex(lines: Str) -> List<u8> {
   codec.from_hex(lines.replace("\n", "")) else panic("a test's hex is valid")
 }
 
-// The first version wrote these files, for monday and tuesday, merged and then folded at 1%. Stores
+// These files hold monday and tuesday, merged and then folded at 1% without figures. Stores
 // are kept for years, so don't write them again to suit a new format.
-const first_manifest = """
+const no_figures_manifest = """
   820b3cee8105a105ea1f5e59d85d0f83ffa20383ad4287abfcfa001b45081ea3182604a2052b08f5266e562d9679e819
   70400483ad4287abfcfa18261ba052aafb182719e8034231251971400583ad4287abfcfa184d1bbd4de89e182719e803
   42312503fb132b66
   """
-const first_segment = """
+const no_figures_segment = """
   826a9714c1644045636865636b446d61696e457061727365a4023016df300000000201010103842b082d967ae279e819
   704019e803a303aa0af526ccff000401192c01000219b8020003423125842b082d967ae279e819714019e803a303aa0a
   f526ccff00050119f401000219ef010003423125
   """
 
-test "a store that the first version wrote can be read and added to" with scenarios {
+test "a store whose format has no figures can be read and added to" with scenarios {
   with_empty_store(() => {
-    write_file("db/manifest", from_hex(first_manifest))
-    write_file("db/segment-000004", from_hex(first_segment))
+    write_file("db/manifest", from_hex(no_figures_manifest))
+    write_file("db/segment-000004", from_hex(no_figures_segment))
     _ = output("add 2015-03-04 monday")
     _ = output("merge ..")
     expect output("show 2015-03-02") == "main;[folded] 4\nmain;check 300\nmain;parse 696\n"
@@ -32,10 +32,11 @@ test "a store that the first version wrote can be read and added to" with scenar
   })
 }
 
-test "the first version's folded builds keep their figures, and never get the cap" with scenarios {
+test "builds stored without figures take them from their stacks, and never get the cap"
+    with scenarios {
   with_empty_store(() => {
-    write_file("db/manifest", from_hex(first_manifest))
-    write_file("db/segment-000004", from_hex(first_segment))
+    write_file("db/manifest", from_hex(no_figures_manifest))
+    write_file("db/segment-000004", from_hex(no_figures_segment))
     _ = output("add 2015-03-04 monday")
     _ = output("merge ..")
     _ = output("fold .. --below 60%")
@@ -58,7 +59,7 @@ test "the first version's folded builds keep their figures, and never get the ca
   })
 }
 
-// An earlier version wrote these for the lines `[no caller];f 3` and `f 2`.
+// These files hold the lines `f 2` and `[no caller];f 3`, which `add` would refuse.
 const no_caller_manifest = """
   820b3cee8102a105ea1f5e59d85d0f83ffa20283ad4287abfcfa001b2b03763b182301a1052b08f5266e562d9679e819
   6f400083ad4287abfcfa18231b6d6368fc181c05e0037f09c8dd

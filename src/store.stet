@@ -34,12 +34,9 @@ pub type Store {
   draft: Draft? = none,
 }
 
+// Opens a store to read it. Other readers may have it open too.
 pub fn open(path: Path) -> Store {
-  folder = io.Folder.open_to_read(path) catch io.Error { reason: :missing, .. } {
-    fail NotAStore {}
-  }
-
-  open_locked(folder, is_shared: true)
+  open_locked(() => io.Folder.open_to_read(path), is_shared: true)
 }
 
 // For a command that has failed already, so any other reason why the store won't open is left out.
@@ -51,7 +48,8 @@ pub fn older_manifest(path: Path) -> OlderManifest? {
   none
 }
 
-fn open_locked(take folder: io.Folder, is_shared: Bool) -> Store {
+fn open_locked(open_folder: fn() -> io.Folder fails io.Error, is_shared: Bool) -> Store {
+  folder = open_folder() catch io.Error { reason: :missing, .. } { fail NotAStore {} }
   lock = folder.lock(shared: is_shared)
   var store = Store { manifest: load_manifest(folder), folder, lock }
   store.leftovers = store.find_leftovers()

@@ -35,6 +35,23 @@ test "a build that a killed run left is durable once a later change has seen it"
   expect open("db").manifest.segments == [entry]
 }
 
+test "a store that a killed init left is durable once init has run again" {
+  create("db")
+  io.rename("db/manifest", "db/next")
+  io.rename("db/next", "db/manifest", durable: false)
+
+  create("db")
+  Disk.restart(each(0..10))
+  expect open("db").manifest == Manifest {}
+}
+
+test "a change that writes no segment still skips the ids of a killed run's draft" {
+  create("db")
+  io.save("db/draft-000001-000003", "")
+  change("db", (edit _store) => {})
+  expect io.list_names("db") == ["manifest"] and open("db").manifest.next_id == 4
+}
+
 test "wherever a run is cut off, the next change begins with only the live files" {
   entry = store_two_builds()
   Disk.power_loss_after = each(0..30)

@@ -10,6 +10,9 @@ pub fn create(path: Path) {
   io.make_folders(path)
   folder = io.Folder.open_to_edit(path)
   _lock = folder.lock()
+
+  // A killed run may have left a manifest that isn't durable yet. Saving it again means that once
+  // this succeeds, a power cut can't take the store away.
   if folder.exists(manifest_name) { return save_manifest(folder, load_manifest(folder)) }
 
   // These may be segments whose manifest was lost, which a new store would delete.
@@ -19,11 +22,7 @@ pub fn create(path: Path) {
 
 // Makes all of a change or none of it. Every command that alters a store goes through here.
 pub fn change<E>(path: Path, make: fn(edit Store) fails E) {
-  folder = io.Folder.open_to_edit(path) catch io.Error { reason: :missing, .. } {
-    fail NotAStore {}
-  }
-
-  var store = open_locked(folder, is_shared: false)
+  var store = open_locked(() => io.Folder.open_to_edit(path), is_shared: false)
   earlier = copy store.manifest
 
   // A killed run's draft may outlast the sweep, so its ids mustn't be used again.
@@ -91,8 +90,12 @@ fn Store.add_to_draft(edit self, id: Int) {
   @draft = draft
 }
 
+// Replaces the manifest, which is when the change takes effect.
 fn Store.commit(self) {
+  // A change that wrote no segment has no draft to rename. It still saves the manifest, since
+  // `next_id` may have moved past the ids in a killed run's draft.
   draft = @draft else return save_manifest(@folder, @manifest)
+
   name = draft.file_name()
   file = @folder.open_to_write(name, durable: false)
   file.add(@manifest.encode())

@@ -3,13 +3,13 @@ import cli
 import io
 import system
 import time { Date }
+import ./changes
 import ./collapsed
-import ./commands
 import ./comparison { Subject }
 import ./dates { Range, all_time }
 import ./history { Period }
-import ./maintenance
-import ./reports
+import ./queries
+import ./refusal { Refusal }
 import ./store
 import ./threshold { Threshold }
 
@@ -69,7 +69,7 @@ claim never uses files except [
 // A path may come to name another store at any moment. So a command opens its store's folder, and
 // reaches the files only through that.
 claim never uses files except [
-  commands.read_build,
+  changes.read_build,
   io.make_folders,
   io.Folder.open_to_read,
   io.Folder.open_to_edit,
@@ -110,36 +110,33 @@ const exit_damaged = 3
 
 fn run(folder: Path, command: Command) -> Text {
   match command {
-    :init => {
-      store.create(folder)
-      ""
-    }
-    :add(date, file) => commands.add(folder, date, file?.path())
-    :show(date) => commands.show(store.open(folder), date)
+    :init => changes.init(folder)
+    :add(date, file) => changes.add(folder, date, file?.path())
+    :show(date) => queries.show(store.open(folder), date)
     :callers(function, range, options) => {
-      commands.callers(store.open(folder), function, range else all_time, options.top)
+      queries.callers(store.open(folder), function, range else all_time, options.top)
     }
     :compare(before, after, options) => {
-      commands.compare(store.open(folder), before, after, options.subject, options.top)
+      queries.compare(store.open(folder), before, after, options.subject, options.top)
     }
     :history(function, range, options) => {
-      commands.follow(
+      queries.history(
         store.open(folder),
         [function] + options.also,
         range else all_time,
         options.period,
       )
     }
-    :builds(range) => reports.builds(store.open(folder).manifest.builds_in(range else all_time))
-    :segments => reports.segments(store.open(folder).manifest.segments)
-    :compact => maintenance.compact(folder, time.date(Clock.now()))
-    :merge(range) => maintenance.merge(folder, range)
-    :fold(range, options) => maintenance.fold(folder, range, options.below)
-    :verify => commands.verify(store.open(folder))
+    :builds(range) => queries.builds(store.open(folder), range else all_time)
+    :segments => queries.segments(store.open(folder))
+    :compact => changes.compact(folder, time.date(Clock.now()))
+    :merge(range) => changes.merge(folder, range)
+    :fold(range, options) => changes.fold(folder, range, options.below)
+    :verify => queries.verify(store.open(folder))
   }
 }
 
-fn explain(refusal: commands.Refusal) -> Text {
+fn explain(refusal: Refusal) -> Text {
   match refusal {
     :duplicate(date) => "there's already a build for {date}"
     :no_builds(range) => "there's no build in {range}"
@@ -163,10 +160,10 @@ fn main() -> u8 {
     return match e {
       collapsed.BadLine(bad) => report(exit_refused, "line {bad.number}: {bad.problem.message}")
       collapsed.NoSamples(_) => report(exit_refused, "the profile has no samples")
-      commands.CutShort(_) => {
+      changes.CutShort(_) => {
         report(exit_refused, "the last line has no newline, so the profile may be cut short")
       }
-      commands.Refusal(refusal) => report(exit_refused, explain(refusal))
+      Refusal(refusal) => report(exit_refused, explain(refusal))
       store.NotAStore(_) => report(exit_refused, "{folder} isn't a store, which `init` makes")
       store.FolderInUse(_) => report(exit_refused, "{folder} isn't empty, and has no manifest")
       store.Damaged(damage) => report(exit_damaged, "{folder}/{damage.file} is damaged or missing")

@@ -4,9 +4,9 @@ import sim
 import system { FakeDisk }
 import tasks
 import time { Date }
-import ./commands
+import ./changes
 import ./fixtures { merge, sealed }
-import ./maintenance
+import ./queries
 
 with Fs, Disk, FileInfo, FileControl = FakeDisk.new()
 
@@ -108,7 +108,7 @@ test "a change leaves alone a store that takes its place" {
   })
 
   expect io.read("current/manifest") == others
-  expect commands.verify(open("current")) == "no damage: 1 build in 1 segment\n"
+  expect queries.verify(open("current")) == "no damage: 1 build in 1 segment\n"
 }
 
 type Mixup = other_build | other_total | tree_as_build | build_as_tree
@@ -131,7 +131,7 @@ type Edit = add | merge | rewrite
 fn perform(action: Edit, day: Int) {
   match action {
     :add => change("db", (edit store) => _ = store.put(sealed("2020-01-{day.zero_pad(2)}", "a 5")))
-    :merge => _ = maintenance.merge("db", all_time)
+    :merge => _ = changes.merge("db", all_time)
     :rewrite => change("db", (edit store) => {
       for entry in copy store.manifest.segments {
         _ = store.put(store.read_segment(entry), replaced: [entry])
@@ -181,7 +181,7 @@ fn expect_only_older_is_damage(runs: Runs) {
   var undone = List<Manifest>()
   for index, (action, fault) in [(Edit.add, Fault.no_fault)] + runs {
     perform_with(fault, action, index + 1)
-    _ = commands.verify(open("db"))
+    _ = queries.verify(open("db"))
     current = load_manifest(db())
     if fault is :power_cut(_, _) {
       undone.append(copies.filter(earlier => earlier.next_id > current.next_id))
@@ -203,13 +203,13 @@ fn expect_only_older_is_damage(runs: Runs) {
   // One that a power cut undid needn't be older, but it mustn't hide a build.
   for other in undone {
     save_manifest(db(), other)
-    _ = commands.verify(open("db")) catch _ { continue }
+    _ = queries.verify(open("db")) catch _ { continue }
     expect other.keeps_builds_of(right)
   }
 
   save_manifest(db(), right)
   change("db", (edit _store) => expect io.list_names("db") == ["manifest"] + listed_files(right))
-  _ = commands.verify(open("db"))
+  _ = queries.verify(open("db"))
 }
 
 test "a power cut while a killed run's files are being removed leaves no damage" {
@@ -302,7 +302,7 @@ fn expect_no_loss(mishaps: Mishaps) {
       }
     }
 
-    _ = commands.verify(open("db")) catch _ { continue }
+    _ = queries.verify(open("db")) catch _ { continue }
     listed = load_manifest(db()).builds_in(all_time).map(build => build.date)
     expect Set.of(listed) == builds_in_folder(builds_by_file)
   }

@@ -1,7 +1,4 @@
-// What each command does. Those that have something to say return it as text.
-import io
-import streams
-import system
+// The commands that only read a store. Each returns what it has to print.
 import time { Date }
 import ./aliases { Aliases }
 import ./collapsed
@@ -12,50 +9,10 @@ import ./functions { Adder, Functions }
 import ./history { Night, Period }
 import ./manifest { SegmentEntry }
 import ./profile { Collector, Profile }
+import ./refusal { Refusal }
 import ./reports
-import ./segment { Segment }
 import ./step
 import ./store { Store }
-
-// A request that doesn't suit what's in the store.
-pub type Refusal = duplicate(Date) | no_builds(Range) | splits_segment(Range)
-
-// The input ends in the middle of a line.
-pub data CutShort {}
-
-const byte_order_mark = "\u{feff}"
-
-pub fn add(folder: Path, date: Date, input: Path?) -> Text {
-  // The input may come slowly from a pipe, so it's read before the store is locked.
-  segment = read_build(date, input) catch bad_input {
-    // Every command reports an older manifest, whatever else is wrong.
-    if store.older_manifest(folder) is some(older) { fail older }
-    fail bad_input
-  }
-
-  store.change(folder, (edit open) => {
-    if not open.manifest.builds_in(dates.day(date)).is_empty() { fail Refusal.duplicate(date) }
-    _ = open.put(segment)
-  })
-
-  "added {date}: {segment.builds[0].total.with_noun("sample", "samples")}\n"
-}
-
-fn read_build(date: Date, input: Path?) -> Segment {
-  var reader = io.reader_or_stdin(input), lines = streams.LineReader(system.no_limit)
-  var parser = collapsed.Parser()
-  while lines.next(() => reader.next()) catch streams.LineTooLong(_) {
-    panic("lines have no limit")
-  } {
-    line = lines.line()
-    parser.add_line(
-      if lines.number == 1 { line.strip_prefix(byte_order_mark) else line } else { line }
-    )
-    if not lines.line_with_ending().ends_with("\n") { fail CutShort {} }
-  }
-
-  parser.finish(date)
-}
 
 pub fn show(open: Store, date: Date) -> Text {
   night = dates.day(date)
@@ -65,6 +22,10 @@ pub fn show(open: Store, date: Date) -> Text {
   open.each_build(segment, night, build => text = collapsed.format(tree, build))
   text
 }
+
+pub fn builds(open: Store, range: Range) -> Text { reports.builds(open.manifest.builds_in(range)) }
+
+pub fn segments(open: Store) -> Text { reports.segments(open.manifest.segments) }
 
 // Reading a build checks its checksum, and that its counts add up to the manifest's total.
 pub fn verify(open: Store) -> Text {
@@ -117,7 +78,7 @@ fn read_comparison(
   }
 }
 
-pub fn follow(open: Store, names: [Text], range: Range, period: Period) -> Text {
+pub fn history(open: Store, names: [Text], range: Range, period: Period) -> Text {
   nights = read_nights(open, names, range)
   reports.periods(history.rows(nights, period)) + reports.largest_step(step.largest(nights))
 }

@@ -1,9 +1,10 @@
 // Runs random histories on a real store, and checks it against the profiles as they were given.
+import io
 import system { FakeDisk }
+import ./changes
 import ./comparison { BuildCounts }
 import ./fixtures { Level, Line, Lines, StackCount, date_of, folded_without_figures, parse_shown }
 import ./folding { can_judge }
-import ./maintenance
 import ./profile { Estimate }
 import ./threshold { Threshold }
 
@@ -51,10 +52,10 @@ fn Span.range(self) -> Range {
 
 fn perform(action: Action, scale: Scale) {
   _ = match action {
-    :merge(span) => maintenance.merge("db", span.range())
-    :fold(span, level) => maintenance.fold("db", span.range(), scale.threshold(level))
+    :merge(span) => changes.merge("db", span.range())
+    :fold(span, level) => changes.fold("db", span.range(), scale.threshold(level))
     :fold_without_figures(span, level) => fold_without_figures(span.range(), scale.threshold(level))
-    :compact => maintenance.compact("db", date_of("2020-01-01"))
+    :compact => changes.compact("db", date_of("2020-01-01"))
   } catch Refusal(_) {
     ""
   }
@@ -86,7 +87,7 @@ fn play_actions(arrivals: [Arrival], scale: Scale, check: fn(Given, Action)) {
     date = date_of(night_dates[night])
     lines = scale.lines(arrivals[night].lines)
     io.save("input", lines.map(line => "{line.frames.join(";")} {line.samples}\n").join(""))
-    _ = add("db", date, "input")
+    _ = changes.add("db", date, "input")
     given[date] = lines
     for action in arrivals[night].actions {
       perform(action, scale)
@@ -432,7 +433,7 @@ test "a step with no warning is between the same builds as if nothing had been f
   play(arrivals, each(Scale.all), given => {
     open = store.open("db")
     for names in single_names + name_lists {
-      text = follow(open, names, all_time, :year)
+      text = history(open, names, all_time, :year)
       if text.ends_with("not sure\n") or text.ends_with("no change is seen\n") { continue }
 
       unfolded = given.keys().sorted().map(date => {

@@ -1,13 +1,60 @@
-// The commands that rewrite segments. Each returns a line for each thing that it did.
+// The commands that write to a store. Each returns what it has to print.
+import io
+import streams
+import system
 import time { Date }
 import ./aging { Stage }
-import ./commands { Refusal }
+import ./collapsed
 import ./dates { Range }
 import ./folding { can_judge }
 import ./manifest { SegmentEntry }
-import ./segment { Merger }
+import ./refusal { Refusal }
+import ./segment { Merger, Segment }
 import ./store { Store }
 import ./threshold { Threshold }
+
+// The input ends in the middle of a line.
+pub data CutShort {}
+
+const byte_order_mark = "\u{feff}"
+
+pub fn init(folder: Path) -> Text {
+  store.create(folder)
+  ""
+}
+
+pub fn add(folder: Path, date: Date, input: Path?) -> Text {
+  // The input may come slowly from a pipe, so it's read before the store is locked.
+  segment = read_build(date, input) catch bad_input {
+    // Every command reports an older manifest, whatever else is wrong.
+    if store.older_manifest(folder) is some(older) { fail older }
+    fail bad_input
+  }
+
+  store.change(folder, (edit open) => {
+    if not open.manifest.builds_in(dates.day(date)).is_empty() { fail Refusal.duplicate(date) }
+
+    _ = open.put(segment)
+  })
+
+  "added {date}: {segment.builds[0].total.with_noun("sample", "samples")}\n"
+}
+
+fn read_build(date: Date, input: Path?) -> Segment {
+  var reader = io.reader_or_stdin(input), lines = streams.LineReader(system.no_limit)
+  var parser = collapsed.Parser()
+  while lines.next(() => reader.next()) catch streams.LineTooLong(_) {
+    panic("lines have no limit")
+  } {
+    line = lines.line()
+    parser.add_line(
+      if lines.number == 1 { line.strip_prefix(byte_order_mark) else line } else { line }
+    )
+    if not lines.line_with_ending().ends_with("\n") { fail CutShort {} }
+  }
+
+  parser.finish(date)
+}
 
 pub fn merge(folder: Path, range: Range) -> Text {
   apply(folder, (edit open) => rewrite(edit open, whole_segments(open, range), none))

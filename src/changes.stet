@@ -1,7 +1,5 @@
 // The commands that write to a store. Each returns what it has to print.
 import io
-import streams
-import system
 import time { Date }
 import ./aging { Stage }
 import ./collapsed
@@ -12,11 +10,6 @@ import ./refusal { Refusal }
 import ./segment { Merger, Segment }
 import ./store { Store }
 import ./threshold { Threshold }
-
-// The input ends in the middle of a line.
-pub data CutShort {}
-
-const byte_order_mark = "\u{feff}"
 
 pub fn init(folder: Path) -> Text {
   store.create(folder)
@@ -41,19 +34,8 @@ pub fn add(folder: Path, date: Date, input: Path?) -> Text {
 }
 
 fn read_build(date: Date, input: Path?) -> Segment {
-  var reader = io.reader_or_stdin(input), lines = streams.LineReader(system.no_limit)
-  var parser = collapsed.Parser()
-  while lines.next(() => reader.next()) catch streams.LineTooLong(_) {
-    panic("lines have no limit")
-  } {
-    line = lines.line()
-    parser.add_line(
-      if lines.number == 1 { line.strip_prefix(byte_order_mark) else line } else { line }
-    )
-    if not lines.line_with_ending().ends_with("\n") { fail CutShort {} }
-  }
-
-  parser.finish(date)
+  var reader = io.reader_or_stdin(input)
+  collapsed.parse(date, () => reader.next())
 }
 
 pub fn merge(folder: Path, range: Range) -> Text {

@@ -1,10 +1,14 @@
 // The "collapsed stacks" text that flame graph tools use. Each line has a stack's function names,
 // outermost first and separated by semicolons, and then a space and a sample count.
+import streams
+import system
 import time { Date }
 import ./build { Build, Count, Samples, Total, folded_matching, own_matching, samples_in }
 import ./segment { Segment }
 import ./stacks { Query, Stack }
 import ./tree { Builder, NodeId, Tree, root }
+
+const byte_order_mark = "\u{feff}"
 
 // The last frame of a printed line that stands for folded samples.
 const folded_frame = "[folded]"
@@ -23,6 +27,26 @@ pub table Problem  | message: Str {
 
 pub data BadLine { number: Int, problem: Problem }
 pub data NoSamples {}
+
+// The input ends in the middle of a line.
+pub data CutShort {}
+
+// Reads a whole profile as a segment with one build. `next_chunk` returns none at the end. The text
+// may begin with a byte order mark, and its last line has to end in a newline like the others.
+pub fn parse<E>(date: Date, next_chunk: fn() -> List<u8>? fails E) -> Segment {
+  var lines = streams.LineReader(system.no_limit), parser = Parser()
+  while lines.next(() => next_chunk()) catch streams.LineTooLong(_) {
+    panic("lines have no limit")
+  } {
+    line = lines.line()
+    parser.add_line(
+      if lines.number == 1 { line.strip_prefix(byte_order_mark) else line } else { line }
+    )
+    if not lines.line_with_ending().ends_with("\n") { fail CutShort {} }
+  }
+
+  parser.finish(date)
+}
 
 // Collects one build's profile, a line at a time.
 pub type Parser { builder: Builder, counts: List<Count>, total: Samples, line_number: Int }

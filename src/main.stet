@@ -160,7 +160,7 @@ fn main() -> u8 {
     return match e {
       collapsed.BadLine(bad) => report(exit_refused, "line {bad.number}: {bad.problem.message}")
       collapsed.NoSamples(_) => report(exit_refused, "the profile has no samples")
-      changes.CutShort(_) => {
+      collapsed.CutShort(_) => {
         report(exit_refused, "the last line has no newline, so the profile may be cut short")
       }
       Refusal(refusal) => report(exit_refused, explain(refusal))

@@ -1,8 +1,8 @@
 // The figures of several names that are followed as one function.
 import ./bounds { Stored }
 import ./build { Build, Count, folded_matching, own_matching }
+import ./estimate { Estimate }
 import ./figures { Finder, is_figure }
-import ./profile { Estimate }
 import ./stacks { Query, Stack, any_of_matches }
 import ./tree { Tree }
 

@@ -3,7 +3,8 @@
 // A new build's bounds are its exact counts. A merge keeps them and a fold only widens them, so the
 // true count stays between them, and a query adds them up over its builds. The same goes for a
 // function's figures, which a fold keeps tighter than the stacks' bounds.
-import ./build { Build, count_in, folded_matching, hidden_in, own_matching }
+import ./build { Build, folded_matching, own_matching }
+import ./figures { count_in, hidden_in }
 import ./segment { is_same_build }
 import ./stacks { Query, Stack, is_in_outer_branch, starts_with_empty }
 import ./threshold { is_below }

@@ -1,6 +1,7 @@
 // One build's sample counts.
 import bytes { Bytes }
 import time { Date }
+import ./figures { Figures, has_same_figures }
 import ./stacks { Query }
 import ./threshold { Threshold }
 import ./tree { NameId, NodeId, Tree }
@@ -33,45 +34,6 @@ pub spec fn reads_same(tree: Tree, counts: [Count], other_tree: Tree, others: [C
   every query: Query {
     own_matching(tree, counts, query) == own_matching(other_tree, others, query)
       and folded_matching(tree, counts, query) == folded_matching(other_tree, others, query)
-  }
-}
-
-// `count` has the samples that are known to have the function in their stack, and `hidden` says how
-// many more there may be.
-pub data Figure { name: NameId, count: Samples, hidden: Samples }
-
-// The functions' figures, as a fold left them. One that isn't listed has a count of 0, with
-// `others_hidden`. That's below the threshold if `is_capped`, which it is unless the build was once
-// folded without figures.
-pub data Figures { listed: List<Figure>, others_hidden: Samples, is_capped: Bool }
-
-pub spec fn count_in(listed: [Figure], names: [Text], function: Text) -> Int {
-  listed.sum(figure => if names.get(figure.name) == function { figure.count } else { 0 })
-}
-
-pub spec fn hidden_in(listed: [Figure], others: Int, names: [Text], function: Text) -> Int {
-  others + listed.sum(figure => if names.get(figure.name) == function {
-    figure.hidden - others
-  } else {
-    0
-  })
-}
-
-// Each function has the same figures in both, whatever its id is.
-pub spec fn has_same_figures(tree: Tree, build: Build, other_tree: Tree, other: Build) -> Bool {
-  a = build.figures else return other.figures is none
-  b = other.figures else return false
-  a.is_capped == b.is_capped and every function: Text {
-    count_in(a.listed, tree.names, function) == count_in(b.listed, other_tree.names, function)
-      and hidden_in(a.listed, a.others_hidden, tree.names, function)
-        == hidden_in(b.listed, b.others_hidden, other_tree.names, function)
-  }
-}
-
-fn Figures.renumbered(self, new_names: [NameId]) -> Figures {
-  Figures {
-    ..self,
-    listed: @listed.map(figure => Figure { ..figure, name: new_names[figure.name] }),
   }
 }
 

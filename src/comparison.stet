@@ -1,6 +1,7 @@
 // Compares two ranges of builds by their samples per build.
+import ./estimate { Estimate }
 import ./functions { Functions }
-import ./profile { Estimate, Profile, Summary }
+import ./profile { Profile, Summary }
 import ./stacks { Stack }
 import ./tree { NodeId, Tree, union }
 

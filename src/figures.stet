@@ -1,9 +1,50 @@
-// A function's figures in one build: its count, and how many more samples folding may hide.
+// A build's figures: the counts of functions that a fold records, since the stacks that it leaves
+// may no longer show them. A function's estimate comes from these, or from the stacks if the build
+// has none.
 import ./bounds { Stored }
-import ./build { Build, Count, Figure, Figures, count_in, folded_matching, hidden_in, own_matching }
-import ./profile { Estimate }
+import ./build { Build, Count, Samples, folded_matching, own_matching }
+import ./estimate { Estimate }
 import ./stacks { Query }
-import ./tree { Tree, root }
+import ./tree { NameId, Tree, root }
+
+// `count` has the samples that are known to have the function in their stack, and `hidden` says how
+// many more there may be.
+pub data Figure { name: NameId, count: Samples, hidden: Samples }
+
+// The functions' figures, as a fold left them. One that isn't listed has a count of 0, with
+// `others_hidden`. That's below the threshold if `is_capped`, which it is unless the build was once
+// folded without figures.
+pub data Figures { listed: List<Figure>, others_hidden: Samples, is_capped: Bool }
+
+pub spec fn count_in(listed: [Figure], names: [Text], function: Text) -> Int {
+  listed.sum(figure => if names.get(figure.name) == function { figure.count } else { 0 })
+}
+
+pub spec fn hidden_in(listed: [Figure], others: Int, names: [Text], function: Text) -> Int {
+  others + listed.sum(figure => if names.get(figure.name) == function {
+    figure.hidden - others
+  } else {
+    0
+  })
+}
+
+// Each function has the same figures in both, whatever its id is.
+pub spec fn has_same_figures(tree: Tree, build: Build, other_tree: Tree, other: Build) -> Bool {
+  a = build.figures else return other.figures is none
+  b = other.figures else return false
+  a.is_capped == b.is_capped and every function: Text {
+    count_in(a.listed, tree.names, function) == count_in(b.listed, other_tree.names, function)
+      and hidden_in(a.listed, a.others_hidden, tree.names, function)
+        == hidden_in(b.listed, b.others_hidden, other_tree.names, function)
+  }
+}
+
+pub fn Figures.renumbered(self, new_names: [NameId]) -> Figures {
+  Figures {
+    ..self,
+    listed: @listed.map(figure => Figure { ..figure, name: new_names[figure.name] }),
+  }
+}
 
 pub spec fn is_figure(estimate: Estimate, stored: Stored, function: Text) -> Bool {
   estimate.seen == stored.count(function) and estimate.hidden == stored.uncounted(function)

@@ -1,8 +1,9 @@
 // Every function's figures, added up over a range of builds.
 import ./bounds { Stored }
-import ./build { Build, Figures, count_in, hidden_in }
-import ./figures { difference }
-import ./profile { Collector, Estimate, Summary }
+import ./build { Build }
+import ./estimate { Estimate }
+import ./figures { Figure, Figures, count_in, difference, hidden_in }
+import ./profile { Collector, Summary }
 import ./tree { Tree }
 
 // `unlisted` is the estimate for any function that isn't in `listed`.
@@ -103,7 +104,7 @@ pub fn Adder.add(edit self, build: Build) {
 spec fn has_gained(
   later: Estimate,
   earlier: Estimate,
-  listed: [build.Figure],
+  listed: [Figure],
   others: Int,
   names: [Text],
   name: Text,

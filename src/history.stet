@@ -1,7 +1,7 @@
 // Follows one function through a range's builds.
 import time { Date }
 import ./build { Total }
-import ./profile { Estimate }
+import ./estimate { Estimate }
 
 // A period's name is the start of its dates.
 pub table Period | name_size: Size {

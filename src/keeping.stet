@@ -1,7 +1,7 @@
 // Decides which functions' figures outlast a fold.
 import ./bounds { Stored }
-import ./build { Build, Figure, Figures, Samples, count_in, hidden_in }
-import ./figures { by_name }
+import ./build { Build, Samples }
+import ./figures { Figure, Figures, by_name, count_in, hidden_in }
 import ./segment { Segment }
 import ./threshold { Threshold, is_below }
 import ./tree { NameId, Tree }

@@ -2,69 +2,11 @@
 // total may be as large as an Int.
 import ./bounds { Stored }
 import ./build { Build, Count, Samples }
+import ./estimate { Estimate }
 import ./stacks { Query, Stack, starts_with_empty }
 import ./tree { Builder, NodeId, Tree, branch_sum, branch_sums, has_every_prefix, is_within, root }
 
 part proofs/estimates, proofs/tallies
-
-// The true count is at least `seen`, and at most `seen + hidden`.
-pub data Estimate { seen: i128 = 0, hidden: i128 = 0 }
-
-pub spec fn Estimate.allows(self, count: Int) -> Bool { @seen <= count <= @seen + @hidden }
-
-pub fn Estimate.plus(self, other: Estimate) -> Estimate {
-  Estimate { seen: @seen + other.seen, hidden: @hidden + other.hidden }
-}
-
-pub fn Estimate.minus(self, part: Estimate) -> Estimate {
-  Estimate { seen: @seen - part.seen, hidden: @hidden - part.hidden }
-}
-
-// The fewest and the most that the true count can be.
-pub fn Estimate.ends(self) -> [i128; 2] { [@seen, @seen + @hidden] }
-
-// The estimate is just what these builds' own bounds add up to.
-pub spec fn Estimate.answers(self, query: Query, builds: [Stored]) -> Bool {
-  @seen == builds.sum(stored => stored.seen(query))
-    and @hidden == builds.sum(stored => stored.hidden(query))
-}
-
-// The estimate is just what these builds' figures for the function add up to.
-pub spec fn Estimate.sums_figures(self, function: Text, builds: [Stored]) -> Bool {
-  @seen == builds.sum(stored => stored.count(function))
-    and @hidden == builds.sum(stored => stored.uncounted(function))
-}
-
-// Rule 4: if each stored build covers the one that was added, as it does after any merges and
-// folds, then an estimate allows the count that those builds really had.
-pub proof fn truth_is_within_estimate(
-  added: [Stored],
-  stored: [Stored],
-  query: Query,
-  estimate: Estimate,
-) {
-  require stored.size == added.size, every index, build in stored { build.covers(added[index]) }
-  require estimate.answers(query, stored)
-  claim estimate.allows(added.sum(build => build.seen(query)))
-
-  sums_cover(added, stored, query)
-}
-
-// Rule 4 again, for a function's figures.
-pub proof fn truth_is_within_figures(
-  added: [Stored],
-  stored: [Stored],
-  function: Text,
-  estimate: Estimate,
-) {
-  require stored.size == added.size,
-    every index, build in stored { build.covers_figures(added[index]) }
-  require every build in added { build.build.figures is none }
-  require estimate.sums_figures(function, stored)
-  claim estimate.allows(added.sum(build => build.seen(:function(function))))
-
-  figure_sums_cover(added, stored, function)
-}
 
 // A range's numbers of builds, samples and folded samples.
 pub data Summary { build_count: Int, total: i128, folded: i128 }

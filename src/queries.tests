@@ -3,9 +3,9 @@ import io
 import system { FakeDisk }
 import ./changes
 import ./comparison { BuildCounts }
+import ./estimate { Estimate }
 import ./fixtures { Level, Line, Lines, StackCount, date_of, folded_without_figures, parse_shown }
 import ./folding { can_judge }
-import ./profile { Estimate }
 import ./threshold { Threshold }
 
 with Fs, Disk, FileInfo, FileControl = FakeDisk.new()

@@ -2,9 +2,10 @@
 import unicode { Align }
 import ./collapsed { no_caller }
 import ./comparison { BuildCounts, Comparison, Difference }
+import ./estimate { Estimate }
 import ./history { Row }
 import ./manifest { BuildEntry, SegmentEntry }
-import ./profile { Estimate, Profile, Summary }
+import ./profile { Profile, Summary }
 import ./step { Step }
 
 const no_change = "no change is seen\n"

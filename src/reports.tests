@@ -1,5 +1,3 @@
-import ./profile { Estimate }
-
 type BuildCount = Int where 1 <= it <= 4000
 data Side { builds: BuildCount, seen: u64, hidden: u64 }
 

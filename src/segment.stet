@@ -1,6 +1,7 @@
 // A segment: some builds, and the tree that their counts refer to.
 import time { Date }
-import ./build { Build, has_same_figures, reads_same }
+import ./build { Build, reads_same }
+import ./figures { has_same_figures }
 import ./tree { Builder, NameId, NodeId, Tree, name_ids }
 
 // The builds are in order of their dates.

@@ -2,8 +2,8 @@
 import big { Integer }
 import time { Date }
 import ./comparison { BuildCounts }
+import ./estimate { Estimate }
 import ./history { Night, added_up }
-import ./profile { Estimate }
 
 part proofs/rivals
 

@@ -199,35 +199,3 @@ proof fn bounds_by_kind(builds: [Stored], query: Query) {
 
   if builds.size > 0 { bounds_by_kind(builds[..builds.size - 1], query) }
 }
-
-proof fn sums_cover(added: [Stored], stored: [Stored], query: Query) {
-  require stored.size == added.size, every index, build in stored { build.covers(added[index]) }
-
-  spec seen = stored.sum(build => build.seen(query))
-  claim seen
-    <= added.sum(build => build.seen(query))
-    <= seen + stored.sum(build => build.hidden(query))
-
-  if added.size > 0 {
-    last = added.size - 1
-    prove added[last].folded(query) <= added[last].all_folded()
-    sums_cover(added[..last], stored[..last], query)
-  }
-}
-
-proof fn figure_sums_cover(added: [Stored], stored: [Stored], function: Text) {
-  require stored.size == added.size,
-    every index, build in stored { build.covers_figures(added[index]) }
-  require every build in added { build.build.figures is none }
-
-  spec seen = stored.sum(build => build.count(function))
-  claim seen
-    <= added.sum(build => build.seen(:function(function)))
-    <= seen + stored.sum(build => build.uncounted(function))
-
-  if added.size > 0 {
-    last = added.size - 1
-    prove added[last].folded(:function(function)) <= added[last].all_folded()
-    figure_sums_cover(added[..last], stored[..last], function)
-  }
-}

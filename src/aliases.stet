@@ -1,8 +1,8 @@
-// The figures of several names that are followed as one function.
+// The estimate for several names that are followed as one function.
 import ./bounds { Stored }
 import ./build { Build, Count, folded_matching, own_matching }
 import ./estimate { Estimate }
-import ./figures { Finder, is_figure }
+import ./figures { Finder, is_estimate_for }
 import ./stacks { Query, Stack, any_of_matches }
 import ./tree { Tree }
 
@@ -47,11 +47,11 @@ pub fn Aliases.new(tree: Tree, names: [Text]) -> Aliases {
 
 // A fold keeps each name's figures, but not which of the folded samples they share. So the count is
 // the fewest samples that can have had any of the names, and what's hidden reaches to the most.
-pub fn Aliases.figures_in(self, build: Build) -> Estimate {
+pub fn Aliases.estimate_in(self, build: Build) -> Estimate {
   spec stored = Stored { tree: @tree, build }
-  claim is_joint_figure(result, stored, @names)
+  claim is_joint_estimate(result, stored, @names)
 
-  if @finders is [only] { return only.figures_in(build) }
+  if @finders is [only] { return only.estimate_in(build) }
 
   together = sums_in(@in_stack, build.counts)
   in_stacks = together.own + together.folded
@@ -63,14 +63,14 @@ pub fn Aliases.figures_in(self, build: Build) -> Estimate {
     invariant is_fewest(fewest, stored, @names, @names[..index])
     invariant most == in_stacks + unshown(stored, @names[..index])
 
-    figures = finder.figures_in(build)
+    estimate = finder.estimate_in(build)
     alone = sums_in(finder.in_stack, build.counts)
 
     // An unfolded sample whose stack lacks this name can't be in its count.
-    fewest = max(fewest, figures.seen + together.own - alone.own)
+    fewest = max(fewest, estimate.seen + together.own - alone.own)
 
     // Those of its samples that the stacks no longer show may have had no other name.
-    most += figures.seen + figures.hidden - alone.own - alone.folded
+    most += estimate.seen + estimate.hidden - alone.own - alone.folded
   }
 
   Estimate { seen: fewest, hidden: min(most, in_stacks + elsewhere) - fewest }

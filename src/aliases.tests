@@ -1,5 +1,5 @@
 import ./fixtures {
-  Level, Nights, figures_of, folded_without_figures, merge, sealed, sealed_nights, threshold_of,
+  Level, Nights, estimates_of, folded_without_figures, merge, sealed, sealed_nights, threshold_of,
 }
 import ./folding
 import ./segment { Segment }
@@ -10,7 +10,7 @@ fn fold(segment: Segment) -> Segment { folding.fold(segment, threshold_of("10%")
 
 test "a sample counts once, however many of the names it has" {
   unfolded = night("f 1\nf;g 2\ng;a;f;g 4\na;g 8\na 16\nfg 32")
-  expect figures_of(unfolded, each("f g", "g f", "f g f", "typo g f")) == "15+0"
+  expect estimates_of(unfolded, each("f g", "g f", "f g f", "typo g f")) == "15+0"
 }
 
 test "a rename is exact after a fold, on the nights that have just one of the names" {
@@ -20,46 +20,46 @@ test "a rename is exact after a fold, on the nights that have just one of the na
   ]))
 
   expect renamed.tree.function_count() == 2
-  expect figures_of(renamed, "f g") == "12+0 14+0"
+  expect estimates_of(renamed, "f g") == "12+0 14+0"
 }
 
 test "names that call each other are exact if the stacks still show where they are" {
-  expect figures_of(fold(night("a 56\nf 10\nf;g 20\nf;g;a 5\nc 9")), "f g") == "35+0"
+  expect estimates_of(fold(night("a 56\nf 10\nf;g 20\nf;g;a 5\nc 9")), "f g") == "35+0"
 
   // Here 5 of g's samples were folded, and could as well have been among c's.
-  expect figures_of(fold(night("a 56\nf 10\nf;g 20\nf;a;g 5\nc 9")), "f g") == "35+5"
+  expect estimates_of(fold(night("a 56\nf 10\nf;g 20\nf;a;g 5\nc 9")), "f g") == "35+5"
 }
 
-test "folded calls that may or may not overlap have the same figures either way" {
+test "folded calls that may or may not overlap have the same estimate either way" {
   calls = each("a;f;g 6\nb;f;g 6\nc 9\nd 9", "a;f 6\nb;f 6\nc;g 6\nd;g 6\ne 6")
   folded = fold(night("a 35\nb 35\n{calls}"))
-  expect figures_of(folded, "f") == "12+0" and figures_of(folded, "g") == "12+0"
-  expect figures_of(folded, "f g") == "12+12"
+  expect estimates_of(folded, "f") == "12+0" and estimates_of(folded, "g") == "12+0"
+  expect estimates_of(folded, "f g") == "12+12"
 }
 
 test "one name's folded calls add to the other's unfolded samples" {
-  expect figures_of(fold(night("a 30\nb 29\na;f 6\nb;f 6\ng 20\nc 9")), "f g") == "32+0"
+  expect estimates_of(fold(night("a 30\nb 29\na;f 6\nb;f 6\ng 20\nc 9")), "f g") == "32+0"
 
   // Here f could have been in the 5 samples that were folded into g.
-  expect figures_of(fold(night("a 30\nb 24\na;f 6\nb;f 6\ng 20\ng;c 5\nc 9")), "f g") == "32+5"
+  expect estimates_of(fold(night("a 30\nb 24\na;f 6\nb;f 6\ng 20\ng;c 5\nc 9")), "f g") == "32+5"
 }
 
 test "each tiny name may hide its own samples, up to all that were folded" {
   folded = fold(night("a 75\nf 9\ng 9\nh 7"))
-  expect figures_of(folded, each("f", "f f")) == "0+9"
-  expect figures_of(folded, each("f g", "f g f", "f typo")) == "0+18"
-  expect figures_of(folded, "f g h") == "0+25"
+  expect estimates_of(folded, each("f", "f f")) == "0+9"
+  expect estimates_of(folded, each("f g", "f g f", "f typo")) == "0+18"
+  expect estimates_of(folded, "f g h") == "0+25"
 }
 
 test "a build that was folded without figures may hide the names in any other folded sample" {
   earlier = folded_without_figures(night("a 50\nf 20\nf;c 5\ng 9\nc 9\nd 7"), threshold_of("10%"))
-  expect figures_of(earlier, "f g") == "25+25"
-  expect figures_of(folding.fold(earlier, threshold_of("11%")), "f g") == "25+25"
+  expect estimates_of(earlier, "f g") == "25+25"
+  expect estimates_of(folding.fold(earlier, threshold_of("11%")), "f g") == "25+25"
 }
 
 test "the names' counts may add up to more than 63 bits" {
   folded = fold(night("f;g;h {Int.max_value() - 1}\nc 1"))
-  expect figures_of(folded, "f g h c") == "{Int.max_value() - 1}+1"
+  expect estimates_of(folded, "f g h c") == "{Int.max_value() - 1}+1"
 }
 
 // The samples that have each of the names, and those that have any of them.
@@ -115,12 +115,12 @@ test "the range is the narrowest that the stacks and each name's figures allow" 
   for build in segment.builds {
     var worlds = possible_worlds(segment.tree, build, names)
     for index, name in names {
-      Estimate { seen, hidden } = Finder(segment.tree, name).figures_in(build)
+      Estimate { seen, hidden } = Finder(segment.tree, name).estimate_in(build)
       worlds.retain(world => seen <= world.counts[index] <= seen + hidden)
     }
 
     possible = worlds.map(world => i128(world.with_any))
-    figures = aliases.figures_in(build)
-    expect possible.min() == figures.seen and possible.max() == figures.seen + figures.hidden
+    estimate = aliases.estimate_in(build)
+    expect possible.min() == estimate.seen and possible.max() == estimate.seen + estimate.hidden
   }
 }

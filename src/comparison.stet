@@ -46,10 +46,10 @@ spec fn spells(name: Text, stack: Stack) -> Bool {
 pub fn by_function(before: Functions, after: Functions, top: Int) -> Comparison {
   claim result.before.describes(before.builds) and result.after.describes(after.builds)
 
-  // Each row has each range's figures for the function that it names.
+  // Each row has each range's estimate for the function that it names.
   claim every row in result.largest {
-    row.before.sums_figures(row.name, before.builds)
-      and row.after.sums_figures(row.name, after.builds)
+    row.before.answers_function(row.name, before.builds)
+      and row.after.answers_function(row.name, after.builds)
   }
 
   names = Set.of(before.names() + after.names()).keys().sorted()

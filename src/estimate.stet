@@ -19,14 +19,14 @@ pub fn Estimate.minus(self, part: Estimate) -> Estimate {
 // The fewest and the most that the true count can be.
 pub fn Estimate.ends(self) -> [i128; 2] { [@seen, @seen + @hidden] }
 
-// The estimate is just what these builds' own bounds add up to.
+// The estimate is just what the bounds from these builds' stacks add up to.
 pub spec fn Estimate.answers(self, query: Query, builds: [Stored]) -> Bool {
   @seen == builds.sum(stored => stored.seen(query))
     and @hidden == builds.sum(stored => stored.hidden(query))
 }
 
 // The estimate is just what these builds' figures for the function add up to.
-pub spec fn Estimate.sums_figures(self, function: Text, builds: [Stored]) -> Bool {
+pub spec fn Estimate.answers_function(self, function: Text, builds: [Stored]) -> Bool {
   @seen == builds.sum(stored => stored.count(function))
     and @hidden == builds.sum(stored => stored.uncounted(function))
 }
@@ -56,7 +56,7 @@ pub proof fn truth_is_within_figures(
   require stored.size == added.size,
     every index, build in stored { build.covers_figures(added[index]) }
   require every build in added { build.build.figures is none }
-  require estimate.sums_figures(function, stored)
+  require estimate.answers_function(function, stored)
   claim estimate.allows(added.sum(build => build.seen(:function(function))))
 
   figure_sums_cover(added, stored, function)

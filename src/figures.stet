@@ -46,7 +46,7 @@ pub fn Figures.renumbered(self, new_names: [NameId]) -> Figures {
   }
 }
 
-pub spec fn is_figure(estimate: Estimate, stored: Stored, function: Text) -> Bool {
+pub spec fn is_estimate_for(estimate: Estimate, stored: Stored, function: Text) -> Bool {
   estimate.seen == stored.count(function) and estimate.hidden == stored.uncounted(function)
 }
 
@@ -54,12 +54,12 @@ spec fn has_function(tree: Tree, id: Int, function: Text) -> Bool {
   Query.function(function).matches(tree.stack(id))
 }
 
-// Returns the figures for each of the tree's names.
-pub fn by_name(tree: Tree, build: Build) -> List<Estimate> {
+// Returns the estimate for each of the tree's names.
+pub fn estimates_by_name(tree: Tree, build: Build) -> List<Estimate> {
   proved require tree.names.all_distinct(name => name)
   claim result.size == tree.names.size
   claim every name, estimate in result {
-    is_figure(estimate, Stored { tree, build }, tree.names[name])
+    is_estimate_for(estimate, Stored { tree, build }, tree.names[name])
   }
 
   if build.figures is some(figures) { from_list(tree, figures) } else { from_stacks(tree, build) }
@@ -173,7 +173,7 @@ spec fn has_credit(later: Estimate, earlier: Estimate, count: Count, is_due: Boo
     and later.hidden == earlier.hidden - (if is_due { count.folded } else { 0 })
 }
 
-// Finds one function's figures in a segment's builds. `is_named` says for each name whether it's
+// Finds one function's estimate in a segment's builds. `is_named` says for each name whether it's
 // that function's, and `in_stack` says for each node whether its stack has it.
 pub type Finder {
   is_named: List<Bool>,
@@ -197,8 +197,8 @@ pub fn Finder.new(tree: Tree, function: Str) -> Finder {
   Finder { is_named, in_stack, tree: proof_only(tree), function: proof_only(function) }
 }
 
-pub fn Finder.figures_in(self, build: Build) -> Estimate {
-  claim is_figure(result, Stored { tree: @tree, build }, @function)
+pub fn Finder.estimate_in(self, build: Build) -> Estimate {
+  claim is_estimate_for(result, Stored { tree: @tree, build }, @function)
 
   if build.figures is some(figures) {
     var estimate = Estimate { hidden: figures.others_hidden }

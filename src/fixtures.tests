@@ -43,9 +43,9 @@ pub fn parse_shown(text: Str) -> List<StackCount> {
 
 // Returns the count and what's hidden in each build, as in "17+0 0+9", for one name or for several
 // that are separated by spaces.
-pub fn figures_of(segment: Segment, names: Str) -> Text {
+pub fn estimates_of(segment: Segment, names: Str) -> Text {
   aliases = Aliases(segment.tree, names.words().map(name => Text(name)))
-  estimates = segment.builds.map(build => aliases.figures_in(build))
+  estimates = segment.builds.map(build => aliases.estimate_in(build))
   estimates.map(estimate => "{estimate.seen}+{estimate.hidden}").join(" ")
 }
 

@@ -1,4 +1,4 @@
-// Every function's figures, added up over a range of builds.
+// Every function's estimate, added up over a range of builds.
 import ./bounds { Stored }
 import ./build { Build }
 import ./estimate { Estimate }
@@ -15,13 +15,13 @@ pub type Functions {
 }
   claim @summary.describes(@builds)
   claim every name: Text {
-    (@listed.get(name) else @unlisted).sums_figures(name, @builds)
+    (@listed.get(name) else @unlisted).answers_function(name, @builds)
   }
 
 pub fn Functions.names(self) -> List<Text> { @listed.keys() }
 
 pub fn Functions.estimate(self, name: Str) -> Estimate {
-  claim result.sums_figures(name, @builds)
+  claim result.answers_function(name, @builds)
 
   @listed.get(name) else @unlisted
 }
@@ -153,7 +153,7 @@ pub fn Adder.finish(self) -> Functions {
   names = in_stacks.keys() + @differences.keys()
   for index, name in names {
     invariant every done in 0..index { listed.has(names[done]) }
-    invariant every done, estimate in listed { estimate.sums_figures(done, @builds) }
+    invariant every done, estimate in listed { estimate.answers_function(done, @builds) }
 
     in_figures = others.plus(@differences.get(name) else Estimate {})
     listed[name] = in_figures.plus(in_stacks.get(name) else stacks.unseen())

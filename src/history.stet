@@ -10,16 +10,16 @@ pub table Period | name_size: Size {
   year           | 4
 }
 
-// The function's figures in one build.
-pub data Night { date: Date, total: Total, figures: Estimate }
+// The function's estimate in one build.
+pub data Night { date: Date, total: Total, estimate: Estimate }
 
-// The total and the figures are sums over the period's builds.
-pub data Row { period: Text, build_count: Int, total: i128, figures: Estimate }
+// The total and the estimate are sums over the period's builds.
+pub data Row { period: Text, build_count: Int, total: i128, estimate: Estimate }
 
 pub fn added_up(nights: [Night]) -> Estimate {
   Estimate {
-    seen: nights.sum(night => night.figures.seen),
-    hidden: nights.sum(night => night.figures.hidden),
+    seen: nights.sum(night => night.estimate.seen),
+    hidden: nights.sum(night => night.estimate.hidden),
   }
 }
 
@@ -31,6 +31,6 @@ pub fn rows(nights: [Night], period: Period) -> List<Row> {
     period: period.name_for(run[0].date),
     build_count: run.size,
     total: run.sum(night => i128(night.total)),
-    figures: added_up(run),
+    estimate: added_up(run),
   })
 }

@@ -1,7 +1,7 @@
 // Decides which functions' figures outlast a fold.
 import ./bounds { Stored }
 import ./build { Build, Samples }
-import ./figures { Figure, Figures, by_name, count_in, hidden_in }
+import ./figures { Figure, Figures, estimates_by_name, count_in, hidden_in }
 import ./segment { Segment }
 import ./threshold { Threshold, is_below }
 import ./tree { NameId, Tree }
@@ -34,8 +34,8 @@ pub fn significant_functions(segment: Segment, threshold: Threshold) -> List<Nam
     }
 
     limit = threshold.most_below(build.total)
-    figures = by_name(segment.tree, build)
-    reaches = List.filled_by(figures.size, name => reaches[name] or figures[name].seen > limit)
+    estimates = estimates_by_name(segment.tree, build)
+    reaches = List.filled_by(estimates.size, name => reaches[name] or estimates[name].seen > limit)
   }
 
   var names = List<NameId>()
@@ -83,7 +83,7 @@ pub fn figures_after(
   is_capped = not before.was_folded_without_figures()
   others_hidden = if is_capped { min(folded, threshold.most_below(before.total)) } else { folded }
 
-  earlier = by_name(tree, before)
+  earlier = estimates_by_name(tree, before)
   var listed = List<Figure>()
   for index, name in kept {
     invariant every pruned: Tree, function: Text {

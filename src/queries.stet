@@ -48,7 +48,7 @@ pub fn callers(open: Store, function: Str, range: Range, top: Int) -> Text {
     collector.begin_segment(tree)
     open.each_build(segment, range, build => {
       collector.add(build)
-      samples += finder.figures_in(build).seen
+      samples += finder.estimate_in(build).seen
     })
   }
 
@@ -109,7 +109,7 @@ fn read_functions(open: Store, range: Range) -> Functions {
   adder.finish()
 }
 
-// Returns the figures in each build, oldest first, of the function that goes by these names.
+// Returns the estimate in each build, oldest first, for the function that goes by these names.
 fn read_nights(open: Store, names: [Text], range: Range) -> List<Night> {
   var nights = List<Night>()
   for segment in segments_to_read(open, range) {
@@ -118,7 +118,7 @@ fn read_nights(open: Store, names: [Text], range: Range) -> List<Night> {
       nights.push(Night {
         date: build.date,
         total: build.total,
-        figures: aliases.figures_in(build),
+        estimate: aliases.estimate_in(build),
       })
     })
   }

@@ -294,10 +294,10 @@ test "a comparison counts each folded sample of its builds once" (
 // No profile has the last of these.
 const function_names: [Str; 4] = ["a", "b", "c", "typo"]
 
-// A plain model of one build's figures, which are in the order of `function_names`.
-data Expected { figures: List<Estimate>, below: Threshold? = none, gets_cap: Bool = true }
+// A plain model of one build's estimates, which are in the order of `function_names`.
+data Expected { estimates: List<Estimate>, below: Threshold? = none, gets_cap: Bool = true }
 
-fn figures_from_stacks(stacks: [StackCount], function: Str) -> Estimate {
+fn estimate_from_stacks(stacks: [StackCount], function: Str) -> Estimate {
   var estimate = Estimate {}
   for stack in stacks {
     if stack.frames.has(function) {
@@ -320,26 +320,26 @@ fn judge_afresh(edit model: Map<Date, Expected>, open: Store, segment: SegmentEn
   below = segment.builds[0].folded_below else panic("it was folded")
   for index, function in function_names {
     if segment.builds.any(
-      build => reaches(model[build.date].figures[index].seen, below, build.total)
+      build => reaches(model[build.date].estimates[index].seen, below, build.total)
     ) {
       continue
     }
 
     for build in segment.builds {
-      var left = figures_from_stacks(shown_stacks(open, build.date), function)
+      var left = estimate_from_stacks(shown_stacks(open, build.date), function)
       while model[build.date].gets_cap and reaches(left.seen + left.hidden, below, build.total) {
         left.hidden -= 1
       }
 
-      model[build.date].figures[index] = left
+      model[build.date].estimates[index] = left
     }
   }
 }
 
 fn update(edit model: Map<Date, Expected>, open: Store, given: Given, action: Action) {
   for date, lines in given {
-    figures = function_names.map(function => figures_from_stacks(lines, function))
-    _ = model.get_or_insert(date, Expected { figures })
+    estimates = function_names.map(function => estimate_from_stacks(lines, function))
+    _ = model.get_or_insert(date, Expected { estimates })
   }
 
   for segment in open.manifest.segments {
@@ -348,8 +348,8 @@ fn update(edit model: Map<Date, Expected>, open: Store, given: Given, action: Ac
       if not segment.builds.any(build => span.range().has(build.date)) { continue }
       for build in segment.builds.filter(build => build.folded_below is not none) {
         stacks = shown_stacks(open, build.date)
-        figures = function_names.map(function => figures_from_stacks(stacks, function))
-        model[build.date] = Expected { figures, gets_cap: false }
+        estimates = function_names.map(function => estimate_from_stacks(stacks, function))
+        model[build.date] = Expected { estimates, gets_cap: false }
       }
     } else if segment.builds.any(build => build.folded_below != model[build.date].below) {
       judge_afresh(edit model, open, segment)
@@ -359,7 +359,7 @@ fn update(edit model: Map<Date, Expected>, open: Store, given: Given, action: Ac
   }
 }
 
-test "history, compare and callers give the same figures as a plain model" (
+test "history, compare and callers give the same estimates as a plain model" (
   arrivals: [Arrival; 6],
   span: Span,
 ) {
@@ -375,15 +375,15 @@ test "history, compare and callers give the same figures as a plain model" (
       sums = read_functions(open, range)
       for index, function in function_names {
         nights = read_nights(open, [Text(function)], range)
-        expect nights.map(night => (night.date, night.figures))
-          == dates_in_range.map(date => (date, model[date].figures[index]))
+        expect nights.map(night => (night.date, night.estimate))
+          == dates_in_range.map(date => (date, model[date].estimates[index]))
         expect sums.estimate(function) == history.added_up(nights)
         expect callers(open, function, range, 1)
           .starts_with("seen in {sums.estimate(function).seen.text().with_commas()} of ")
 
         // These two must hold, whatever the rules are.
         for night in nights {
-          Estimate { seen, hidden } = night.figures
+          Estimate { seen, hidden } = night.estimate
           expect seen <= samples_named(given[night.date], :function, function) <= seen + hidden
           if model[night.date].gets_cap and model[night.date].below is some(below) {
             expect not reaches(hidden, below, night.total)
@@ -404,7 +404,7 @@ const name_lists: List<List<Text>> = [
   ["c", "typo", "b"],
 ]
 
-test "the samples that have any of several names are within their figures, in any order" (
+test "the samples that have any of several names are within their estimate, in any order" (
   arrivals: [Arrival; 6],
 ) {
   set_time_limit(120s)
@@ -416,7 +416,7 @@ test "the samples that have any of several names are within their figures, in an
       expect read_nights(open, names.reversed() + [names[0]], all_time) == nights
 
       for night in nights {
-        Estimate { seen, hidden } = night.figures
+        Estimate { seen, hidden } = night.estimate
         truth = samples_where(given[night.date], stack => names.any(name => stack.has(name)))
         expect seen <= truth <= seen + hidden
         expect hidden <= open.manifest.builds_in(dates.day(night.date))[0].folded
@@ -438,7 +438,7 @@ test "a step with no warning is between the same builds as if nothing had been f
 
       unfolded = given.keys().sorted().map(date => {
         seen = samples_where(given[date], stack => names.any(name => stack.has(name)))
-        Night { date, total: samples_where(given[date], _ => true), figures: Estimate { seen } }
+        Night { date, total: samples_where(given[date], _ => true), estimate: Estimate { seen } }
       })
 
       expect step.largest(unfolded) is some(truth)

@@ -127,9 +127,9 @@ pub fn periods(rows: [Row]) -> Text {
     rows.map(sums => row([
       sums.period,
       whole(sums.build_count),
-      seen_per_build(sums.figures, sums.build_count),
-      hidden_per_build(sums.figures, sums.build_count),
-      share(sums.figures.seen, sums.total),
+      seen_per_build(sums.estimate, sums.build_count),
+      hidden_per_build(sums.estimate, sums.build_count),
+      share(sums.estimate.seen, sums.total),
     ])),
   )
 }

@@ -22,7 +22,7 @@ pub data Step {
 
 spec fn are_possible(counts: [i128], nights: [Night]) -> Bool {
   counts.size == nights.size
-    and every index, night in nights { night.figures.allows(counts[index]) }
+    and every index, night in nights { night.estimate.allows(counts[index]) }
 }
 
 spec fn is_always_best(nights: [Night], cut: Int) -> Bool {
@@ -31,10 +31,10 @@ spec fn is_always_best(nights: [Night], cut: Int) -> Bool {
   }
 }
 
-// Each night's figures are a range of counts, as those of any build are.
+// Each night's estimate is a range of counts, as that of any build is.
 spec fn are_proper(nights: [Night]) -> Bool {
   every night in nights {
-    night.figures.hidden >= 0 and night.figures.seen + night.figures.hidden <= i128.max_value()
+    night.estimate.hidden >= 0 and night.estimate.seen + night.estimate.hidden <= i128.max_value()
   }
 }
 
@@ -56,7 +56,7 @@ pub fn largest(nights: [Night]) -> Step? {
       and step.first_after == nights[step.builds.before].date
   }
 
-  cut = try best_cut(nights.map(night => night.figures.seen))
+  cut = try best_cut(nights.map(night => night.estimate.seen))
   builds = BuildCounts { before: cut, after: nights.size - cut }
   before = added_up(nights[..cut])
   after = added_up(nights[cut..])
@@ -192,7 +192,7 @@ fn has_rival(nights: [Night], cut: Size) -> Bool {
       }
     }
 
-    to_other = to_other.plus(nights[other - 1].figures)
+    to_other = to_other.plus(nights[other - 1].estimate)
     if other == cut { continue }
 
     (early, to_second) = if other < cut { (to_other, to_cut) } else { (to_cut, to_other) }

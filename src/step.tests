@@ -43,14 +43,14 @@ type Hidden = Int where 0 <= it <= 3
 data Drawn { seen: u8, hidden: Hidden }
 type DrawnNights = List<Drawn> where it.size <= 6
 
-fn step_line(figures: [Estimate]) -> Text {
+fn step_line(estimates: [Estimate]) -> Text {
   date = date_of("2020-01-01")
-  reports.largest_step(largest(figures.map(night => Night { date, total: 1, figures: night })))
+  reports.largest_step(largest(estimates.map(night => Night { date, total: 1, estimate: night })))
 }
 
-fn possible_counts(figures: [Estimate]) -> List<List<i128>> {
+fn possible_counts(estimates: [Estimate]) -> List<List<i128>> {
   var lists: List<List<i128>> = [[]]
-  for night in figures {
+  for night in estimates {
     lists = lists.flat_map(counts => {
       List.filled_by(Int(night.hidden) + 1, extra => counts + [night.seen + extra])
     })
@@ -60,9 +60,9 @@ fn possible_counts(figures: [Estimate]) -> List<List<i128>> {
 }
 
 // Works out the warning by trying all of the possible counts.
-fn expect_right_warning(figures: [Estimate]) {
-  cut = best_cut_by_hand(figures.map(night => night.seen)) else return
-  possible = possible_counts(figures)
+fn expect_right_warning(estimates: [Estimate]) {
+  cut = best_cut_by_hand(estimates.map(night => night.seen)) else return
+  possible = possible_counts(estimates)
   changes =
     possible.map(counts => counts[cut..].sum() * cut - counts[..cut].sum() * (counts.size - cut))
   warning = if changes.any(change => change <= 0) and changes.any(change => change >= 0) {
@@ -75,7 +75,7 @@ fn expect_right_warning(figures: [Estimate]) {
 
   // Stretching or lifting all of the counts moves no cut.
   for (factor, lift) in [(1, 0), (Int.max_value() / 20, 0), (1, Int.max_value() - 20)] {
-    scaled = figures.map(night => Estimate {
+    scaled = estimates.map(night => Estimate {
       seen: night.seen * factor + lift,
       hidden: night.hidden * factor,
     })
@@ -100,7 +100,7 @@ test "the warning is right for every four nights of a few samples, where cuts of
 }
 
 test "a rise's night is not sure if a fall elsewhere may have been larger" {
-  figures = [Estimate { hidden: 3 }, Estimate { seen: 15 }, Estimate { seen: 1 }]
-  expect step_line(figures).ends_with(", night not sure\n")
-  expect step_line(figures.reversed()).ends_with(", night not sure\n")
+  estimates = [Estimate { hidden: 3 }, Estimate { seen: 15 }, Estimate { seen: 1 }]
+  expect step_line(estimates).ends_with(", night not sure\n")
+  expect step_line(estimates.reversed()).ends_with(", night not sure\n")
 }

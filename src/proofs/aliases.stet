@@ -1,9 +1,9 @@
-// What several names' figures are, why the true count is within them, and why order can't matter.
+// What several names' estimate is, why the true count is within it, and why order can't matter.
 part of aliases
 
-// These are the figures for a list of different names.
-pub spec fn is_joint_figure(estimate: Estimate, stored: Stored, names: List<Text>) -> Bool {
-  if names is [only] { return is_figure(estimate, stored, only) }
+// This is the estimate for a list of different names.
+pub spec fn is_joint_estimate(estimate: Estimate, stored: Stored, names: List<Text>) -> Bool {
+  if names is [only] { return is_estimate_for(estimate, stored, only) }
 
   query = Query.any_of(names)
   if stored.build.figures is none {
@@ -32,14 +32,14 @@ spec fn unshown(stored: Stored, names: [Text]) -> Int {
 }
 
 // Rule 4: a stored build covers the one that was added in these three ways, after any merges and
-// folds. So the figures allow the number of samples that really had any of the names.
-pub proof fn truth_is_within_joint_figure(
+// folds. So the estimate allows the number of samples that really had any of the names.
+pub proof fn truth_is_within_joint_estimate(
   added: Stored,
   stored: Stored,
   names: List<Text>,
   estimate: Estimate,
 ) {
-  require added.build.figures is none, is_joint_figure(estimate, stored, names)
+  require added.build.figures is none, is_joint_estimate(estimate, stored, names)
   require stored.covers(added), stored.covers_figures(added), stored.covers_overlaps(added)
   claim estimate.allows(added.samples(:any_of(names)))
 
@@ -62,7 +62,7 @@ pub proof fn truth_is_within_joint_figure(
   }
 }
 
-// Rule 13: the figures depend only on which names there are.
+// Rule 13: the estimate depends only on which names there are.
 pub proof fn order_is_ignored(
   stored: Stored,
   names: List<Text>,
@@ -72,7 +72,7 @@ pub proof fn order_is_ignored(
 ) {
   require names.all_distinct(name => name), reordered.all_distinct(name => name)
   require every name: Text { names.has(name) == reordered.has(name) }
-  require is_joint_figure(a, stored, names), is_joint_figure(b, stored, reordered)
+  require is_joint_estimate(a, stored, names), is_joint_estimate(b, stored, reordered)
   claim a == b
 
   prove is_permutation(names, reordered)

@@ -1,9 +1,9 @@
 // Why a cut that wins with each run at its fewest and its most wins with any counts in between.
 part of step
 
-spec fn fewest(nights: [Night]) -> Int { nights.sum(night => night.figures.seen) }
+spec fn fewest(nights: [Night]) -> Int { nights.sum(night => night.estimate.seen) }
 
-spec fn most(nights: [Night]) -> Int { fewest(nights) + nights.sum(night => night.figures.hidden) }
+spec fn most(nights: [Night]) -> Int { fewest(nights) + nights.sum(night => night.estimate.hidden) }
 
 spec fn spans(run: Estimate, nights: [Night], from: Int, to: Int) -> Bool {
   0 <= from <= to <= nights.size
@@ -292,7 +292,7 @@ proof fn ends_are_possible(
     contest.is_won(end(early, x), end(middle, y), end(late, z))
   } by {
     counts = range_list(0, nights.size).map(
-      at => i128(end(nights[at].figures, if at < first { x } else if at < second { y } else { z }))
+      at => i128(end(nights[at].estimate, if at < first { x } else if at < second { y } else { z }))
     )
     prove are_possible(counts, nights)
     prove is_best_cut(counts, contest.cut)
@@ -305,7 +305,7 @@ proof fn ends_are_possible(
 
 proof fn sum_is_at_end(counts: [i128], nights: [Night], from: Int, to: Int, is_most: Bool) {
   require counts.size == nights.size, 0 <= from <= to <= nights.size
-  require every at in from..to { counts[at] == end(nights[at].figures, is_most) }
+  require every at in from..to { counts[at] == end(nights[at].estimate, is_most) }
   decreases to
   claim counts[..to].sum() - counts[..from].sum()
     == if is_most {

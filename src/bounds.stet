@@ -1,8 +1,13 @@
 // What a stored build says about the profile that it came from. Only claims use this.
 //
 // A new build's bounds are its exact counts. A merge keeps them and a fold only widens them, so the
-// true count stays between them, and a query adds them up over its builds. The same goes for a
-// function's figures, which a fold keeps tighter than the stacks' bounds.
+// true count stays between them, and a query adds them up over its builds.
+//
+// There are two kinds of bounds. Each runs from what's `seen` to the `most`, which adds what's
+// `hidden`.
+// - `_by_stacks` goes by the stacks that are left, and answers any query.
+// - `_by_figures` goes by the figures that a fold recorded, and so is tighter, but is only for one
+//   function. If the build has no figures, it's the same as `_by_stacks`.
 import ./build { Build, folded_matching, own_matching }
 import ./figures { count_in, hidden_in }
 import ./segment { is_same_build }
@@ -54,21 +59,24 @@ pub spec fn Stored.hidden_at(self, stack: Stack) -> Int {
 }
 
 // The samples that are known to match.
-pub spec fn Stored.seen(self, query: Query) -> Int {
+pub spec fn Stored.seen_by_stacks(self, query: Query) -> Int {
   if query is :stack(_) { @own(query) } else { @samples(query) }
 }
 
 // How many more may have matched before they were folded.
-pub spec fn Stored.hidden(self, query: Query) -> Int {
+pub spec fn Stored.hidden_by_stacks(self, query: Query) -> Int {
   if query is :stack(stack) { @hidden_at(stack) } else { @all_folded() - @folded(query) }
 }
 
-pub spec fn Stored.most(self, query: Query) -> Int { @seen(query) + @hidden(query) }
+pub spec fn Stored.most_by_stacks(self, query: Query) -> Int {
+  @seen_by_stacks(query) + @hidden_by_stacks(query)
+}
 
 // Whatever count `earlier` allows, this allows too.
 pub spec fn Stored.covers(self, earlier: Stored) -> Bool {
   every query: Query {
-    @seen(query) <= earlier.seen(query) and earlier.most(query) <= @most(query)
+    @seen_by_stacks(query) <= earlier.seen_by_stacks(query)
+      and earlier.most_by_stacks(query) <= @most_by_stacks(query)
   }
 }
 
@@ -79,18 +87,20 @@ pub proof fn covering_is_transitive(first: Stored, second: Stored, third: Stored
 }
 
 // A function's count, as `compare`, `callers` and `history` give it.
-pub spec fn Stored.count(self, function: Text) -> Int {
-  figures = @build.figures else return @seen(:function(function))
+pub spec fn Stored.seen_by_figures(self, function: Text) -> Int {
+  figures = @build.figures else return @seen_by_stacks(:function(function))
   count_in(figures.listed, @tree.names, function)
 }
 
 // How many more samples may have had the function.
-pub spec fn Stored.uncounted(self, function: Text) -> Int {
-  figures = @build.figures else return @hidden(:function(function))
+pub spec fn Stored.hidden_by_figures(self, function: Text) -> Int {
+  figures = @build.figures else return @hidden_by_stacks(:function(function))
   hidden_in(figures.listed, figures.others_hidden, @tree.names, function)
 }
 
-pub spec fn Stored.top(self, function: Text) -> Int { @count(function) + @uncounted(function) }
+pub spec fn Stored.most_by_figures(self, function: Text) -> Int {
+  @seen_by_figures(function) + @hidden_by_figures(function)
+}
 
 // The build was never folded without figures.
 pub spec fn Stored.gets_cap(self) -> Bool {
@@ -99,8 +109,13 @@ pub spec fn Stored.gets_cap(self) -> Bool {
 
 // The figures are within the stacks' bounds. With the cap, they're exact or below the threshold.
 pub spec fn Stored.is_tight_for(self, function: Text) -> Bool {
-  @seen(:function(function)) <= @count(function) <= @top(function) <= @most(:function(function))
-    and (not @gets_cap() or @uncounted(function) == 0 or @top(function) <= @limit())
+  @seen_by_stacks(:function(function))
+      <= @seen_by_figures(function)
+      <= @most_by_figures(function)
+      <= @most_by_stacks(:function(function))
+    and (not @gets_cap()
+      or @hidden_by_figures(function) == 0
+      or @most_by_figures(function) <= @limit())
 }
 
 // Every stored build is tight: it starts that way, and each merge and fold keeps it so.
@@ -111,7 +126,8 @@ pub spec fn Stored.is_tight(self) -> Bool {
 // Whatever count `earlier`'s figures allow a function, these allow too.
 pub spec fn Stored.covers_figures(self, earlier: Stored) -> Bool {
   every function: Text {
-    @count(function) <= earlier.count(function) and earlier.top(function) <= @top(function)
+    @seen_by_figures(function) <= earlier.seen_by_figures(function)
+      and earlier.most_by_figures(function) <= @most_by_figures(function)
   }
 }
 
@@ -157,16 +173,17 @@ pub proof fn covering_figures_is_transitive(first: Stored, second: Stored, third
 pub proof fn hidden_is_below_threshold(stored: Stored, function: Text) {
   require stored.is_tight(), stored.gets_cap()
   claim if stored.build.folded_below is some(threshold) {
-    is_below(stored.uncounted(function), threshold, stored.build.total)
+    is_below(stored.hidden_by_figures(function), threshold, stored.build.total)
   } else {
-    stored.uncounted(function) == 0
+    stored.hidden_by_figures(function) == 0
   }
 }
 
 // A merged build has the same figures as before.
 pub proof fn same_build_has_same_figures(a: Stored, b: Stored, function: Text) {
   require is_same_build(a.tree, a.build, b.tree, b.build)
-  claim a.count(function) == b.count(function) and a.uncounted(function) == b.uncounted(function)
+  claim a.seen_by_figures(function) == b.seen_by_figures(function)
+    and a.hidden_by_figures(function) == b.hidden_by_figures(function)
   claim a.gets_cap() == b.gets_cap() and a.is_tight_for(function) == b.is_tight_for(function)
 
   empty_branch_has_all(a)

@@ -1,21 +1,21 @@
 import ./fixtures { Level, Nights, parse_shown, sealed_nights, shown }
 import ./folding
-import ./functions { Adder }
-import ./profile { Collector }
+import ./functions { FunctionAdder }
+import ./profile { StackAdder }
 import ./segment { Segment }
 
 fn profile_of(segments: [Segment]) -> Profile {
-  var collector = Collector()
+  var adder = StackAdder()
   for segment in segments {
-    collector.begin_segment(segment.tree)
-    for build in segment.builds { collector.add(build) }
+    adder.begin_segment(segment.tree)
+    for build in segment.builds { adder.add(build) }
   }
 
-  collector.finish()
+  adder.finish()
 }
 
 fn functions_of(segments: [Segment]) -> Functions {
-  var adder = Adder()
+  var adder = FunctionAdder()
   for segment in segments {
     adder.begin_segment(segment.tree)
     for build in segment.builds { adder.add(build) }

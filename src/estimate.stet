@@ -21,14 +21,14 @@ pub fn Estimate.ends(self) -> [i128; 2] { [@seen, @seen + @hidden] }
 
 // The estimate is just what the bounds from these builds' stacks add up to.
 pub spec fn Estimate.answers(self, query: Query, builds: [Stored]) -> Bool {
-  @seen == builds.sum(stored => stored.seen(query))
-    and @hidden == builds.sum(stored => stored.hidden(query))
+  @seen == builds.sum(stored => stored.seen_by_stacks(query))
+    and @hidden == builds.sum(stored => stored.hidden_by_stacks(query))
 }
 
 // The estimate is just what these builds' figures for the function add up to.
 pub spec fn Estimate.answers_function(self, function: Text, builds: [Stored]) -> Bool {
-  @seen == builds.sum(stored => stored.count(function))
-    and @hidden == builds.sum(stored => stored.uncounted(function))
+  @seen == builds.sum(stored => stored.seen_by_figures(function))
+    and @hidden == builds.sum(stored => stored.hidden_by_figures(function))
 }
 
 // Rule 4: if each stored build covers the one that was added, as it does after any merges and
@@ -41,7 +41,7 @@ pub proof fn truth_is_within_estimate(
 ) {
   require stored.size == added.size, every index, build in stored { build.covers(added[index]) }
   require estimate.answers(query, stored)
-  claim estimate.allows(added.sum(build => build.seen(query)))
+  claim estimate.allows(added.sum(build => build.seen_by_stacks(query)))
 
   sums_cover(added, stored, query)
 }
@@ -57,7 +57,7 @@ pub proof fn truth_is_within_figures(
     every index, build in stored { build.covers_figures(added[index]) }
   require every build in added { build.build.figures is none }
   require estimate.answers_function(function, stored)
-  claim estimate.allows(added.sum(build => build.seen(:function(function))))
+  claim estimate.allows(added.sum(build => build.seen_by_stacks(:function(function))))
 
   figure_sums_cover(added, stored, function)
 }
@@ -65,10 +65,10 @@ pub proof fn truth_is_within_figures(
 proof fn sums_cover(added: [Stored], stored: [Stored], query: Query) {
   require stored.size == added.size, every index, build in stored { build.covers(added[index]) }
 
-  spec seen = stored.sum(build => build.seen(query))
+  spec seen = stored.sum(build => build.seen_by_stacks(query))
   claim seen
-    <= added.sum(build => build.seen(query))
-    <= seen + stored.sum(build => build.hidden(query))
+    <= added.sum(build => build.seen_by_stacks(query))
+    <= seen + stored.sum(build => build.hidden_by_stacks(query))
 
   if added.size > 0 {
     last = added.size - 1
@@ -82,10 +82,10 @@ proof fn figure_sums_cover(added: [Stored], stored: [Stored], function: Text) {
     every index, build in stored { build.covers_figures(added[index]) }
   require every build in added { build.build.figures is none }
 
-  spec seen = stored.sum(build => build.count(function))
+  spec seen = stored.sum(build => build.seen_by_figures(function))
   claim seen
-    <= added.sum(build => build.seen(:function(function)))
-    <= seen + stored.sum(build => build.uncounted(function))
+    <= added.sum(build => build.seen_by_stacks(:function(function)))
+    <= seen + stored.sum(build => build.hidden_by_figures(function))
 
   if added.size > 0 {
     last = added.size - 1

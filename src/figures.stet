@@ -47,7 +47,8 @@ pub fn Figures.renumbered(self, new_names: [NameId]) -> Figures {
 }
 
 pub spec fn is_estimate_for(estimate: Estimate, stored: Stored, function: Text) -> Bool {
-  estimate.seen == stored.count(function) and estimate.hidden == stored.uncounted(function)
+  estimate.seen == stored.seen_by_figures(function)
+    and estimate.hidden == stored.hidden_by_figures(function)
 }
 
 spec fn has_function(tree: Tree, id: Int, function: Text) -> Bool {
@@ -102,8 +103,8 @@ fn from_stacks(tree: Tree, build: Build) -> List<Estimate> {
   proved require tree.names.all_distinct(name => name)
   claim result.size == tree.names.size
   claim every name, estimate in result {
-    estimate.seen == Stored { tree, build }.seen(:function(tree.names[name]))
-      and estimate.hidden == Stored { tree, build }.hidden(:function(tree.names[name]))
+    estimate.seen == Stored { tree, build }.seen_by_stacks(:function(tree.names[name]))
+      and estimate.hidden == Stored { tree, build }.hidden_by_stacks(:function(tree.names[name]))
   }
 
   var estimates = List.filled(tree.names.size, Estimate { hidden: build.folded_samples() })

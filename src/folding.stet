@@ -153,11 +153,11 @@ spec fn is_judged(
 ) -> Bool {
   if after.gets_cap() != before.gets_cap() { return false }
   if reaches_in_any(segment.tree, segment.builds, threshold, function) {
-    after.count(function) == before.count(function)
-      and after.uncounted(function) == before.uncounted(function)
+    after.seen_by_figures(function) == before.seen_by_figures(function)
+      and after.hidden_by_figures(function) == before.hidden_by_figures(function)
   } else {
-    after.count(function) == 0
-      and after.uncounted(function)
+    after.seen_by_figures(function) == 0
+      and after.hidden_by_figures(function)
         == if before.gets_cap() {
           min(after.all_folded(), after.limit())
         } else {

@@ -3,7 +3,7 @@ import ./bounds { Stored }
 import ./build { Build }
 import ./estimate { Estimate }
 import ./figures { Figure, Figures, count_in, difference, hidden_in }
-import ./profile { Collector, Summary }
+import ./profile { StackAdder, Summary }
 import ./tree { Tree }
 
 // `unlisted` is the estimate for any function that isn't in `listed`.
@@ -26,12 +26,13 @@ pub fn Functions.estimate(self, name: Str) -> Estimate {
   @listed.get(name) else @unlisted
 }
 
-// Adds up builds as they're read. Those with no figures of their own go to `from_stacks`. For the
+// Adds up builds function by function. Unlike a StackAdder, it uses their figures, and so knows the
+// counts of functions whose stacks were folded. Builds with no figures go to `from_stacks`. For the
 // rest, `others_hidden` is what any name gets, and `differences` says how each listed one differs.
-pub type Adder {
+pub type FunctionAdder {
   summary: Summary,
   names: List<Text>,
-  from_stacks: Collector,
+  from_stacks: StackAdder,
   others_hidden: i128,
   differences: Map<Text, Estimate>,
   pub readonly builds: ProofOnly<List<Stored>> = proof_only([]),
@@ -47,7 +48,7 @@ pub type Adder {
     )
   }
 
-pub spec fn Adder.tree(self) -> Tree { @from_stacks.tree }
+pub spec fn FunctionAdder.tree(self) -> Tree { @from_stacks.tree }
 
 spec fn adds_up(
   from_stacks: [Stored],
@@ -56,27 +57,27 @@ spec fn adds_up(
   name: Text,
   builds: [Stored],
 ) -> Bool {
-  builds.sum(stored => stored.count(name))
-      == from_stacks.sum(stored => stored.seen(:function(name))) + difference.seen
-    and builds.sum(stored => stored.uncounted(name))
-      == from_stacks.sum(stored => stored.hidden(:function(name)))
+  builds.sum(stored => stored.seen_by_figures(name))
+      == from_stacks.sum(stored => stored.seen_by_stacks(:function(name))) + difference.seen
+    and builds.sum(stored => stored.hidden_by_figures(name))
+      == from_stacks.sum(stored => stored.hidden_by_stacks(:function(name)))
         + others_hidden
         + difference.hidden
 }
 
-pub fn Adder.new() -> Adder {
+pub fn FunctionAdder.new() -> FunctionAdder {
   claim result.builds.size == 0
 
-  Adder {
+  FunctionAdder {
     summary: Summary { build_count: 0, total: 0, folded: 0 },
     names: [""],
-    from_stacks: Collector(),
+    from_stacks: StackAdder(),
     others_hidden: 0,
     differences: Map(),
   }
 }
 
-pub fn Adder.begin_segment(edit self, tree: Tree) {
+pub fn FunctionAdder.begin_segment(edit self, tree: Tree) {
   claim identical(@tree(), tree) and identical(@builds, old @builds)
 
   @names = tree.names
@@ -84,7 +85,7 @@ pub fn Adder.begin_segment(edit self, tree: Tree) {
 }
 
 // Adds a build of the current segment.
-pub fn Adder.add(edit self, build: Build) {
+pub fn FunctionAdder.add(edit self, build: Build) {
   claim identical(@tree(), (old self).tree())
     and identical(@builds, old @builds + [Stored { tree: @tree(), build }])
 
@@ -142,7 +143,7 @@ fn add_differences(edit differences: Map<Text, Estimate>, names: [Text], figures
   }
 }
 
-pub fn Adder.finish(self) -> Functions {
+pub fn FunctionAdder.finish(self) -> Functions {
   claim identical(result.builds, @builds)
 
   stacks = @from_stacks.finish()

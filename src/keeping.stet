@@ -13,7 +13,7 @@ pub spec fn reaches_in_any(
   function: Text,
 ) -> Bool {
   any build in builds {
-    not is_below(Stored { tree, build }.count(function), threshold, build.total)
+    not is_below(Stored { tree, build }.seen_by_figures(function), threshold, build.total)
   }
 }
 
@@ -122,7 +122,8 @@ pub spec fn lists(
   kept: [NameId],
 ) -> Bool {
   is_kept = is_among(before.tree, kept, function)
-  count_in(listed, pruned.names, function) == (if is_kept { before.count(function) } else { 0 })
+  count_in(listed, pruned.names, function)
+      == (if is_kept { before.seen_by_figures(function) } else { 0 })
     and hidden_in(listed, others, pruned.names, function)
-      == (if is_kept { before.uncounted(function) } else { others })
+      == (if is_kept { before.hidden_by_figures(function) } else { others })
 }

@@ -35,9 +35,10 @@ pub type Profile {
   claim @folded == @builds.sum(stored => stored.all_folded())
   claim @tree.is_canonical() and is_tallied(stacks_of(@tree), @tallies, @builds)
 
-// Adds up builds as they're read, so that its memory doesn't grow with their number. `ids` has the
-// builder's id for each node of `tree`, which is the current segment's.
-pub type Collector {
+// Adds up builds stack by stack, into a Profile. It ignores their figures, which a FunctionAdder
+// uses. Builds are added as they're read, so that memory doesn't grow with their number. `ids` has
+// the builder's id for each node of `tree`, which is the current segment's.
+pub type StackAdder {
   builder: Builder,
   ids: List<NodeId>,
   tallies: List<Tally>,
@@ -48,13 +49,13 @@ pub type Collector {
   claim @build_count == @builds.size and @builder.holds(@tree, @ids)
   claim is_tallied(@builder.stacks, @tallies, @builds)
 
-pub fn Collector.new() -> Collector {
+pub fn StackAdder.new() -> StackAdder {
   claim result.builds.size == 0 and identical(result.tree, Tree.empty())
 
-  Collector { builder: Builder(), ids: [], tallies: [Tally {}], build_count: 0 }
+  StackAdder { builder: Builder(), ids: [], tallies: [Tally {}], build_count: 0 }
 }
 
-pub fn Collector.begin_segment(edit self, tree: Tree) {
+pub fn StackAdder.begin_segment(edit self, tree: Tree) {
   claim identical(@tree, tree) and identical(@builds, old @builds)
 
   @ids = @builder.add_tree(tree)
@@ -64,7 +65,7 @@ pub fn Collector.begin_segment(edit self, tree: Tree) {
 }
 
 // Adds a build of the current segment.
-pub fn Collector.add(edit self, build: Build) {
+pub fn StackAdder.add(edit self, build: Build) {
   claim identical(@tree, old @tree)
     and identical(@builds, old @builds + [Stored { tree: @tree, build }])
 
@@ -193,7 +194,7 @@ fn add_hideable(
   }
 }
 
-pub fn Collector.finish(self) -> Profile {
+pub fn StackAdder.finish(self) -> Profile {
   claim identical(result.builds, @builds)
 
   (tree, final_ids) = @builder.finish()

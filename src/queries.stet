@@ -5,10 +5,10 @@ import ./collapsed
 import ./comparison { Comparison, Subject }
 import ./dates { Range, all_time }
 import ./figures { Finder }
-import ./functions { Adder, Functions }
+import ./functions { FunctionAdder, Functions }
 import ./history { Night, Period }
 import ./manifest { SegmentEntry }
-import ./profile { Collector, Profile }
+import ./profile { StackAdder, Profile }
 import ./refusal { Refusal }
 import ./reports
 import ./step
@@ -41,18 +41,18 @@ pub fn verify(open: Store) -> Text {
 }
 
 pub fn callers(open: Store, function: Str, range: Range, top: Int) -> Text {
-  var collector = Collector(), samples: i128 = 0
+  var adder = StackAdder(), samples: i128 = 0
   for segment in segments_to_read(open, range) {
     tree = open.read_tree(segment)
     finder = Finder(tree, function)
-    collector.begin_segment(tree)
+    adder.begin_segment(tree)
     open.each_build(segment, range, build => {
-      collector.add(build)
+      adder.add(build)
       samples += finder.estimate_in(build).seen
     })
   }
 
-  reports.callers(collector.finish(), function, samples, top)
+  reports.callers(adder.finish(), function, samples, top)
 }
 
 pub fn compare(open: Store, earlier: Range, later: Range, subject: Subject, top: Int) -> Text {
@@ -90,17 +90,17 @@ fn segments_to_read(open: Store, range: Range) -> List<SegmentEntry> {
 }
 
 fn read_profile(open: Store, range: Range) -> Profile {
-  var collector = Collector()
+  var adder = StackAdder()
   for segment in segments_to_read(open, range) {
-    collector.begin_segment(open.read_tree(segment))
-    open.each_build(segment, range, build => collector.add(build))
+    adder.begin_segment(open.read_tree(segment))
+    open.each_build(segment, range, build => adder.add(build))
   }
 
-  collector.finish()
+  adder.finish()
 }
 
 fn read_functions(open: Store, range: Range) -> Functions {
-  var adder = Adder()
+  var adder = FunctionAdder()
   for segment in segments_to_read(open, range) {
     adder.begin_segment(open.read_tree(segment))
     open.each_build(segment, range, build => adder.add(build))

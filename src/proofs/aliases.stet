@@ -7,28 +7,29 @@ pub spec fn is_joint_estimate(estimate: Estimate, stored: Stored, names: List<Te
 
   query = Query.any_of(names)
   if stored.build.figures is none {
-    return estimate.seen == stored.seen(query) and estimate.hidden == stored.hidden(query)
+    return estimate.seen == stored.seen_by_stacks(query)
+      and estimate.hidden == stored.hidden_by_stacks(query)
   }
 
   is_fewest(estimate.seen, stored, names, names)
     and estimate.seen + estimate.hidden
-      == min(stored.seen(query) + unshown(stored, names), stored.most(query))
+      == min(stored.seen_by_stacks(query) + unshown(stored, names), stored.most_by_stacks(query))
 }
 
 // It's the highest of the counts that the stacks show, and that each name in `done` shows.
 spec fn is_fewest(samples: Int, stored: Stored, names: List<Text>, done: [Text]) -> Bool {
-  samples >= stored.seen(:any_of(names))
+  samples >= stored.seen_by_stacks(:any_of(names))
     and every name in done {
-      samples >= stored.count(name) + stored.own_without(names, name)
+      samples >= stored.seen_by_figures(name) + stored.own_without(names, name)
     }
-    and (samples == stored.seen(:any_of(names)) or any name in done {
-      samples == stored.count(name) + stored.own_without(names, name)
+    and (samples == stored.seen_by_stacks(:any_of(names)) or any name in done {
+      samples == stored.seen_by_figures(name) + stored.own_without(names, name)
     })
 }
 
 // How many samples the names may have, beyond those that the stacks show for each.
 spec fn unshown(stored: Stored, names: [Text]) -> Int {
-  names.sum(name => stored.top(name) - stored.samples(:function(name)))
+  names.sum(name => stored.most_by_figures(name) - stored.samples(:function(name)))
 }
 
 // Rule 4: a stored build covers the one that was added in these three ways, after any merges and
@@ -58,7 +59,9 @@ pub proof fn truth_is_within_joint_estimate(
 
     prove added.samples(:any_of(names)) == added.samples(:function(only))
   } else {
-    prove every name in names { added.samples(:function(name)) <= stored.top(name) }
+    prove every name in names {
+      added.samples(:function(name)) <= stored.most_by_figures(name)
+    }
   }
 }
 

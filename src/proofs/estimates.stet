@@ -10,18 +10,20 @@ proof fn hidden_passes_down(
 ) {
   require stack is :call(caller, _) and caller == outer
   require parent.is_for(builds, outer), child.is_for(builds, stack)
-  claim builds.sum(stored => stored.seen(:stack(stack))) == child.own
-  claim builds.sum(stored => stored.hidden(:stack(:empty))) == 0
-  claim builds.sum(stored => stored.hidden(:stack(stack)))
-    == builds.sum(stored => stored.hidden(:stack(outer))) + parent.hideable - child.ruled_out
+  claim builds.sum(stored => stored.seen_by_stacks(:stack(stack))) == child.own
+  claim builds.sum(stored => stored.hidden_by_stacks(:stack(:empty))) == 0
+  claim builds.sum(stored => stored.hidden_by_stacks(:stack(stack)))
+    == builds.sum(stored => stored.hidden_by_stacks(:stack(outer)))
+      + parent.hideable
+      - child.ruled_out
 
   hidden_adds_up(builds, outer, stack)
 }
 
 proof fn hidden_adds_up(builds: [Stored], outer: Stack, stack: Stack) {
   require stack is :call(caller, _) and caller == outer
-  claim builds.sum(stored => stored.hidden(:stack(stack)))
-    == builds.sum(stored => stored.hidden(:stack(outer)))
+  claim builds.sum(stored => stored.hidden_by_stacks(:stack(stack)))
+    == builds.sum(stored => stored.hidden_by_stacks(:stack(outer)))
       + builds.sum(stored => stored.hideable(outer))
       - builds.sum(stored => ruled_out(stored, stack))
 
@@ -192,9 +194,9 @@ proof fn bounds_by_kind(builds: [Stored], query: Query) {
   require query is not :stack(_)
 
   spec folded = builds.sum(stored => Kind.folded.in_build(stored, query))
-  claim builds.sum(stored => stored.seen(query))
+  claim builds.sum(stored => stored.seen_by_stacks(query))
     == builds.sum(stored => Kind.own.in_build(stored, query)) + folded
-  claim builds.sum(stored => stored.hidden(query))
+  claim builds.sum(stored => stored.hidden_by_stacks(query))
     == builds.sum(stored => stored.all_folded()) - folded
 
   if builds.size > 0 { bounds_by_kind(builds[..builds.size - 1], query) }

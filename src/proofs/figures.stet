@@ -19,7 +19,7 @@ proof fn kept_are_significant(
 
   if not segment.tree.names.has(function) {
     prove every build in segment.builds {
-      Stored { tree: segment.tree, build }.count(function) == 0
+      Stored { tree: segment.tree, build }.seen_by_figures(function) == 0
     } by {
       unknown_has_no_samples(Stored { tree: segment.tree, build }, function)
     }
@@ -28,7 +28,7 @@ proof fn kept_are_significant(
 
 proof fn unknown_has_no_samples(stored: Stored, function: Text) {
   require not stored.tree.names.has(function)
-  claim stored.count(function) == 0
+  claim stored.seen_by_figures(function) == 0
 
   prove every count in stored.build.counts {
     not Query.function(function).matches(stored.tree.stack(count.node))
@@ -144,8 +144,8 @@ proof fn fold_covers_figures(segment: Segment, threshold: Threshold, index: Int,
   prove before.limit() <= after.limit()
   prove every function: Text {
     after.is_tight_for(function)
-      and after.count(function) <= before.count(function)
-      and before.top(function) <= after.top(function)
+      and after.seen_by_figures(function) <= before.seen_by_figures(function)
+      and before.most_by_figures(function) <= after.most_by_figures(function)
   } by {
     if not reaches_in_any(segment.tree, segment.builds, threshold, function) {
       small_function_is_all_folded(segment, threshold, before.build, after, function)

@@ -202,7 +202,8 @@ proof fn hides_what_it_took(cut: Cut, before: Stored, after: Stored, stack: Stac
 
 proof fn widens(cut: Cut, before: Stored, after: Stored, query: Query) {
   require cut.leads(before, after)
-  claim after.seen(query) <= before.seen(query) and before.most(query) <= after.most(query)
+  claim after.seen_by_stacks(query) <= before.seen_by_stacks(query)
+    and before.most_by_stacks(query) <= after.most_by_stacks(query)
 
   if query is :stack(stack) {
     hides_what_it_took(cut, before, after, stack)
@@ -267,7 +268,8 @@ proof fn fold_covers(
 
   prove not is_folded[root] by { empty_branch_has_all(before) }
   prove every query: Query {
-    after.seen(query) <= before.seen(query) and before.most(query) <= after.most(query)
+    after.seen_by_stacks(query) <= before.seen_by_stacks(query)
+      and before.most_by_stacks(query) <= after.most_by_stacks(query)
   } by {
     widens(cut, before, after, query)
   }

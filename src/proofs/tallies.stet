@@ -1,4 +1,4 @@
-// Why a Collector's tallies are the sums of its builds' counts, stack by stack.
+// Why a StackAdder's tallies are the sums of its builds' counts, stack by stack.
 part of profile
 
 spec fn stacks_of(tree: Tree) -> [Stack] {

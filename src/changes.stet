@@ -111,7 +111,7 @@ fn rewrite(edit open: Store, entries: [SegmentEntry], threshold: Threshold?) -> 
   for entry in entries { merger.add(open.read_segment(entry)) }
 
   var combined = merger.finish()
-  node_count = combined.tree.size() - 1
+  node_count = combined.tree.size_without_root()
   if fold_below is some(below) { combined = folding.fold(combined, below) }
   written = open.put(combined, replaced: entries)
 

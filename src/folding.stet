@@ -8,7 +8,7 @@ import ./segment { Segment }
 import ./significance { insignificant_branches, is_below_in_every_build, weight }
 import ./stacks { Query, Stack, any_of_matches }
 import ./threshold { Threshold, is_below }
-import ./tree { Tree, branch_is_prefix, is_within, name_ids, root }
+import ./tree { Tree, branch_is_prefix, is_within, look_up_names, root }
 
 part proofs/figures, proofs/folding, proofs/overlaps
 
@@ -80,7 +80,7 @@ pub fn fold(segment: Segment, threshold: Threshold) -> Segment {
   kept = significant_functions(segment, threshold)
   kept_names = kept.map(name => segment.tree.names[name])
   (tree, new_ids) = segment.tree.pruned(is_folded, kept_names)
-  new_names = name_ids(tree.name_index(), kept_names)
+  new_names = look_up_names(tree.name_index(), kept_names)
   prove is_renamed(segment.tree, kept, tree, new_names)
   builds = segment.builds.map(build => {
     after = build.folded(threshold, is_folded, new_ids)

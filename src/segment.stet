@@ -2,7 +2,7 @@
 import time { Date }
 import ./build { Build, reads_same }
 import ./figures { has_same_figures }
-import ./tree { Builder, NameId, NodeId, Tree, name_ids }
+import ./tree { Builder, NameId, NodeId, Tree, look_up_names }
 
 // The builds are in order of their dates.
 pub data Segment { tree: Tree, builds: List<Build> }
@@ -111,6 +111,6 @@ fn Part.renumbered(self, new_ids: [NodeId], names: Map<Str, NameId>) -> List<Bui
     }
   }
 
-  new_names = name_ids(names, @names)
+  new_names = look_up_names(names, @names)
   @builds.map(build => build.renumbered(new_ids, new_names))
 }

@@ -91,6 +91,9 @@ pub spec fn Tree.has_names(self, names: [Text], ids: [NameId]) -> Bool {
 
 pub fn Tree.size(self) -> Size { @nodes.size }
 
+// The number of nodes that a user is told of, since the root stands for no call.
+pub fn Tree.size_without_root(self) -> Size { @nodes.size - 1 }
+
 pub fn Tree.parent(self, id: NodeId) -> NodeId { @nodes[id].parent }
 
 pub fn Tree.name(self, id: NodeId) -> Str { @names[@nodes[id].name] }
@@ -130,7 +133,7 @@ pub fn Tree.name_index(self) -> Map<Str, NameId> {
 }
 
 // Returns the ids of these names, which the index has to have.
-pub fn name_ids(index: Map<Str, NameId>, names: [Text]) -> List<NameId> {
+pub fn look_up_names(index: Map<Str, NameId>, names: [Text]) -> List<NameId> {
   claim every tree: Tree {
     if tree.is_indexed_by(index) { tree.has_names(names, result) }
   }

@@ -2,26 +2,26 @@
 part of tree
 
 // Each name has an id of its own.
-spec fn numbers_names(name_ids: Map<Text, Size>) -> Bool {
-  every _, id in name_ids { id < name_ids.size } and every a, a_id in name_ids {
-    every b, b_id in name_ids { a == b or a_id != b_id }
+spec fn numbers_names(ids_by_name: Map<Text, Size>) -> Bool {
+  every _, id in ids_by_name { id < ids_by_name.size } and every a, a_id in ids_by_name {
+    every b, b_id in ids_by_name { a == b or a_id != b_id }
   }
 }
 
-spec fn finds_nodes(node_ids: Map<Node, NodeId>, nodes: [Node]) -> Bool {
-  every id in 1..nodes.size { node_ids.get(nodes[id]) == id }
-    and every node, id in node_ids { 0 < id < nodes.size and nodes[id] == node }
+spec fn finds_nodes(ids_by_node: Map<Node, NodeId>, nodes: [Node]) -> Bool {
+  every id in 1..nodes.size { ids_by_node.get(nodes[id]) == id }
+    and every node, id in ids_by_node { 0 < id < nodes.size and nodes[id] == node }
 }
 
 // Each node's stack is its parent's, and then its own name.
-spec fn spells_stacks(name_ids: Map<Text, Size>, nodes: [Node], stacks: [Stack]) -> Bool {
+spec fn spells_stacks(ids_by_name: Map<Text, Size>, nodes: [Node], stacks: [Stack]) -> Bool {
   is_rooted(nodes)
     and stacks.size == nodes.size
-    and name_ids.get("") == nodes[root].name
+    and ids_by_name.get("") == nodes[root].name
     and every id in 1..nodes.size {
       stacks[id] is :call(caller, name)
         and caller == stacks[nodes[id].parent]
-        and name_ids.get(name) == nodes[id].name
+        and ids_by_name.get(name) == nodes[id].name
     }
 }
 

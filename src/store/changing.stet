@@ -59,9 +59,14 @@ pub fn Store.put(edit self, segment: Segment, replaced: [SegmentEntry] = []) -> 
   @add_to_draft(id)
   @folder.save(file_name(id), contents)
 
-  // The root isn't counted.
-  function_count = segment.tree.function_count()
-  entry = SegmentEntry { id, function_count, node_count: segment.tree.size() - 1, tree, builds }
+  entry = SegmentEntry {
+    id,
+    function_count: segment.tree.function_count(),
+    node_count: segment.tree.size_without_root(),
+    tree,
+    builds,
+  }
+
   @manifest.next_id += 1
   @manifest.segments.retain(live => not replaced.any(gone => gone.id == live.id))
   @manifest.segments.push(entry)

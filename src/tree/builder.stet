@@ -3,15 +3,15 @@ part of tree
 
 // A tree that's still growing. Its ids are provisional until `finish` renumbers them.
 pub type Builder {
-  name_ids: Map<Text, Size>,
-  node_ids: Map<Node, NodeId>,
+  ids_by_name: Map<Text, Size>,
+  ids_by_node: Map<Node, NodeId>,
   nodes: List<Node>,
   pub readonly stacks: ProofOnly<List<Stack>>,
 }
   claim is_rooted(@nodes) and @stacks.size == @nodes.size and @stacks[root] == :empty
-  claim numbers_names(@name_ids)
-  claim finds_nodes(@node_ids, @nodes)
-  claim spells_stacks(@name_ids, @nodes, @stacks)
+  claim numbers_names(@ids_by_name)
+  claim finds_nodes(@ids_by_node, @nodes)
+  claim spells_stacks(@ids_by_name, @nodes, @stacks)
   // No stack is stored twice.
   claim @stacks.all_distinct(stack => stack)
 
@@ -19,8 +19,8 @@ pub fn Builder.new() -> Builder {
   claim result.stacks.size == 1
 
   Builder {
-    name_ids: Map.of_pairs([("", 0)]),
-    node_ids: Map(),
+    ids_by_name: Map.of_pairs([("", 0)]),
+    ids_by_node: Map(),
     nodes: [Node { parent: root, name: 0 }],
     stacks: proof_only([Stack.empty]),
   }
@@ -52,11 +52,11 @@ pub fn Builder.child(edit self, parent: NodeId, name: Str) -> NodeId {
   claim @extends(old self)
   claim result < @stacks.size and @stacks[result] == :call(@stacks[parent], name)
 
-  unused_name_id = @name_ids.size
-  node = Node { parent, name: @name_ids.get_or_insert(name, unused_name_id) }
-  prove numbers_names(@name_ids) and spells_stacks(@name_ids, @nodes, @stacks)
-  prove @name_ids.get(name) == node.name
-  id: NodeId = @node_ids.get_or_insert(node, @nodes.size)
+  unused_name_id = @ids_by_name.size
+  node = Node { parent, name: @ids_by_name.get_or_insert(name, unused_name_id) }
+  prove numbers_names(@ids_by_name) and spells_stacks(@ids_by_name, @nodes, @stacks)
+  prove @ids_by_name.get(name) == node.name
+  id: NodeId = @ids_by_node.get_or_insert(node, @nodes.size)
   if id == @nodes.size {
     prove every other in 1..@nodes.size { @nodes[other] != node }
     prove every stack in @stacks { stack != :call(@stacks[parent], name) }
@@ -72,10 +72,10 @@ pub fn Builder.add_names(edit self, names: [Text]) {
   claim identical(@stacks, old @stacks)
 
   for name in names {
-    invariant numbers_names(@name_ids) and spells_stacks(@name_ids, @nodes, @stacks)
+    invariant numbers_names(@ids_by_name) and spells_stacks(@ids_by_name, @nodes, @stacks)
 
-    unused_name_id = @name_ids.size
-    _ = @name_ids.get_or_insert(name, unused_name_id)
+    unused_name_id = @ids_by_name.size
+    _ = @ids_by_name.get_or_insert(name, unused_name_id)
   }
 }
 
@@ -153,7 +153,7 @@ pub fn Builder.finish(self) -> (Tree, List<NodeId>) {
     final_id < @stacks.size and result.0.stack(final_id) == @stacks[id]
   }
 
-  (names, final_names) = sorted_names(@name_ids)
+  (names, final_names) = sorted_names(@ids_by_name)
   renamed = @nodes.map(node => Node { ..node, name: final_names[node.name] })
   final_ids = depth_first_ids(renamed)
   tree = Tree { names, nodes: moved(renamed, final_ids) }

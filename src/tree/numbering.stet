@@ -2,22 +2,22 @@
 part of tree
 
 // Returns the names in order, and the final id for each provisional one.
-fn sorted_names(name_ids: Map<Text, Size>) -> (List<Text>, List<Size>) {
-  proved require numbers_names(name_ids)
+fn sorted_names(ids_by_name: Map<Text, Size>) -> (List<Text>, List<Size>) {
+  proved require numbers_names(ids_by_name)
   claim result.0.all_distinct(name => name)
-  claim every name, id in name_ids {
+  claim every name, id in ids_by_name {
     id < result.1.size and result.1[id] < result.0.size and result.0[result.1[id]] == name
   }
 
-  names = name_ids.keys().sorted()
-  prove every name, _ in name_ids { names.has(name) }
+  names = ids_by_name.keys().sorted()
+  prove every name, _ in ids_by_name { names.has(name) }
   var final_names = List<Size>.filled(names.size, 0)
   for position, name in names {
     invariant every done in 0..position {
-      name_ids.get(names[done]) is some(id) and final_names.get(id) == done
+      ids_by_name.get(names[done]) is some(id) and final_names.get(id) == done
     }
 
-    final_names[name_ids[name]] = position
+    final_names[ids_by_name[name]] = position
   }
 
   (names, final_names)

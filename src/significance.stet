@@ -50,6 +50,10 @@ pub fn insignificant_branches(segment: Segment, threshold: Threshold) -> List<Bo
 }
 
 // Returns every branch's weight. Children come after their parents, so one backward pass is enough.
+//
+// This is the same pass as `tree.branch_sums`, kept apart for speed. That one needs i128s for sums
+// over many builds, while one build's samples fit in an Int, and a fold makes this pass over the
+// whole tree for every build. Calling that one made folding a year take about a fifth longer.
 fn branch_weights(tree: Tree, counts: [Count]) -> List<Samples> {
   claim result.size == tree.nodes.size
   claim every id in 0..result.size { result[id] == weight(tree, counts, id) }

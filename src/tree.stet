@@ -183,7 +183,7 @@ pub fn Tree.branch_sizes(self) -> List<i128> {
 }
 
 // Adds up the values of each node's branch. Children come after their parents, so one backward pass
-// is enough.
+// is enough. `significance.branch_weights` is a quicker form of this, for a single build.
 pub fn branch_sums(nodes: [Node], take values: List<i128>) -> List<i128> {
   proved require is_rooted(nodes) and values.size == nodes.size
   claim adds_children(nodes, old values, result)

@@ -5,7 +5,7 @@ import ./comparison { BuildCounts }
 import ./estimate { Estimate }
 import ./history { Night, added_up }
 
-part proofs/rivals
+part proofs/leads, proofs/rivals
 
 // What folding may have got wrong: that there's a change at all, or just which night it was on.
 pub type Doubt = change | night
@@ -229,19 +229,23 @@ data Contest { size: Size, cut: Size, other: Size }
 fn Contest.could_be_lost(self, early: Estimate, middle: Estimate, late: Estimate) -> Bool {
   claim result == not @is_won_at_ends(early, middle, late)
 
-  for a in early.ends() {
-    for b in middle.ends() {
-      for c in late.ends() {
-        if @is_lost(a, b, c) { return true }
-      }
+  prove every sums: RunSums {
+    if @is_won_at_ends(early, middle, late) and sums.are_at_ends(early, middle, late) {
+      @is_won(sums)
     }
+  } by {
+    ends_are_a_case(self, early, middle, late, sums)
   }
 
-  false
+  early.ends().any(early_sum => {
+    middle.ends().any(middle_sum => {
+      late.ends().any(late_sum => @is_lost(early_sum, middle_sum, late_sum))
+    })
+  })
 }
 
 fn Contest.is_lost(self, early: i128, middle: i128, late: i128) -> Bool {
-  claim result == not @is_won(early, middle, late)
+  claim result == not @is_won(RunSums { early, middle, late })
 
   first = min(@cut, @other)
   second = max(@cut, @other)

@@ -46,6 +46,8 @@ proof fn leads_between(
 
   // A lead survives scaling and adding, and so it survives averaging.
   lead_scales(low, pair_counts, wins_ties, low_weight)
+
+  // The same goes for the high gaps, and the two add up to a multiple of the average.
   lead_scales(high, pair_counts, wins_ties, high_weight)
   leads_add(low.times(low_weight), high.times(high_weight), pair_counts, wins_ties)
   lead_scales(average, pair_counts, wins_ties, low_weight + high_weight)

@@ -292,6 +292,8 @@ proof fn ends_are_possible(
     })
 
     prove are_possible(counts, nights)
+
+    // So the chosen cut is the best with these counts too.
     prove is_best_cut(counts, contest.cut)
     sum_is_at_end(counts, nights, 0, first, ends.early)
     sum_is_at_end(counts, nights, first, second, ends.middle)

@@ -27,14 +27,10 @@ Rules 10 to 12 are about one name at a time.
 ## Other rules that a user would notice
 
 ### Adding a build
-- A date has one build, and a second is refused.
-- A build can't be taken back, even if its date was mistyped or its pipe was cut just after a newline.
 - A build may be added late. It has its own segment until a merge or `compact` takes it in.
 - A profile with no samples is refused. Blank lines and lines with a count of 0 are ignored, and spaces around a name are dropped.
-- A build's samples have to add up to at most 2^63 - 1. Sums over builds may be larger.
 
 ### Merging and folding
-- A threshold is a share of each build's own total.
 - The threshold binds when a branch is folded, and not after a later merge. A branch that was folded in January may share a segment with a June in which it's heavy, and queries count January's samples as hidden.
 - `merge` and `fold` refuse a range that takes only some of a segment's builds.
 - A segment isn't folded at a threshold lower than one already used on any of its builds, since the earlier fold hides how heavy its branches were. `fold` says that it skipped the segment.

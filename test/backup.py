@@ -9,7 +9,8 @@ import subprocess
 import tempfile
 
 README = (pathlib.Path(__file__).resolve().parent.parent / "README.md").read_text()
-BACK_UP, RESTORE = re.findall(r"```sh\n(.*?)```", README.split("### Backing up")[1], re.S)
+SECTION = README.split("### Backing up")[1].split("\n##")[0]
+BACK_UP, RESTORE = re.findall(r"```sh\n(.*?)```", SECTION, re.S)
 TOP = os.getcwd()
 
 

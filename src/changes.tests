@@ -2,7 +2,6 @@
 import system { FakeDisk }
 import ./fixtures { date_of, sealed, threshold_of }
 import ./manifest { Manifest }
-import ./refusal
 
 with Fs, Disk, FileInfo, FileControl = FakeDisk.new()
 

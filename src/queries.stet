@@ -8,7 +8,7 @@ import ./figures { Finder }
 import ./functions { FunctionAdder, Functions }
 import ./history { Night, Period }
 import ./manifest { SegmentEntry }
-import ./profile { StackAdder, Profile }
+import ./profile { Profile, StackAdder }
 import ./refusal { Refusal }
 import ./reports
 import ./step
